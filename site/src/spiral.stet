@@ -1,0 +1,99 @@
+// Winds a line of bread into a spiral, one step at a time.
+//
+// Radii are in hundredths of a step and angles in thousandths of a degree. They're whole numbers so
+// that a roll comes out the same in every browser, and so that its rules can be proved.
+
+pub const degree = 1000
+pub const full_turn = 360 * degree
+pub const bread_thickness = 550
+
+// The hollow that the first turn curls round.
+const core_radius = 250
+
+// One step of bread covers this angle, divided by its radius. It's 100 radians.
+const step_sweep = 5_729_578
+
+// The bread is pulled taut, so it can't follow a bump straight down. It feels a bump in the turn
+// beneath from this far away.
+const bridge_angle = 70 * degree
+
+// The spiral at one step of bread. `angle` counts on past a full turn, `floor` is the outside of
+// what was rolled before, and `radius` is the inside of the bread. Fillings lie between the two.
+pub data Rib { angle: Int, floor: Int, radius: Int }
+
+// The angle that one step of bread covers, which shrinks as the bread is pushed outward.
+fn sweep(radius: Int) -> Int {
+  require radius >= 0
+  claim result > 0
+
+  step_sweep.ceil_div(radius + bread_thickness / 2)
+}
+
+// How high an earlier rib holds up the bread that arrives at `angle`, about a turn later.
+fn support(earlier: Rib, angle: Int) -> Int {
+  tenths_of_degrees = (earlier.angle + full_turn - angle) / 100
+  earlier.radius + bread_thickness - tenths_of_degrees * tenths_of_degrees / 150
+}
+
+// The height of the roll so far, at the angle where the next step of bread will land.
+fn floor_at(ribs: [Rib], angle: Int) -> Int {
+  proved require every j in 0..ribs.size {
+    every i in 0..j { ribs[i].angle < ribs[j].angle }
+  }
+
+  claim result >= core_radius
+  claim every rib in ribs {
+    if (rib.angle + full_turn - angle).abs() <= bridge_angle { result >= support(rib, angle) }
+  }
+
+  first = ribs.partition_point(rib => rib.angle < angle - full_turn - bridge_angle)
+  end = ribs.partition_point(rib => rib.angle <= angle - full_turn + bridge_angle)
+  prove every i in 0..first { ribs[i].angle < angle - full_turn - bridge_angle }
+  prove every i in end..ribs.size { ribs[i].angle > angle - full_turn + bridge_angle }
+  var floor = core_radius
+  for i in first..end {
+    invariant every done in first..i { floor >= support(ribs[done], angle) }
+
+    floor = max(floor, support(ribs[i], angle))
+  }
+
+  floor
+}
+
+// `gaps` says how much room the fillings need at each step of the bread.
+pub fn wind(gaps: [Int]) -> List<Rib> {
+  require gaps.all(gap => gap >= 0)
+  claim result.size == gaps.size
+
+  // The bread only ever goes forward round the roll.
+  claim every j in 0..result.size {
+    every i in 0..j { result[i].angle < result[j].angle }
+  }
+
+  // A filling lifts the bread by its thickness, and lifted bread gets less far round.
+  claim every i, rib in result {
+    rib.floor >= core_radius and rib.radius == rib.floor + gaps[i]
+  }
+
+  claim every i in 1..result.size {
+    result[i].angle == result[i - 1].angle + sweep(result[i - 1].radius)
+  }
+
+  // The next turn lies outside whatever was lifted, and so is pushed outward too.
+  claim every j, later in result {
+    every i in 0..j {
+      if (result[i].angle + full_turn - later.angle).abs() <= bridge_angle {
+        later.floor >= support(result[i], later.angle)
+      }
+    }
+  }
+
+  var ribs = List<Rib>(), angle = 0
+  for gap in gaps {
+    floor = floor_at(ribs, angle)
+    ribs.push(Rib { angle, floor, radius: floor + gap })
+    angle += sweep(floor + gap)
+  }
+
+  ribs
+}
