@@ -1,0 +1,98 @@
+// What the knife shows: the spiral of bread, with a piece of each strip that it crossed.
+import ./layout { Crossing, Knife, Layout, crossings }
+import ./spiral { Rib, wind }
+import ./strip { Filling, Strip, bread_length }
+
+// The bread slopes down from a filling for this many steps on each side.
+const drape_steps = 26
+
+// A piece of filling at one step of bread, in the spiral's units.
+pub data Band { angle: Int, inner: Int, outer: Int }
+
+// The cut face of one strip. It has a band for each step of bread that the strip covers.
+pub data Piece { strip: Int, filling: Filling, from: Int, bands: List<Band> }
+
+pub data Slice { ribs: List<Rib>, pieces: List<Piece> }
+
+// How thick a strip is at x. Its edges are rounded, so a narrow one is an oval.
+fn thickness_at(crossing: Crossing, x: Int) -> Int {
+  claim result >= 0
+  claim (result > 0) == (crossing.from < x < crossing.to)
+
+  if x <= crossing.from or x >= crossing.to { return 0 }
+  full = crossing.filling.thickness
+  corner = min(full / 2, (crossing.to - crossing.from) * 50)
+  from_edge = min(min(x - crossing.from, crossing.to - x) * 100, corner)
+  full * (from_edge * (2 * corner - from_edge)).isqrt() / corner
+}
+
+// How thick these strips are at x, where they lie on one another.
+fn pile_at(strips: [Crossing], x: Int) -> Int {
+  claim result >= 0
+
+  strips.sum(crossing => thickness_at(crossing, x))
+}
+
+// The room under the bread at x, which is the filling there or the air beside one that's near.
+fn gap_at(piles: [Int], x: Int) -> Int {
+  require 0 <= x < piles.size
+  claim result >= piles[x]
+
+  var gap = piles[x]
+  for near in max(x - drape_steps, 0)..min(x + drape_steps + 1, piles.size) {
+    gap = max(gap, piles[near] - 3 * (near - x) * (near - x))
+  }
+
+  gap
+}
+
+// The pile sits in the middle of its gap, and the strip on top of it is nearest the core.
+fn band_at(strips: [Crossing], level: Int, x: Int, rib: Rib) -> Band {
+  inner = (rib.floor + rib.radius - pile_at(strips, x)) / 2 + pile_at(strips[level + 1..], x)
+  Band { angle: rib.angle, inner, outer: inner + thickness_at(strips[level], x) }
+}
+
+fn piece_of(strips: [Crossing], level: Int, ribs: [Rib]) -> Piece {
+  Crossing { strip, filling, from, to } = strips[level]
+  bands = List.filled_by(to - from + 1, i => band_at(strips, level, from + i, ribs[from + i]))
+  Piece { strip, filling, from, bands }
+}
+
+// Rolls up the layout, and cuts it with one knife.
+pub fn cut(layout: Layout, knife: Knife) -> Slice {
+  claim result.ribs.size == bread_length + 1
+
+  // Every strip that the knife crosses appears exactly once, and nothing else appears.
+  claim every number, strip in layout {
+    result.pieces.count(piece => piece.strip == number) == if knife.crosses(strip) { 1 } else { 0 }
+  }
+
+  claim every piece in result.pieces {
+    0 <= piece.strip < layout.size and is_whole(piece, layout[piece.strip], knife)
+  }
+
+  // Fillings keep their order: what's earlier along the bread is earlier round the spiral.
+  claim every one in result.pieces {
+    every other in result.pieces {
+      every i, band in one.bands {
+        every j, other_band in other.bands {
+          (one.from + i < other.from + j) == (band.angle < other_band.angle)
+        }
+      }
+    }
+  }
+
+  strips = crossings(layout, knife)
+  piles = List.filled_by(bread_length + 1, x => pile_at(strips, x))
+  ribs = wind(List.filled_by(bread_length + 1, x => gap_at(piles, x)))
+  Slice { ribs, pieces: List.filled_by(strips.size, level => piece_of(strips, level, ribs)) }
+}
+
+// The piece is of the strip's filling, covers just the bread that the strip does, and can be seen.
+spec fn is_whole(piece: Piece, strip: Strip, knife: Knife) -> Bool {
+  knife.crosses(strip)
+    and piece.filling == strip.filling
+    and piece.from == strip.middle_at(knife.y) - strip.reach()
+    and piece.bands.size == 2 * strip.reach() + 1
+    and every i in 1..piece.bands.size - 1 { piece.bands[i].inner < piece.bands[i].outer }
+}

@@ -1,0 +1,63 @@
+import ./spiral { full_turn }
+import ./strip { fitted, fresh }
+
+// Where the middle of each piece lands, in whole degrees round the spiral.
+fn landings(layout: Layout, knife: Knife) -> List<Int> {
+  cut(layout, knife).pieces.map(piece => piece.bands[piece.bands.size / 2].angle / 1000)
+}
+
+test "a piece is as thick as its filling, and comes to a point at each edge" (filling: Filling) {
+  bands = cut([fresh(filling, 300)], :b).pieces[0].bands
+  thicknesses = bands.map(band => band.outer - band.inner)
+  expect thicknesses.max() == filling.thickness
+  expect thicknesses.first() == 0 and thicknesses == thicknesses.reversed()
+}
+
+test "a thicker filling early on turns a later one further back" {
+  later = fresh(:cabbage, 300)
+  alone = landings([later], :b)[0]
+  after_egg = landings([fresh(:egg, 100).with_width(30), later], :b)[1]
+  after_tomato = landings([fresh(:tomato, 100).with_width(30), later], :b)[1]
+  expect after_tomato + 30 < after_egg and after_egg + 30 < alone
+}
+
+test "a straight strip gives the same slice everywhere, and a slanted one travels round" {
+  straight = fresh(:tomato, 200)
+  expect cut([straight], :a) == cut([straight], :c)
+
+  [a, b, c] = Knife.all.map(knife => landings([straight.turned(-50)], knife)[0]) else panic("three")
+  expect a + 60 < b and b + 60 < c
+}
+
+test "a strip laid on another ends up nearer the core" {
+  [egg, tomato] = cut([fresh(:egg, 200), fresh(:tomato, 200)], :b).pieces else panic("two pieces")
+  expect tomato.bands[12].outer == egg.bands[22].inner
+}
+
+test "the tallest pile still rolls, wherever it is" {
+  pile: Layout = List.filled(12, fresh(:tomato, each(0, 300, 640)).with_width(160))
+  slice = cut(pile, :b)
+  expect slice.pieces.size == 12
+  expect slice.ribs[bread_length].angle > full_turn / 2
+}
+
+data Scatter { filling: Filling, width: u8, top: (u8, u8), bottom: (u8, u8) }
+
+fn Scatter.strip(self) -> Strip {
+  fitted(@filling, @width, (Int(@top.0) * 3, Int(@top.1)), (Int(@bottom.0) * 3, Int(@bottom.1)))
+}
+
+test "no filling pokes through the bread or into another" (scatters: List<Scatter>, knife: Knife) {
+  layout: Layout = scatters.first_items(12).map(scatter => scatter.strip())
+  slice = cut(layout, knife)
+
+  // Pieces are listed from the bread inward, so each has to fit inside the last one at its step.
+  var ceilings = slice.ribs.map(rib => rib.radius)
+  for piece in slice.pieces {
+    for i, band in piece.bands {
+      x = piece.from + i
+      expect slice.ribs[x].floor <= band.inner and band.outer <= ceilings[x]
+      ceilings[x] = band.inner
+    }
+  }
+}
