@@ -1,0 +1,61 @@
+import ./layout { Layout }
+import ./slice { cut }
+import ./strip { fresh }
+
+// A picture of single dots, each at an angle in degrees and a radius in steps.
+fn dotted(dots: [(Filling, Int, Int)]) -> Picture {
+  marks = dots.map(((filling, angle, radius)) => Mark {
+    filling,
+    dots: [Dot { angle: angle.floor_mod(360) * 10, radius: radius * 10 }],
+  })
+
+  Picture { marks }
+}
+
+fn face(turn: Int) -> Picture {
+  dotted([(:tomato, turn - 50, 30), (:tomato, turn + 50, 30), (:cabbage, turn + 180, 25)])
+}
+
+fn rolled(layout: Layout) -> Picture { picture_of(cut(layout, :b)) }
+
+test "a picture matches in full however it's turned" {
+  turn = each(0, 1, 90, 181, 359)
+  expect compare(face(0), face(turn)) == Likeness { percent: 100, turn }
+}
+
+test "a missing eye costs a third, and a stray egg a quarter" {
+  one_eye = dotted([(:tomato, 50, 30), (:cabbage, 180, 25)])
+  expect compare(one_eye, face(0)).percent == 66
+
+  with_egg = Picture { marks: face(0).marks + dotted([(:egg, 0, 40)]).marks }
+  expect compare(with_egg, face(0)).percent == 75
+}
+
+test "a piece that's half the limit away keeps three quarters of its marks" {
+  expect compare(dotted([(:egg, 0, 36)]), dotted([(:egg, 0, 30)])).percent == 75
+
+  // At a radius of 30 steps, 12 degrees is 6.3 steps.
+  expect percent_at(dotted([(:egg, 354, 30)]), dotted([(:egg, 6, 30)]), 0) == 73
+}
+
+test "the wrong filling in the right place scores nothing" {
+  expect compare(dotted([(:egg, 0, 30)]), dotted([(:cabbage, 0, 30)])).percent == 0
+}
+
+test "a mirror image isn't a rotation" {
+  clockwise = dotted([(:egg, 0, 30), (:tomato, 120, 30), (:cabbage, 240, 30)])
+  mirrored = dotted([(:egg, 0, 30), (:tomato, 240, 30), (:cabbage, 120, 30)])
+  expect compare(mirrored, clockwise).percent == 33
+}
+
+test "bare bread matches bare bread, and nothing else" {
+  expect compare(rolled([]), rolled([])).percent == 100
+  expect compare(rolled([fresh(:egg, 100)]), rolled([])).percent == 0
+}
+
+test "a different layout that rolls into the same picture is a good match" {
+  wanted = rolled([fresh(:tomato, 300), fresh(:cabbage, 380)])
+  made = rolled([fresh(:tomato, 330), fresh(:cabbage, 413)])
+  expect percent_at(made, wanted, 0) < 20
+  expect compare(made, wanted).percent >= 95
+}
