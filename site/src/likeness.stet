@@ -8,7 +8,7 @@ import ./strip { Filling }
 const worst_fault = 1000
 
 // That's how it counts from this many tenths of a step away.
-const too_far = 120
+const too_far = 90
 
 const steps_between_dots = 4
 

@@ -31,11 +31,11 @@ test "a missing eye costs a third, and a stray egg a quarter" {
   expect compare(with_egg, face(0)).percent == 75
 }
 
-test "a piece that's half the limit away keeps three quarters of its marks" {
-  expect compare(dotted([(:egg, 0, 36)]), dotted([(:egg, 0, 30)])).percent == 75
+test "a piece that's two thirds of the limit away loses four ninths of its marks" {
+  expect compare(dotted([(:egg, 0, 36)]), dotted([(:egg, 0, 30)])).percent == 55
 
   // At a radius of 30 steps, 12 degrees is 6.3 steps.
-  expect percent_at(dotted([(:egg, 354, 30)]), dotted([(:egg, 6, 30)]), 0) == 73
+  expect percent_at(dotted([(:egg, 354, 30)]), dotted([(:egg, 6, 30)]), 0) == 52
 }
 
 test "the wrong filling in the right place scores nothing" {

@@ -1,0 +1,59 @@
+// What a customer asks for, and what they make of the roll that they get.
+import ./layout { Knife, Layout }
+import ./likeness { Likeness, Percent, compare, picture_of }
+import ./slice { cut }
+
+// An order has no picture of its own, only a layout that's rolled to get one, so it can't ask for
+// anything that a cook couldn't make. `upright` is how many degrees clockwise its slices are shown.
+pub data Order { recipe: Layout, upright: Int = 0 } where shows_filling(recipe)
+
+pub fn shows_filling(layout: Layout) -> Bool {
+  layout.any(strip => Knife.all.any(knife => knife.crosses(strip)))
+}
+
+pub type Stars = Int where 0 <= it <= 3
+
+pub const percent_for_three_stars = 92
+
+pub table stars_for(percent: Percent) -> Stars {
+  0..=54  => 0
+  55..=77 => 1
+  78..=91 => 2
+  else    => 3
+}
+
+claim every percent: Percent {
+  (stars_for(percent) == 3) == (percent >= percent_for_three_stars)
+}
+
+// How each slice matched, in the order of the knives.
+pub data Verdict { slices: List<Likeness> } where slices.size == Knife.all.size
+
+pub fn Verdict.of_slice(self, knife: Knife) -> Likeness { @slices[Int(knife)] }
+
+pub fn Verdict.weakest(self) -> Knife {
+  claim every knife: Knife { @of_slice(result).percent <= @of_slice(knife).percent }
+
+  var weakest = Knife.a
+  if @of_slice(:b).percent < @of_slice(weakest).percent { weakest = :b }
+  if @of_slice(:c).percent < @of_slice(weakest).percent { weakest = :c }
+  weakest
+}
+
+// A roll is only as good as its weakest slice.
+pub fn Verdict.percent(self) -> Percent { @of_slice(@weakest()).percent }
+
+pub fn Verdict.stars(self) -> Stars { stars_for(@percent()) }
+
+fn Order.likeness(self, layout: Layout, knife: Knife) -> Likeness {
+  compare(picture_of(cut(layout, knife)), picture_of(cut(@recipe, knife)))
+}
+
+pub fn Order.judge(self, layout: Layout) -> Verdict {
+  claim every knife: Knife { result.of_slice(knife) == @likeness(layout, knife) }
+
+  // Every order can be filled perfectly.
+  claim if identical(layout, @recipe) { result.percent() == 100 and result.stars() == 3 }
+
+  Verdict { slices: [@likeness(layout, :a), @likeness(layout, :b), @likeness(layout, :c)] }
+}
