@@ -4,7 +4,6 @@ import ./order { Order }
 import ./strip { Across, Along, Filling, Strip, Width, first_y, last_y }
 
 pub table Dish | title: Str       | upright: Int {
-  cherry       | "Cherry"         | 30
   smile        | "Big smile"      | 60
   bananas      | "Bananas"        | 0
   lights       | "Traffic lights" | 0
@@ -13,6 +12,7 @@ pub table Dish | title: Str       | upright: Int {
   sunrise      | "Dawn to dusk"   | 0
   paw          | "Lion's paw"     | 100
   cheeky       | "Cheeky face"    | 60
+  sun          | "Equator sun"    | 0
   butterfly    | "Butterfly"      | 0
   bloom        | "Hibiscus"       | 60
   watch        | "A real Rolex"   | 0
@@ -33,7 +33,6 @@ fn trimmed(filling: Filling, width: Width, top: (Along, Across), bottom: (Along,
 // Each recipe lists its strips from the start of the bread, which is the order to give hints in.
 fn recipe(dish: Dish) -> Layout {
   match dish {
-    :cherry => [straight(:tomato, 40, 164), straight(:cabbage, 36, 249)]
     :smile => [straight(:cabbage, 76, 159), straight(:tomato, 24, 228), straight(:tomato, 24, 275)]
     :bananas => [straight(:egg, 44, 83), straight(:egg, 70, 210), straight(:egg, 96, 399)]
     :lights => [straight(:egg, 70, 45), straight(:tomato, 30, 227), straight(:cabbage, 30, 324)]
@@ -62,6 +61,8 @@ fn recipe(dish: Dish) -> Layout {
       straight(:egg, 70, 187),
       slanted(:tomato, 28, 345, 417),
     ]
+    :sun => [straight(:tomato, 120, 70)]
+      + [292, 322, 354, 386, 420, 453, 487, 520].map(x => straight(:egg, 14, x))
     :butterfly => [
       straight(:cabbage, 18, 48),
       straight(:cabbage, 18, 102),

@@ -96,3 +96,6 @@ spec fn is_whole(piece: Piece, strip: Strip, knife: Knife) -> Bool {
     and piece.bands.size == 2 * strip.reach() + 1
     and every i in 1..piece.bands.size - 1 { piece.bands[i].inner < piece.bands[i].outer }
 }
+
+// The three slices, in the order of the knives.
+pub fn cut_all(layout: Layout) -> List<Slice> { Knife.all.map(knife => cut(layout, knife)) }

@@ -1,0 +1,33 @@
+// The small pictures of slices, such as those on an order's ticket.
+import browser
+import ./art/slice_art
+import ./canvas { Canvas }
+import ./slice { Slice }
+
+// Says what's in a slice, from the core outward, for someone who can't see it.
+pub fn describe(slice: Slice, upright: Int) -> Text {
+  if slice.pieces.is_empty() { return "bare bread" }
+  pieces = slice.pieces.sorted_by(piece => 2 * piece.from + piece.bands.size)
+  places = pieces.map(piece => {
+    degrees = piece.bands[piece.bands.size / 2].angle / 1000
+    hour = ((degrees + upright + 15) / 30 + 11).floor_mod(12) + 1
+    "{piece.filling.name} at {hour} o'clock in turn {degrees / 360 + 1}"
+  })
+
+  places.join(", ")
+}
+
+// `radius` is how many steps fit between the picture's middle and its edge.
+pub view SlicePicture(slice: Slice, radius: F64, upright: Int, label: Str) {
+  <Canvas
+    class="slice"
+    width="360"
+    height="360"
+    aria-label="{label}: {describe(slice, upright)}"
+    subject={(slice, radius, upright)}
+    on.paint={
+      slice_art.frame(value, radius, upright)
+      slice_art.draw_slice(value, slice)
+    }
+  />
+}
