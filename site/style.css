@@ -1,6 +1,139 @@
 @import "stet/look";
 
-/* The build works out the page's colors from this one. `stet doc PAGE-PARTS.look` has the other settings, and the classes. */
-@palette { color: #2a5bd7 }
+@palette { color: #ffc213; gray: warm }
 
-canvas.slice { display: inline; width: 200px }
+:root {
+  --night: #14302e;
+  --yolk: #ffc213;
+  --tomato: #d93a2b;
+  --paper: #fffaf0;
+  --ink: #4a2410;
+  --chalk: #fff7e6;
+  --radius: 10px;
+  --font-sans: ui-rounded, system-ui, sans-serif;
+}
+
+/* The stall: a striped awning with a scalloped edge, and a lamp's glow on a painted wall. */
+
+body { background: var(--night) }
+
+.stall {
+  min-height: 100dvh;
+  color: var(--chalk);
+  background: radial-gradient(90% 70% at 50% 0, #2c5f55, var(--night));
+}
+
+.stall::before {
+  content: "";
+  display: block;
+  height: 26px;
+  background: repeating-linear-gradient(90deg, var(--tomato) 0 40px, var(--yolk) 0 80px, #1d1a17 0 120px);
+  mask: linear-gradient(#000 0 0) top / 100% 12px no-repeat,
+    radial-gradient(20px 14px at 50% 12px, #000 96%, #0000) 0 0 / 40px 26px;
+}
+
+/* The stall narrows in a short window, so that the order and the bread are in view together. */
+.sign, main {
+  width: min(100% - 24px, clamp(900px, (100dvh - 270px) * 2, 1360px));
+  margin-inline: auto;
+}
+
+.sign {
+  display: flex;
+  align-items: center;
+  gap: 8px;
+  padding-block: 6px 10px;
+}
+
+.sign h1 {
+  margin: 0 auto 0 0;
+  color: var(--yolk);
+  font-size: clamp(1rem, 2.6vw, 1.6rem);
+  font-weight: 900;
+  line-height: 1.05;
+  text-shadow: 2px 2px 0 #8f1d14;
+  text-transform: uppercase;
+}
+
+main {
+  display: grid;
+  grid-template-columns: repeat(2, minmax(0, 1fr));
+  gap: 12px;
+  padding: 0 0 12px;
+}
+
+canvas { display: block; width: 100%; height: auto }
+
+/* The order's ticket. */
+
+.ticket {
+  display: grid;
+  grid-template-rows: 1fr auto;
+  padding: 10px 14px 4px;
+  border-radius: 6px;
+  color: var(--ink);
+  background: var(--paper);
+  box-shadow: 0 4px 12px #0006;
+}
+
+.ticket h2 { margin: 0; font-size: 1.1rem; font-weight: 800 }
+
+.slices { display: grid; grid-template-columns: repeat(3, minmax(0, 1fr)); gap: 4px }
+.slices figure { position: relative; margin: 0 }
+.slices figcaption { position: absolute; bottom: 4px; left: 0; margin: 0; color: inherit; font-weight: 800 }
+
+/* The wooden board. */
+
+.board {
+  position: relative;
+  grid-column: 1 / -1;
+  border-radius: 18px;
+  background:
+    repeating-linear-gradient(179.4deg, #0000 0 9px, #3a1a0614 10px 11px, #0000 12px 23px, #ffd9a00d 24px 27px),
+    linear-gradient(100deg, #7d4a24, #96602f 45%, #7a4520);
+  box-shadow: inset 0 2px 0 #ffffff2b, 0 5px 0 #4d2810, 0 10px 16px #0007;
+}
+
+.board canvas { touch-action: none; user-select: none }
+.over-body { cursor: grab }
+.over-body:active { cursor: grabbing }
+.over-end { cursor: move }
+.over-side { cursor: ew-resize }
+
+/* The tray of bowls and tools. */
+
+.tray {
+  grid-column: 1 / -1;
+  display: flex;
+  flex-wrap: wrap;
+  align-items: center;
+  justify-content: space-between;
+  gap: 10px 14px;
+  padding-top: 4px;
+}
+
+.bowls { display: flex; gap: 4px }
+
+.bowl {
+  display: flex;
+  align-items: center;
+  gap: 8px;
+  width: auto;
+  padding: 3px 8px 3px 3px;
+  border-radius: 30px;
+  font-weight: 700;
+  line-height: 1.15;
+  cursor: grab;
+  touch-action: none;
+}
+
+.bowl canvas {
+  flex: none;
+  width: 50px;
+  border: 4px solid #f2f0e8;
+  border-radius: 50%;
+  box-shadow: 0 0 0 2px #2b62b0, 0 3px 6px #0008;
+}
+
+.bowl small { display: block; color: inherit; font-weight: 400; opacity: 0.75 }
+.bowl:disabled { opacity: 0.4 }

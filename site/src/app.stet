@@ -1,24 +1,22 @@
-import ./art/slice_art
-import ./layout { Knife }
-import ./menu { Dish }
-import ./slice { cut_all }
-import ./slice_views { SlicePicture }
+// A game in which fillings are laid on a flatbread, so that its slices show a picture.
+import ./board { Board }
+import ./bowls { Bowl }
+import ./strip { Filling }
+import ./ticket { Ticket }
 
 view Page() {
-  <main class="row">
-    for dish in Dish.all {
-      slices = cut_all(dish.order().recipe)
-      <section>
-        <h2>{dish.title}</h2>
-        for knife in Knife.all {
-          <SlicePicture
-            slice={slices[Int(knife)]}
-            radius={slice_art.radius_of(slices)}
-            upright={dish.upright}
-            label="{dish.title}, slice {knife.label}"
-          />
-        }
-      </section>
-    }
-  </main>
+  <div class="stall dark">
+    <header class="sign">
+      <h1>"Picture in a Rolled Chapati"</h1>
+    </header>
+    <main>
+      <Ticket/>
+      <Board/>
+      <div class="tray">
+        <div class="bowls">
+          for filling in Filling.all { <Bowl filling={filling}/> }
+        </div>
+      </div>
+    </main>
+  </div>
 }

@@ -24,7 +24,7 @@ pub view SlicePicture(slice: Slice, radius: F64, upright: Int, label: Str) {
     width="360"
     height="360"
     aria-label="{label}: {describe(slice, upright)}"
-    subject={(slice, radius, upright)}
+    subject={(copy slice, radius, upright)}
     on.paint={
       slice_art.frame(value, radius, upright)
       slice_art.draw_slice(value, slice)

@@ -1,0 +1,94 @@
+// The board with the chapati on it, and the pointer's dealings with it.
+import browser
+import ./art/board_art { board_length, board_width, pixels_per_step, point_at }
+import ./canvas { Canvas }
+import ./handles { Point, strip_at }
+import ./layout { Knife, Layout }
+import ./stall
+
+type Cursor = plain | body | end | side
+
+var window_width = Window.size().0
+
+// A handle's radius in steps, which has to be more on a small board to be big enough to touch.
+live handle_size = (7200 / max(@window_width, 1)).clamp(6, 14)
+
+task follow_window {
+  loop {
+    await Window.wait_for(["resize"])
+    @window_width = Window.size().0
+  }
+}
+
+// Says how the strips lie, for someone who can't see them.
+fn describe(layout: Layout) -> Text {
+  if layout.is_empty() { return "A bare chapati" }
+  strips = layout.map(strip => {
+    knives = Knife.all.filter(knife => knife.crosses(strip))
+    places = knives.map(knife => "{knife.label} at {strip.middle_at(knife.y)}")
+    crossed = if places.is_empty() { "no knife" } else { places.join(", ") }
+    "{strip.filling.name}, {strip.width} wide, crossing {crossed}"
+  })
+
+  "A chapati with {strips.join("; ")}"
+}
+
+fn paint(pen: CanvasRenderingContext2D) {
+  board_art.frame(pen)
+  board_art.draw_chapati(pen, stall.layout)
+  board_art.draw_knife_lines(pen, @handle_size + 7)
+  if stall.bench.picked_strip() is some(strip) { board_art.draw_handles(pen, strip, @handle_size) }
+}
+
+fn cursor_at(point: Point) -> Cursor {
+  match stall.bench.handle_under(point, @handle_size) {
+    some(:top | :bottom) => :end
+    some(:left | :right) => :side
+    none => if strip_at(stall.layout, point, @handle_size) is none { :plain } else { :body }
+  }
+}
+
+pub view Board() {
+  var cursor = Cursor.plain
+
+  // The pointer that's dragging. A second finger is ignored until the first is lifted.
+  var holder: Int? = none
+
+  fn press(event: PointerEvent) {
+    if event.button != 0 or stall.bench.is_dragging() { return }
+    @holder = event.id
+    size = @handle_size
+    stall.work(bench => bench.grab(point_at(event.x, event.y, event.width), size))
+  }
+
+  fn move(event: PointerEvent) {
+    point = point_at(event.x, event.y, event.width)
+    if not stall.bench.is_dragging() {
+      @cursor = cursor_at(point)
+    } else if @holder == event.id {
+      stall.work(bench => bench.drag_to(point))
+    }
+  }
+
+  fn let_go(event: PointerEvent, is_canceled: Bool) {
+    if @holder != event.id { return }
+    @holder = none
+    stall.work(bench => if is_canceled { bench.cancel() } else { bench.release() })
+  }
+
+  <div class="board">
+    <Canvas
+      id="board"
+      class="over-{@cursor.name}"
+      width={board_length * pixels_per_step}
+      height={board_width * pixels_per_step}
+      aria-label={describe(stall.layout)}
+      subject={(stall.layout, stall.bench.picked_number(), @handle_size)}
+      on.paint={paint(value)}
+      on.pointerdown={press(event)}
+      on.pointermove={move(event)}
+      on.pointerup={let_go(event, false)}
+      on.pointercancel={let_go(event, true)}
+    />
+  </div>
+}

@@ -1,0 +1,39 @@
+// What the page's tests share: a player's hands and eyes.
+import test_tabs { BrowserTab, TestColor, css }
+
+pub const board = "#board"
+
+// Where a step of the bread is on the board, in pixels. The board is 720 steps long, and the bread
+// starts 40 steps in and 16 down.
+pub fn pixel_of(tab: BrowserTab, x: Int, y: Int) -> (F64, F64) {
+  scale = tab.bounding_box(css(board)).width / 720.0
+  (F64(x + 40) * scale, F64(y + 16) * scale)
+}
+
+pub fn point_to(tab: BrowserTab, x: Int, y: Int) {
+  (left, top) = pixel_of(tab, x, y)
+  tab.point_at(css(board), left, top)
+}
+
+pub fn drag(tab: BrowserTab, from: (Int, Int), to: (Int, Int)) {
+  point_to(tab, from.0, from.1)
+  tab.pointer_down()
+  point_to(tab, to.0, to.1)
+  tab.pointer_up()
+}
+
+// What the board says is on it.
+pub fn chapati(tab: BrowserTab) -> Text { tab.attribute(css(board), "aria-label") else "" }
+
+// Names the food that's painted in this color.
+pub fn food_of(color: TestColor) -> Text {
+  if color.a < 200 { return "nothing" }
+  if color.g > color.r + 15 { return "cabbage" }
+  if color.r > 160 and color.g < 110 { return "tomato" }
+  if color.r > 230 and color.b < 70 { "egg" } else { "bread" }
+}
+
+pub fn food_on_board(tab: BrowserTab, x: Int, y: Int) -> Text {
+  (left, top) = pixel_of(tab, x, y)
+  food_of(tab.color_at(css(board), left, top))
+}
