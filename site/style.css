@@ -137,3 +137,18 @@ canvas { display: block; width: 100%; height: auto }
 
 .bowl small { display: block; color: inherit; font-weight: 400; opacity: 0.75 }
 .bowl:disabled { opacity: 0.4 }
+
+.tools { display: flex; border-radius: var(--radius); background: #0b1f1dcc }
+.tools button { border: 0; background: none; box-shadow: none }
+.tools button:hover { background: #ffffff1f }
+.tools button[aria-disabled=true] { background: none; opacity: 0.3 }
+
+.sign button { border-color: #ffffff33; background: #0b1f1d99 }
+.sign button:hover { background: #ffffff1f }
+
+/* Dialogs. */
+
+dialog { border-color: #ffffff26; color: var(--chalk); background: #183a36 }
+dialog.help { width: min(38rem, 100% - 24px) }
+.help ol { display: grid; gap: 8px }
+.help strong { color: var(--yolk) }

@@ -1,22 +1,33 @@
 // A game in which fillings are laid on a flatbread, so that its slices show a picture.
+import icons { Icon }
+import widgets/tooltips
 import ./board { Board }
-import ./bowls { Bowl }
-import ./strip { Filling }
+import ./commands
+import ./help { Help }
 import ./ticket { Ticket }
+import ./tray { Tray }
 
 view Page() {
-  <div class="stall dark">
+  var shows_help = false
+
+  <div class="stall dark" on.keydown={commands.press(event)}>
     <header class="sign">
       <h1>"Picture in a Rolled Chapati"</h1>
+      <button
+        class="icon"
+        aria-label="How to play"
+        data-tip="How to play"
+        on.click={@shows_help = true}
+      >
+        <Icon name={icons.circle_question_mark}/>
+      </button>
     </header>
     <main>
       <Ticket/>
       <Board/>
-      <div class="tray">
-        <div class="bowls">
-          for filling in Filling.all { <Bowl filling={filling}/> }
-        </div>
-      </div>
+      <Tray/>
     </main>
+    if @shows_help { <Help on.close={@shows_help = false}/> }
+    <tooltips.Tooltips/>
   </div>
 }

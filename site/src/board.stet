@@ -1,6 +1,6 @@
 // The board with the chapati on it, and the pointer's dealings with it.
 import browser
-import ./art/board_art { board_length, board_width, pixels_per_step, point_at }
+import ./art/board_art { board_length, board_width, point_at }
 import ./canvas { Canvas }
 import ./handles { Point, strip_at }
 import ./layout { Knife, Layout }
@@ -9,14 +9,22 @@ import ./stall
 type Cursor = plain | body | end | side
 
 var window_width = Window.size().0
+var pixels_per_step = sharpness()
 
 // A handle's radius in steps, which has to be more on a small board to be big enough to touch.
 live handle_size = (7200 / max(@window_width, 1)).clamp(6, 14)
+
+// Enough pixels to each step for the board to be sharp on this screen.
+fn sharpness() -> Int {
+  pixels = F64(Window.size().0) * window.device_pixel_ratio
+  (pixels / F64(board_length)).ceil().to_int_clamped(1, 3)
+}
 
 task follow_window {
   loop {
     await Window.wait_for(["resize"])
     @window_width = Window.size().0
+    @pixels_per_step = sharpness()
   }
 }
 
@@ -80,10 +88,10 @@ pub view Board() {
     <Canvas
       id="board"
       class="over-{@cursor.name}"
-      width={board_length * pixels_per_step}
-      height={board_width * pixels_per_step}
+      width={board_length * @pixels_per_step}
+      height={board_width * @pixels_per_step}
       aria-label={describe(stall.layout)}
-      subject={(stall.layout, stall.bench.picked_number(), @handle_size)}
+      subject={(stall.layout, stall.bench.picked_number(), @handle_size, @pixels_per_step)}
       on.paint={paint(value)}
       on.pointerdown={press(event)}
       on.pointermove={move(event)}

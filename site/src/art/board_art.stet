@@ -3,21 +3,22 @@ import browser
 import ../handles { Handle, Point }
 import ../layout { Knife, Layout }
 import ../strip { Strip, bread_length, bread_width }
-import ./bread_art { cast_shadow, draw_bread, draw_strip, fill_oval, trace_strip }
+import ./bread_art { cast_shadow, draw_bread, draw_strip, trace_strip }
+import ./shapes { fill_oval }
 
 // The board is the bread with a margin round it, in steps.
 pub const margin_x = 40
 pub const margin_y = 16
 pub const board_length = bread_length + 2 * margin_x
 pub const board_width = bread_width + 2 * margin_y
-pub const pixels_per_step = 3
 
 pub const ink = "#4a2410"
 pub const chalk = "#fff7e6"
 
 // Sets the pen to draw in steps, from the bread's corner.
 pub fn frame(pen: CanvasRenderingContext2D) {
-  pen.scale(pixels_per_step, pixels_per_step)
+  scale = F64(pen.canvas.width) / F64(board_length)
+  pen.scale(scale, scale)
   pen.translate(margin_x, margin_y)
   pen.text_align = :center
   pen.text_baseline = :middle
@@ -80,7 +81,7 @@ pub fn draw_handles(pen: CanvasRenderingContext2D, strip: Strip, size: Int) {
 // An end's handle has a dot, and a side's has an arrow that points outward.
 fn draw_handle(pen: CanvasRenderingContext2D, handle: Handle) {
   pen.save()
-  cast_shadow(pen, 6)
+  cast_shadow(pen, 1.0)
   pen.fill_style = "white"
   fill_oval(pen, 0.0, 0.0, 5.6, 5.6)
   pen.restore()

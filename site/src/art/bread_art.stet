@@ -4,6 +4,7 @@ import math { tau }
 import random
 import ../strip { Filling, Strip, bread_length, bread_width }
 import ./colors { crust, shades_of }
+import ./shapes { fill_oval, trace_box }
 
 const length = F64(bread_length)
 const width = F64(bread_width)
@@ -26,29 +27,20 @@ pub fn trace_bread(pen: CanvasRenderingContext2D) {
   pen.close_path()
 }
 
-pub fn fill_oval(pen: CanvasRenderingContext2D, x: F64, y: F64, across: F64, down: F64) {
-  pen.begin_path()
-  pen.ellipse(x, y, across, down, 0, 0, tau)
-  pen.fill()
-}
-
 // The marks that the pan leaves. The seed is fixed, so that they stay put between paintings.
 pub fn draw_scorch_marks(pen: CanvasRenderingContext2D) {
   var rng = random.new(7)
-  for _ in 0..280 {
-    (x, y, size) = (rng.float() * length, rng.float() * width, 2.0 + 13.0 * rng.float().powi(3))
-    spot = pen.create_radial_gradient(x, y, 0, x, y, size)
-    spot.add_color_stop(0, "rgb(165 95 30 / {0.12 + 0.3 * rng.float()})")
-    spot.add_color_stop(1, "rgb(205 140 60 / 0)")
-    pen.fill_style = spot
-    pen.fill_rect(x - size, y - size, 2.0 * size, 2.0 * size)
+  for _ in 0..220 {
+    (x, y, size) = (rng.float() * length, rng.float() * width, 1.5 + 10.0 * rng.float().powi(3))
+    pen.fill_style = "rgb(176 104 30 / {0.04 + 0.07 * rng.float()})"
+    for share in [1.0, 0.7, 0.4] { fill_oval(pen, x, y, size * share, size * share * 0.75) }
   }
 }
 
 pub fn draw_bread(pen: CanvasRenderingContext2D) {
   pen.save()
   trace_bread(pen)
-  cast_shadow(pen, 24)
+  cast_shadow(pen, 3.0)
   pen.fill_style = "#f5e0b0"
   pen.fill()
   pen.restore()
@@ -66,18 +58,20 @@ pub fn draw_bread(pen: CanvasRenderingContext2D) {
   pen.restore()
 }
 
-// A shadow is measured in the canvas's own pixels, whatever the pen's scale.
-pub fn cast_shadow(pen: CanvasRenderingContext2D, pixels: Int) {
-  pen.shadow_color = "rgb(50 22 0 / 0.5)"
-  pen.shadow_blur = pixels
-  pen.shadow_offset_y = pixels / 3
+// The shadows are sharp, since blurred ones are too slow to paint during a drag. They're measured
+// in the canvas's own pixels, whatever the pen's scale.
+pub fn cast_shadow(pen: CanvasRenderingContext2D, steps: F64) {
+  pixels = steps * F64(pen.canvas.width) / length
+  pen.shadow_color = "rgb(70 30 0 / 0.3)"
+  pen.shadow_offset_x = pixels * 0.7
+  pen.shadow_offset_y = pixels
 }
 
 // Slants the pen to suit the strip, which then runs straight down from the origin, and traces it.
 pub fn trace_strip(pen: CanvasRenderingContext2D, strip: Strip) {
   pen.transform(1, 0, F64(strip.lean()) / F64(strip.height()), 1, strip.top_x, strip.top_y)
-  pen.begin_path()
-  pen.round_rect(-strip.reach(), 0, 2 * strip.reach(), strip.height(), 5)
+  reach = F64(strip.reach())
+  trace_box(pen, (-reach, 0.0), (reach, F64(strip.height())), 5.0)
 }
 
 pub fn draw_strip(pen: CanvasRenderingContext2D, strip: Strip) {
@@ -88,7 +82,7 @@ pub fn draw_strip(pen: CanvasRenderingContext2D, strip: Strip) {
 
   // A thicker filling casts a longer shadow.
   pen.save()
-  cast_shadow(pen, strip.filling.thickness / 100)
+  cast_shadow(pen, F64(strip.filling.thickness) / 600.0)
   pen.fill()
   pen.restore()
 

@@ -1,0 +1,76 @@
+import test_tabs { BrowserTab, open_tab, role }
+import ./player { chapati, point_to }
+
+with test_tabs
+
+fn with_egg() -> BrowserTab {
+  tab = open_tab("/")
+  tab.click("Lay egg")
+  tab
+}
+
+test "each tool does what it says, by its button or its key" {
+  (label, key, lies) = each(
+    ("Slide left", "left", "44 wide, crossing A at 107, B at 107, C at 107"),
+    ("Slide right", "right", "44 wide, crossing A at 113, B at 113, C at 113"),
+    ("Narrower", "down", "40 wide, crossing A at 110, B at 110, C at 110"),
+    ("Wider", "up", "48 wide, crossing A at 110, B at 110, C at 110"),
+    ("Turn left", ",", "44 wide, crossing A at 107, B at 110, C at 112"),
+    ("Turn right", ".", "44 wide, crossing A at 112, B at 110, C at 107"),
+    ("Trim the top", "[", "44 wide, crossing B at 110, C at 110"),
+    ("Trim the bottom", "]", "44 wide, crossing A at 110, B at 110"),
+  )
+  tab = with_egg()
+  tab.click(label)
+  expect chapati(tab) == "A chapati with egg, {lies}"
+  tab.click("Undo")
+  tab.press(key)
+  expect chapati(tab) == "A chapati with egg, {lies}"
+}
+
+test "a tool is dimmed until it would do something" {
+  tab = open_tab("/")
+  expect tab.is_disabled("Wider") and tab.is_disabled("Undo") and tab.is_disabled("Start over")
+  tab.press("t")
+  expect tab.is_enabled("Wider") and tab.is_enabled("Undo") and tab.is_disabled("Full length")
+  tab.press("[")
+  expect tab.is_enabled("Full length")
+  tab.press("escape")
+  expect tab.is_disabled("Wider")
+}
+
+test "taking a strip off and starting over can be undone" {
+  tab = with_egg()
+  tab.press("c")
+  both = chapati(tab)
+  tab.press("n")
+  tab.press(each("delete", "backspace"))
+  expect chapati(tab) == "A chapati with cabbage, 30 wide, crossing A at 172, B at 172, C at 172"
+  tab.click("Start over")
+  expect chapati(tab) == "A bare chapati"
+  tab.click("Undo")
+  tab.press("ctrl+z")
+  expect chapati(tab) == both
+}
+
+test "Escape in the middle of a drag puts the strip back, and it stays there" {
+  tab = with_egg()
+  before = chapati(tab)
+  point_to(tab, 110, 70)
+  tab.pointer_down()
+  point_to(tab, 300, 70)
+  expect chapati(tab) != before
+  tab.press("escape")
+  point_to(tab, 400, 70)
+  tab.pointer_up()
+  expect chapati(tab) == before
+}
+
+test "keys leave the chapati alone while the help is open" {
+  tab = open_tab("/")
+  tab.click("How to play")
+  tab.press("t")
+  expect tab.is_visible(role(:dialog, "How to play"))
+  tab.click("Back to the stall")
+  expect chapati(tab) == "A bare chapati"
+}

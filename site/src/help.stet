@@ -1,0 +1,40 @@
+import widgets/dialog
+import widgets/shortcuts
+import ./commands { Command, shortcut_of }
+
+pub view Help(on.close) {
+  <dialog.Dialog class="help" aria-label="How to play" on.close={on.close()}>
+    <h2>"How to play"</h2>
+    <p>
+      "In Kampala, eggs rolled in a chapati are a "
+      <em>"rolex"</em>
+      ". At this stall, people order "
+      "theirs by the picture that they want inside."
+    </p>
+    <ol>
+      <li>
+        <strong>"Lay strips"</strong> " from the bowls. The bread is rolled from the left, so its "
+        "left end becomes the middle of the spiral."
+      </li>
+      <li>
+        <strong>"Shape them."</strong> " Drag a strip to slide it, an arrow to change its width, "
+        "or an end to turn and trim it."
+      </li>
+      <li>
+        <strong>"Work from left to right."</strong> " A thick filling pushes later turns outward, "
+        "so everything after it lands at a new angle."
+      </li>
+      <li>
+        <strong>"Roll it."</strong> " The knife cuts at A, B and C. Each slice is turned to its "
+        "best angle and compared with the order, and the weakest one decides your stars."
+      </li>
+    </ol>
+    <details>
+      <summary>"Keys"</summary>
+      <shortcuts.Sheet commands={Command.all.map(shortcut_of)}/>
+    </details>
+    <footer>
+      <button class="primary" autofocus on.click={on.close()}>"Back to the stall"</button>
+    </footer>
+  </dialog.Dialog>
+}

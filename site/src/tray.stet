@@ -1,0 +1,43 @@
+// The bowls and buttons below the board.
+import icons { Icon }
+import ./bowls { Bowl }
+import ./commands { Command }
+import ./strip { Filling }
+
+view Tool(command: Command, icon: icons.Drawing) {
+  // A disabled button would drop the focus just as it's pressed for the last time.
+  <button
+    class="icon"
+    aria-label={command.label}
+    data-tip={command.label}
+    aria-disabled={not commands.is_useful(command)}
+    on.click={if commands.is_useful(command) { commands.run(command) }}
+  >
+    <Icon name={icon}/>
+  </button>
+}
+
+pub view Tray() {
+  <div class="tray">
+    <div class="bowls">
+      for filling in Filling.all { <Bowl filling={filling}/> }
+    </div>
+    <div class="tools" role="group" aria-label="The picked strip">
+      <Tool command={:left} icon={icons.arrow_left}/>
+      <Tool command={:right} icon={icons.arrow_right}/>
+      <Tool command={:narrow} icon={icons.fold_horizontal}/>
+      <Tool command={:widen} icon={icons.unfold_horizontal}/>
+      <Tool command={:turn_left} icon={icons.rotate_ccw}/>
+      <Tool command={:turn_right} icon={icons.rotate_cw}/>
+      <Tool command={:trim_top} icon={icons.arrow_down_from_line}/>
+      <Tool command={:trim_bottom} icon={icons.arrow_up_from_line}/>
+      <Tool command={:untrim} icon={icons.move_vertical}/>
+      <Tool command={:remove} icon={icons.trash_2}/>
+    </div>
+    <div class="tools" role="group" aria-label="The chapati">
+      <Tool command={:undo} icon={icons.undo_2}/>
+      <Tool command={:redo} icon={icons.redo_2}/>
+      <Tool command={:clear} icon={icons.eraser}/>
+    </div>
+  </div>
+}
