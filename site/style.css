@@ -64,19 +64,25 @@ main {
 
 canvas { display: block; width: 100%; height: auto }
 
-/* The order's ticket. */
+/* The order's ticket, and the slate beside it. */
 
-.ticket {
+.ticket, .slate {
   display: grid;
   grid-template-rows: 1fr auto;
   padding: 10px 14px 4px;
   border-radius: 6px;
-  color: var(--ink);
-  background: var(--paper);
   box-shadow: 0 4px 12px #0006;
 }
 
-.ticket h2 { margin: 0; font-size: 1.1rem; font-weight: 800 }
+.ticket { color: var(--ink); background: var(--paper) }
+.slate { background: #232826; box-shadow: inset 0 0 0 4px #7d4a24, 0 4px 12px #0006 }
+
+:is(.ticket, .slate) header { display: flex; align-items: start; gap: 10px }
+:is(.ticket, .slate) header div { flex: 1 }
+:is(.ticket, .slate) h2 { margin: 0; font-size: 1.05rem; font-weight: 800 }
+:is(.ticket, .slate) p { margin: 0; font-size: 0.85rem; line-height: 1.3 }
+
+.by-feel { display: grid; place-items: center; aspect-ratio: 3.05; text-align: center; opacity: 0.7 }
 
 .slices { display: grid; grid-template-columns: repeat(3, minmax(0, 1fr)); gap: 4px }
 .slices figure { position: relative; margin: 0 }

@@ -4,6 +4,7 @@ import widgets/tooltips
 import ./board { Board }
 import ./commands
 import ./help { Help }
+import ./slate { Slate }
 import ./ticket { Ticket }
 import ./tray { Tray }
 
@@ -24,6 +25,7 @@ view Page() {
     </header>
     <main>
       <Ticket/>
+      <Slate/>
       <Board/>
       <Tray/>
     </main>

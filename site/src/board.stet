@@ -45,6 +45,11 @@ fn paint(pen: CanvasRenderingContext2D) {
   board_art.frame(pen)
   board_art.draw_chapati(pen, stall.layout)
   board_art.draw_knife_lines(pen, @handle_size + 7)
+  for knife in Knife.all {
+    steps = stall.made_slices[Int(knife)].steps_at_top(stall.order.upright)
+    board_art.draw_top_marks(pen, knife, steps, @handle_size)
+  }
+
   if stall.bench.picked_strip() is some(strip) { board_art.draw_handles(pen, strip, @handle_size) }
 }
 

@@ -1,6 +1,6 @@
 // What the knife shows: the spiral of bread, with a piece of each strip that it crossed.
 import ./layout { Crossing, Knife, Layout, crossings }
-import ./spiral { Rib, wind }
+import ./spiral { Rib, degree, full_turn, wind }
 import ./strip { Filling, Strip, bread_length }
 
 // The bread slopes down from a filling for this many steps on each side.
@@ -99,3 +99,15 @@ spec fn is_whole(piece: Piece, strip: Strip, knife: Knife) -> Bool {
 
 // The three slices, in the order of the knives.
 pub fn cut_all(layout: Layout) -> List<Slice> { Knife.all.map(knife => cut(layout, knife)) }
+
+// The steps of bread that end up at the very top of the slice, when it's shown turned by `upright`
+// degrees. There's one in each turn.
+pub fn Slice.steps_at_top(self, upright: Int) -> List<Int> {
+  turns = @ribs.map(rib => (rib.angle + upright * degree).floor_div(full_turn))
+  var steps = List<Int>()
+  for x in 1..turns.size {
+    if turns[x] != turns[x - 1] { steps.push(x) }
+  }
+
+  steps
+}

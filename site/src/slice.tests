@@ -61,3 +61,13 @@ test "no filling pokes through the bread or into another" (scatters: List<Scatte
     }
   }
 }
+
+test "a strip that's laid on a step at the top comes out at twelve o'clock" {
+  upright = each(0, 60, 300)
+  steps = cut([], :b).steps_at_top(upright)
+  slice = cut([fresh(:egg, steps[3]).with_width(12)], :b)
+  expect steps.size == 5 + (if upright == 300 { 1 } else { 0 })
+
+  // The strip lifts the bread a little before its own middle, so it lands just short.
+  expect 335 < (slice.pieces[0].bands[6].angle / 1000 + upright) % 360 < 360
+}

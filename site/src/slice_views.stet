@@ -2,6 +2,7 @@
 import browser
 import ./art/slice_art
 import ./canvas { Canvas }
+import ./layout { Knife }
 import ./slice { Slice }
 
 // Says what's in a slice, from the core outward, for someone who can't see it.
@@ -20,7 +21,6 @@ pub fn describe(slice: Slice, upright: Int) -> Text {
 // `radius` is how many steps fit between the picture's middle and its edge.
 pub view SlicePicture(slice: Slice, radius: F64, upright: Int, label: Str) {
   <Canvas
-    class="slice"
     width="360"
     height="360"
     aria-label="{label}: {describe(slice, upright)}"
@@ -30,4 +30,26 @@ pub view SlicePicture(slice: Slice, radius: F64, upright: Int, label: Str) {
       slice_art.draw_slice(value, slice)
     }
   />
+}
+
+pub view SliceSketch(slice: Slice, radius: F64, upright: Int, picked: Int?, label: Str) {
+  <Canvas
+    width="360"
+    height="360"
+    aria-label="{label}: {describe(slice, upright)}"
+    subject={(copy slice, radius, upright, picked)}
+    on.paint={
+      slice_art.frame(value, radius, upright)
+      slice_art.draw_sketch(value, slice, picked)
+    }
+  />
+}
+
+// A row of three, each with its knife's letter.
+pub view Slices(slice: view(Knife)) {
+  <div class="slices">
+    for knife in Knife.all {
+      <figure>slice(knife)<figcaption>{knife.label}</figcaption></figure>
+    }
+  </div>
 }

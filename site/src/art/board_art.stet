@@ -95,3 +95,16 @@ fn draw_handle(pen: CanvasRenderingContext2D, handle: Handle) {
   pen.line_to(-1.8 * outward, 3)
   pen.fill()
 }
+
+// Marks the places on a knife's line that will be at the top of its slice.
+pub fn draw_top_marks(pen: CanvasRenderingContext2D, knife: Knife, steps: [Int], size: Int) {
+  half = F64(size) * 0.6
+  pen.fill_style = "rgb(74 36 16 / 0.75)"
+  for x in steps {
+    pen.begin_path()
+    pen.move_to(x, F64(knife.y) - 1.7 * half)
+    pen.line_to(F64(x) + half, knife.y)
+    pen.line_to(F64(x) - half, knife.y)
+    pen.fill()
+  }
+}

@@ -48,6 +48,7 @@ pub fn draw_bread(pen: CanvasRenderingContext2D) {
   pen.save()
   pen.clip()
   draw_scorch_marks(pen)
+  trace_bread(pen)
   pen.global_alpha = 0.35
   pen.stroke_style = crust
   for line_width in [2.0, 7.0] {

@@ -146,3 +146,23 @@ pub fn frame(pen: CanvasRenderingContext2D, radius: F64, upright: Int) {
   pen.scale(scale, scale)
   pen.rotate(F64(upright).to_radians())
 }
+
+// Draws a slice in chalk. The piece of the `picked` strip has a bright outline.
+pub fn draw_sketch(pen: CanvasRenderingContext2D, slice: Slice, picked: Int?) {
+  pen.line_join = :round
+  pen.line_cap = :round
+  pen.stroke_style = "rgb(255 247 230 / 0.6)"
+  pen.line_width = 1.3
+  pen.begin_path()
+  for rib in slice.ribs { line_to(pen, rib.angle, rib.radius + bread_thickness / 2) }
+  pen.stroke()
+
+  for piece in slice.pieces {
+    trace_piece(pen, piece)
+    pen.fill_style = shades_of(piece.filling).body
+    pen.fill()
+    pen.stroke_style = if picked == piece.strip { "white" } else { shades_of(piece.filling).light }
+    pen.line_width = if picked == piece.strip { 1.8 } else { 0.6 }
+    pen.stroke()
+  }
+}
