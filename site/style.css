@@ -152,6 +152,57 @@ canvas { display: block; width: 100%; height: auto }
 .sign button { border-color: #ffffff33; background: #0b1f1d99 }
 .sign button:hover { background: #ffffff1f }
 
+.tray { min-height: 60px }
+.tray > button { height: 46px; padding-inline: 18px; font-size: 1rem; font-weight: 800 }
+
+/* The verdict. */
+
+.verdict { display: flex; flex: 1 1 18rem; align-items: center; gap: 14px }
+.verdict p { display: grid; margin: 0; line-height: 1.25 }
+.verdict strong { font-size: 1.25rem }
+.verdict .stars { font-size: 2.4rem }
+
+.stars { display: inline-flex; color: #ffffff30; line-height: 1 }
+.stars .earned { color: var(--yolk) }
+
+.verdict .earned { animation: pop 0.4s backwards }
+.verdict .earned:nth-child(2) { animation-delay: 0.15s }
+.verdict .earned:nth-child(3) { animation-delay: 0.3s }
+
+@keyframes pop {
+  from { scale: 0 }
+  70% { scale: 1.35 }
+}
+
+@media (prefers-reduced-motion) {
+  .verdict .earned { animation: none }
+}
+
+.scores {
+  position: absolute;
+  inset: auto 0 -2px;
+  display: grid;
+  grid-template-columns: repeat(3, 1fr);
+  justify-items: center;
+  margin: 0;
+  padding: 0;
+  list-style: none;
+}
+
+.scores li { margin: 0 }
+
+.scores span {
+  display: block;
+  padding: 0.15em 0.8em;
+  border: 2px solid var(--chalk);
+  border-radius: 1em;
+  background: #a82a1e;
+  font-size: clamp(0.7rem, 1.5vw, 1.1rem);
+  font-weight: 800;
+}
+
+.scores .is-good { background: #2f7420 }
+
 /* Dialogs. */
 
 dialog { border-color: #ffffff26; color: var(--chalk); background: #183a36 }

@@ -4,7 +4,9 @@ import widgets/tooltips
 import ./board { Board }
 import ./commands
 import ./help { Help }
+import ./result { Result }
 import ./slate { Slate }
+import ./stall
 import ./ticket { Ticket }
 import ./tray { Tray }
 
@@ -27,7 +29,7 @@ view Page() {
       <Ticket/>
       <Slate/>
       <Board/>
-      <Tray/>
+      if stall.phase == :laying { <Tray/> } else { <Result/> }
     </main>
     if @shows_help { <Help on.close={@shows_help = false}/> }
     <tooltips.Tooltips/>

@@ -1,9 +1,13 @@
 // The board with the chapati on it, and the pointer's dealings with it.
 import browser
 import ./art/board_art { board_length, board_width, point_at }
+import ./art/plate_art { Plate }
+import ./art/roll_art
 import ./canvas { Canvas }
 import ./handles { Point, strip_at }
 import ./layout { Knife, Layout }
+import ./result { Scores }
+import ./serving { stage_at }
 import ./stall
 
 type Cursor = plain | body | end | side
@@ -43,6 +47,22 @@ fn describe(layout: Layout) -> Text {
 
 fn paint(pen: CanvasRenderingContext2D) {
   board_art.frame(pen)
+  if stall.phase == :laying { paint_flat(pen) } else { paint_serving(pen) }
+}
+
+fn paint_serving(pen: CanvasRenderingContext2D) {
+  stage = stage_at(stall.seconds)
+  plates = Knife.all.map(knife => Plate {
+    made: stall.made_slices[Int(knife)],
+    wanted: stall.wanted_slices[Int(knife)],
+    turn: stall.verdict?.of_slice(knife).turn else 0,
+  })
+
+  roll_art.draw_roll(pen, stall.layout, plates[Int(Knife.b)].made, stage)
+  plate_art.draw_plates(pen, plates, stall.order.upright, stage)
+}
+
+fn paint_flat(pen: CanvasRenderingContext2D) {
   board_art.draw_chapati(pen, stall.layout)
   board_art.draw_knife_lines(pen, @handle_size + 7)
   for knife in Knife.all {
@@ -54,6 +74,7 @@ fn paint(pen: CanvasRenderingContext2D) {
 }
 
 fn cursor_at(point: Point) -> Cursor {
+  if stall.phase != :laying { return :plain }
   match stall.bench.handle_under(point, @handle_size) {
     some(:top | :bottom) => :end
     some(:left | :right) => :side
@@ -66,6 +87,8 @@ pub view Board() {
 
   // The pointer that's dragging. A second finger is ignored until the first is lifted.
   var holder: Int? = none
+
+  live food = (stall.layout, stall.bench.picked_number(), stall.order)
 
   fn press(event: PointerEvent) {
     if event.button != 0 or stall.bench.is_dragging() { return }
@@ -95,13 +118,16 @@ pub view Board() {
       class="over-{@cursor.name}"
       width={board_length * @pixels_per_step}
       height={board_width * @pixels_per_step}
-      aria-label={describe(stall.layout)}
-      subject={(stall.layout, stall.bench.picked_number(), @handle_size, @pixels_per_step)}
+      aria-label={
+        if stall.phase == :laying { describe(stall.layout) } else { "The roll, in three slices" }
+      }
+      subject={(@food, stall.phase, stall.seconds, @handle_size, @pixels_per_step)}
       on.paint={paint(value)}
       on.pointerdown={press(event)}
       on.pointermove={move(event)}
       on.pointerup={let_go(event, false)}
       on.pointercancel={let_go(event, true)}
     />
+    if stall.phase == :served and stall.verdict is some(verdict) { <Scores verdict={verdict}/> }
   </div>
 }

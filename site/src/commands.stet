@@ -23,6 +23,7 @@ pub table Command | label: Str            | keys: Str {
   put_down        | "Let go of the strip" | "escape"
   undo            | "Undo"                | "mod+z"
   redo            | "Redo"                | "mod+shift+z"
+  roll            | "Roll it"             | "r"
   clear           | "Start over"          | ""
 }
 
@@ -43,6 +44,7 @@ table tweak_of(command: Command) -> Tweak? {
 
 // Whether the command would do anything now.
 pub fn is_useful(command: Command) -> Bool {
+  if stall.phase != :laying { return false }
   picked = stall.bench.picked_strip()
   if tweak_of(command) is some(tweak) {
     return picked is some(strip) and tweaked(strip, tweak) != strip
@@ -50,7 +52,7 @@ pub fn is_useful(command: Command) -> Bool {
 
   match command {
     :lay_egg | :lay_tomato | :lay_cabbage => not stall.bench.is_full()
-    :pick_next | :clear => not stall.layout.is_empty()
+    :pick_next | :clear | :roll => not stall.layout.is_empty()
     :undo => stall.bench.can_undo()
     :redo => stall.bench.can_redo()
     else => picked is not none
@@ -58,6 +60,7 @@ pub fn is_useful(command: Command) -> Bool {
 }
 
 pub fn run(command: Command) {
+  if command == :roll { return stall.roll() }
   stall.work(bench => match command {
     :lay_egg => bench.lay(:egg)
     :lay_tomato => bench.lay(:tomato)

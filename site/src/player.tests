@@ -37,3 +37,27 @@ pub fn food_on_board(tab: BrowserTab, x: Int, y: Int) -> Text {
   (left, top) = pixel_of(tab, x, y)
   food_of(tab.color_at(css(board), left, top))
 }
+
+pub fn press_times(tab: BrowserTab, key: Str, times: Int) {
+  for _ in 0..times { tab.press(key) }
+}
+
+// Lays the first order by the keys, to within a step or two, and leaves the last eye picked.
+pub fn lay_smile(tab: BrowserTab) {
+  tab.press("c")
+  press_times(tab, "shift+right", 2)
+  press_times(tab, "right", 3)
+  press_times(tab, "up", 11)
+  tab.press("t")
+  press_times(tab, "left", 3)
+  tab.press("t")
+  tab.press("left")
+}
+
+pub fn roll(tab: BrowserTab) {
+  tab.click("Roll it!")
+  tab.click("Skip")
+}
+
+// The match, and what the customer says.
+pub fn verdict(tab: BrowserTab) -> List<Text> { tab.texts(css(".verdict p > *")) }

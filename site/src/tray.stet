@@ -39,5 +39,13 @@ pub view Tray() {
       <Tool command={:redo} icon={icons.redo_2}/>
       <Tool command={:clear} icon={icons.eraser}/>
     </div>
+    <button
+      id="roll"
+      class="primary"
+      disabled={not commands.is_useful(:roll)}
+      on.click={commands.run(:roll)}
+    >
+      "Roll it!"
+    </button>
   </div>
 }

@@ -1,0 +1,83 @@
+import test_tabs { BrowserTab, css, open_tab, role, wait }
+import ./player { chapati, drag, food_on_board, lay_smile, point_to, roll, verdict }
+
+with test_tabs
+
+test "a roll plays out by itself, and the verdict waits for its end" {
+  tab = open_tab("/")
+  tab.set_frame_rate(5)
+  tab.click("Lay egg")
+  tab.click("Roll it!")
+  wait(4s)
+  expect tab.is_visible("Rolling and slicing…") and tab.count(css(".scores li")) == 0
+  wait(2s)
+  expect tab.texts(css(".scores li")) == ["A 0%", "B 0%", "C 0%"]
+  expect tab.is_visible(role(:img, "0 of 3 stars"))
+  expect verdict(tab) == ["0% match", "Eh! That's somebody else's. Slice A shouldn't have any egg."]
+}
+
+test "a smile that's laid by hand earns three stars, and is on the plates" {
+  tab = open_tab("/")
+  lay_smile(tab)
+  roll(tab)
+  expect tab.is_visible(role(:img, "3 of 3 stars"))
+  expect verdict(tab)[1] == "Webale nnyo! That's the one."
+  for x in [80, 320, 560] {
+    foods = [(-42, 70), (0, 70), (45, 66), (0, 156)].map(((dx, y)) => food_on_board(tab, x + dx, y))
+    expect foods == ["tomato", "bread", "tomato", "cabbage"]
+  }
+}
+
+test "an eye that's missing from one slice costs that slice a third" {
+  tab = open_tab("/")
+  lay_smile(tab)
+  tab.click("Trim the bottom")
+  roll(tab)
+  expect tab.texts(css(".scores li")) == ["A 99%", "B 99%", "C 66%"]
+  expect tab.is_visible(role(:img, "1 of 3 stars"))
+  expect verdict(tab) == [
+    "66% match",
+    "I can see it, if I squint. Slice C should have 2 pieces of tomato, and has 1.",
+  ]
+}
+
+test "a bare chapati isn't rolled" {
+  tab = open_tab("/")
+  tab.press("r")
+  expect tab.is_disabled("Roll it!")
+}
+
+test "a rolled chapati can't be changed, and unrolls as it was" {
+  tab = open_tab("/")
+  tab.click("Lay egg")
+  before = chapati(tab)
+  tab.click("Roll it!")
+  for key in ["t", "n", "right", "ctrl+z", "r"] { tab.press(key) }
+  tab.click("Skip")
+  drag(tab, (110, 70), (300, 70))
+  tab.click("Unroll")
+  expect chapati(tab) == before and tab.is_focused("Roll it!")
+}
+
+test "rolling in the middle of a drag ends the drag" {
+  tab = open_tab("/")
+  tab.click("Lay egg")
+  point_to(tab, 110, 70)
+  tab.pointer_down()
+  point_to(tab, 200, 70)
+  tab.press("r")
+  point_to(tab, 300, 70)
+  tab.pointer_up()
+  tab.click("Skip")
+  tab.click("Unroll")
+  point_to(tab, 400, 70)
+  expect chapati(tab) == "A chapati with egg, 44 wide, crossing A at 200, B at 200, C at 200"
+}
+
+test "someone who asks for less motion gets the verdict at once" {
+  tab = open_tab("/")
+  tab.set_reduced_motion(true)
+  tab.click("Lay egg")
+  tab.click("Roll it!")
+  expect tab.is_visible("Unroll")
+}
