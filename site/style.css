@@ -82,6 +82,9 @@ canvas { display: block; width: 100%; height: auto }
 :is(.ticket, .slate) h2 { margin: 0; font-size: 1.05rem; font-weight: 800 }
 :is(.ticket, .slate) p { margin: 0; font-size: 0.85rem; line-height: 1.3 }
 
+.ticket h2 small { color: inherit; font-size: 0.85rem; font-weight: 400 }
+.portrait { flex: none; width: 50px; height: 50px; border-radius: 50% }
+
 .by-feel { display: grid; place-items: center; aspect-ratio: 3.05; text-align: center; opacity: 0.7 }
 
 .slices { display: grid; grid-template-columns: repeat(3, minmax(0, 1fr)); gap: 4px }
@@ -101,6 +104,22 @@ canvas { display: block; width: 100%; height: auto }
 }
 
 .board canvas { touch-action: none; user-select: none }
+
+.invitation {
+  position: absolute;
+  inset: 23% 10% 51%;
+  display: grid;
+  place-content: center;
+  margin: 0;
+  color: var(--ink);
+  font-size: clamp(0.6rem, 1.4vw, 1.05rem);
+  line-height: 1.3;
+  text-align: center;
+  pointer-events: none;
+}
+
+.invitation strong { font-size: 1.4em }
+
 .over-body { cursor: grab }
 .over-body:active { cursor: grabbing }
 .over-end { cursor: move }
@@ -149,13 +168,18 @@ canvas { display: block; width: 100%; height: auto }
 .tools button:hover { background: #ffffff1f }
 .tools button[aria-disabled=true] { background: none; opacity: 0.3 }
 
+.total { margin: 0 6px; color: var(--yolk); font-weight: 800; white-space: nowrap }
 .sign button { border-color: #ffffff33; background: #0b1f1d99 }
 .sign button:hover { background: #ffffff1f }
 
 .tray { min-height: 60px }
 .tray > button { height: 46px; padding-inline: 18px; font-size: 1rem; font-weight: 800 }
 
-/* The verdict. */
+/* The verdict. Skip is away from "Roll it!", so that a double click doesn't skip the show. */
+
+.serving { justify-content: start }
+.serving p { margin: 0 }
+.tray > button:not(.primary) { border-color: #ffffff33; background: #0b1f1d99 }
 
 .verdict { display: flex; flex: 1 1 18rem; align-items: center; gap: 14px }
 .verdict p { display: grid; margin: 0; line-height: 1.25 }
@@ -209,3 +233,26 @@ dialog { border-color: #ffffff26; color: var(--chalk); background: #183a36 }
 dialog.help { width: min(38rem, 100% - 24px) }
 .help ol { display: grid; gap: 8px }
 .help strong { color: var(--yolk) }
+
+dialog.menu { width: min(62rem, 100% - 24px); max-width: none }
+.menu header { display: flex; align-items: center; justify-content: space-between }
+.menu h2 { margin: 0 }
+dialog button:not(.primary, .plain) { border-color: #ffffff33; background: #0b1f1d99 }
+
+.tiles { display: grid; grid-template-columns: repeat(auto-fill, minmax(min(8.5rem, 30%), 1fr)); gap: 8px }
+
+.tile {
+  display: grid;
+  align-content: start;
+  justify-items: center;
+  gap: 2px;
+  padding: 6px 6px 10px;
+  border-radius: var(--radius);
+  background: #0b1f1d99;
+  font-size: 0.9rem;
+  text-align: center;
+}
+
+.tile:hover { background: #ffffff1f }
+.tile[aria-current=true] { box-shadow: inset 0 0 0 2px var(--yolk) }
+.record { display: flex; align-items: center; gap: 6px; font-size: 1.1rem }

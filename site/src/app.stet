@@ -4,7 +4,9 @@ import widgets/tooltips
 import ./board { Board }
 import ./commands
 import ./help { Help }
-import ./result { Result }
+import ./menu { Dish }
+import ./menu_board { MenuBoard }
+import ./result { Result, Serving }
 import ./slate { Slate }
 import ./stall
 import ./ticket { Ticket }
@@ -12,10 +14,13 @@ import ./tray { Tray }
 
 view Page() {
   var shows_help = false
+  var shows_menu = false
 
   <div class="stall dark" on.keydown={commands.press(event)}>
     <header class="sign">
       <h1>"Picture in a Rolled Chapati"</h1>
+      <p class="total">"★ {stall.notebook.total_stars()} / {3 * Dish.all.size}"</p>
+      <button on.click={@shows_menu = true}><Icon name={icons.book_open}/>"Menu"</button>
       <button
         class="icon"
         aria-label="How to play"
@@ -29,8 +34,13 @@ view Page() {
       <Ticket/>
       <Slate/>
       <Board/>
-      if stall.phase == :laying { <Tray/> } else { <Result/> }
+      match stall.phase {
+        :laying => <Tray/>
+        :serving => <Serving/>
+        :served => if stall.verdict is some(verdict) { <Result verdict={verdict}/> }
+      }
     </main>
+    if @shows_menu { <MenuBoard on.close={@shows_menu = false}/> }
     if @shows_help { <Help on.close={@shows_help = false}/> }
     <tooltips.Tooltips/>
   </div>

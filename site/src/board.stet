@@ -128,6 +128,12 @@ pub view Board() {
       on.pointerup={let_go(event, false)}
       on.pointercancel={let_go(event, true)}
     />
+    if stall.layout.is_empty() {
+      <p class="invitation">
+        <strong>"Drag a filling here from a bowl"</strong>
+        <span>"The bread is rolled from left to right, and then cut along A, B and C."</span>
+      </p>
+    }
     if stall.phase == :served and stall.verdict is some(verdict) { <Scores verdict={verdict}/> }
   </div>
 }

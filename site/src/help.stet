@@ -22,7 +22,7 @@ pub view Help(on.close) {
       </li>
       <li>
         <strong>"Work from left to right."</strong> " A thick filling pushes later turns outward, "
-        "so everything after it lands at a new angle."
+        "so everything after it lands at a new angle. Bread at a ▲ ends up at the top."
       </li>
       <li>
         <strong>"Roll it."</strong> " The knife cuts at A, B and C. Each slice is turned to its "

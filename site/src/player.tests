@@ -61,3 +61,8 @@ pub fn roll(tab: BrowserTab) {
 
 // The match, and what the customer says.
 pub fn verdict(tab: BrowserTab) -> List<Text> { tab.texts(css(".verdict p > *")) }
+
+pub fn choose(tab: BrowserTab, title: Str) {
+  tab.click("Menu")
+  tab.click(css(".tile strong", text: title))
+}

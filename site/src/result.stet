@@ -1,5 +1,6 @@
 // What takes the tray's place once the chapati has been rolled.
 import ./layout { Knife }
+import ./menu { Dish }
 import ./order { Stars, Verdict, percent_for_three_stars }
 import ./remarks { advice, exclamation }
 import ./stall
@@ -29,20 +30,46 @@ fn remark(verdict: Verdict) -> Text {
   "{exclamation(verdict.stars())} {advice(weakest.label, made, wanted)}"
 }
 
-pub view Result() {
-  <div class="tray result">
-    <div class="verdict" role="status">
-      if stall.phase == :serving {
-        <p>"Rolling and slicing…"</p>
-      } else if stall.verdict is some(verdict) {
-        <StarRow stars={verdict.stars()}/>
-        <p><strong>"{verdict.percent()}% match"</strong><span>{remark(verdict)}</span></p>
-      }
+pub view Serving() {
+  <div class="tray serving">
+    <button autofocus on.click={stall.finish_serving()}>"Skip"</button>
+    <p>"Rolling and slicing…"</p>
+  </div>
+}
+
+pub view Result(verdict: Verdict) {
+  live next = stall.notebook.next_after(stall.dish)
+  live is_delighted = verdict.stars() == 3
+  live has_cleared_menu = stall.notebook.total_stars() == 3 * Dish.all.size
+
+  <div class="tray">
+    <div class="verdict" id="verdict">
+      <StarRow stars={verdict.stars()}/>
+      <p>
+        <strong>"{verdict.percent()}% match"</strong>
+        <span>{remark(verdict)}</span>
+        if @has_cleared_menu {
+          <span>"You've mastered the whole menu. All Kampala is queuing!"</span>
+        }
+      </p>
     </div>
-    if stall.phase == :serving {
-      <button autofocus on.click={stall.finish_serving()}>"Skip"</button>
-    } else {
-      <button class="primary" autofocus on.click={unroll()}>"Unroll"</button>
+    <button
+      class.primary={not @is_delighted}
+      autofocus={not @is_delighted or @next is none}
+      aria-describedby="verdict"
+      on.click={unroll()}
+    >
+      "Unroll"
+    </button>
+    if verdict.stars() > 0 and @next is some(dish) {
+      <button
+        class.primary={@is_delighted}
+        autofocus={@is_delighted}
+        aria-describedby="verdict"
+        on.click={stall.take_order(dish)}
+      >
+        "Next customer"
+      </button>
     }
   </div>
 }

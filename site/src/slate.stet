@@ -1,5 +1,6 @@
 // The slate, where the cook sketches how the chapati would slice as it lies now.
 import ./art/slice_art { radius_of }
+import ./customers { tip_for }
 import ./slice_views { SliceSketch, Slices }
 import ./stall
 
@@ -13,7 +14,7 @@ pub view Slate() {
     <header>
       <div>
         <h2>"Your sketch"</h2>
-        <p>"On the bread, ▲ marks what ends up at the top."</p>
+        <p>{tip_for(stall.dish)}</p>
       </div>
       <label><input type="checkbox" role="switch" checked={edit @shows_sketch}/>"Show"</label>
     </header>

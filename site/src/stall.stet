@@ -1,6 +1,9 @@
 // The game's state, and every way that the player can change it.
+import storage
 import ./bench { Bench }
+import ./layout { Layout }
 import ./menu { Dish }
+import ./notebook { Notebook }
 import ./order { Verdict }
 import ./serving { total_seconds }
 import ./slice { cut_all }
@@ -8,8 +11,11 @@ import ./slice { cut_all }
 // The chapati is flat, or is being rolled and cut, or is on the plates.
 pub type Phase = laying | serving | served
 
-pub var dish = Dish.smile
-pub var bench = Bench([])
+live saved = storage.slot("notebook", Notebook {})
+pub live notebook = @saved.value
+
+pub var dish = @notebook.dish()
+pub var bench = bench_for(@dish)
 pub var phase = Phase.laying
 
 // How far the serving has got.
@@ -25,7 +31,22 @@ pub live verdict: Verdict? = if @is_rolled { @order.judge(@layout) } else { none
 
 // Every change to the chapati goes through here, so a rolled one can't be changed.
 pub fn work(change: fn(edit Bench)) {
-  if @phase == :laying { change(edit @bench) }
+  if @phase != :laying { return }
+  change(edit @bench)
+  if not @bench.is_dragging() { save_draft(@dish.name, @bench.layout) }
+}
+
+fn save_draft(name: Str, draft: Layout) {
+  if (@notebook.drafts.get(name) else []) == draft { return }
+  @saved.change(it => it.drafts[name] = copy draft)
+}
+
+fn bench_for(chosen: Dish) -> Bench { Bench(@notebook.drafts.get(chosen.name) else []) }
+
+pub fn take_order(chosen: Dish) {
+  if chosen != @dish { (@dish, @bench) = (chosen, bench_for(chosen)) }
+  @phase = :laying
+  @saved.change(it => it.open_at = chosen.name)
 }
 
 pub fn roll() {
@@ -53,6 +74,8 @@ task serve {
 pub fn finish_serving() {
   if @phase != :serving { return }
   (@phase, @seconds) = (:served, total_seconds)
+  (served, percent) = (@dish, @verdict?.percent() else return)
+  @saved.change(it => it.record(served, percent))
 }
 
 pub fn unroll() { @phase = :laying }

@@ -2,6 +2,7 @@
 //
 // Distances are whole steps. x runs along the bread, from the end where rolling starts, and y runs
 // across it, from the top of the board.
+import json { Json }
 
 pub const bread_length = 640
 pub const bread_width = 220
@@ -43,6 +44,8 @@ pub data Strip {
     and (bottom_x - top_x).abs() <= bottom_y - top_y
     and min(top_x, bottom_x) - reach_of(width, bottom_x - top_x, bottom_y - top_y) >= first_x
     and max(top_x, bottom_x) + reach_of(width, bottom_x - top_x, bottom_y - top_y) <= last_x
+
+pub Strip is Json
 
 // How far a strip reaches along the bread on each side of its middle. That grows as it's turned,
 // since the knife then crosses it on a slant.

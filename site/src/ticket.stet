@@ -1,11 +1,22 @@
-// The paper ticket, which shows what's been ordered.
+// The paper ticket, which shows who has ordered what.
 import ./art/slice_art { radius_of }
+import ./customers { customer_for }
+import ./portrait { Portrait }
 import ./slice_views { SlicePicture, Slices }
 import ./stall
 
 pub view Ticket() {
+  live customer = customer_for(stall.dish)
+  live stars = if stall.phase == :served { stall.verdict?.stars() } else { none }
+
   <section class="ticket" aria-label="The order">
-    <header><h2>{stall.dish.title}</h2></header>
+    <header>
+      <Portrait customer={@customer} stars={@stars}/>
+      <div>
+        <h2>{stall.dish.title} " " <small>"for {@customer.name}"</small></h2>
+        <p>"“{@customer.request}”"</p>
+      </div>
+    </header>
     <Slices>
       view slice(knife) {
         <SlicePicture

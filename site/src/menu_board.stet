@@ -1,0 +1,50 @@
+// The menu, from which the next order is chosen.
+import widgets/dialog
+import ./art/slice_art { radius_of }
+import ./menu { Dish }
+import ./result { StarRow }
+import ./slice { cut }
+import ./slice_views { SlicePicture }
+import ./stall
+
+view DishTile(dish: Dish, on.choose) {
+  // Two of the pictures only show what they are in their last slice.
+  live slice = cut(dish.order().recipe, if dish is :wink | :bloom { :c } else { :b })
+
+  <button
+    class="plain tile"
+    aria-label="{dish.title}, {stall.notebook.stars(dish)} of 3 stars"
+    aria-current={dish == stall.dish}
+    autofocus={dish == stall.dish}
+    on.click={on.choose()}
+  >
+    <SlicePicture
+      slice={@slice}
+      radius={radius_of([@slice])}
+      upright={dish.upright}
+      label={dish.title}
+    />
+    <strong>{dish.title}</strong>
+    <span class="record">
+      <StarRow stars={stall.notebook.stars(dish)}/>
+      if stall.notebook.best_for(dish) is some(percent) { <small>"{percent}%"</small> }
+    </span>
+  </button>
+}
+
+pub view MenuBoard(on.close) {
+  fn choose(dish: Dish) {
+    stall.take_order(dish)
+    on.close()
+  }
+
+  <dialog.Dialog class="menu" aria-label="Menu" on.close={on.close()}>
+    <header>
+      <h2>"Today's menu"</h2>
+      <button on.click={on.close()}>"Close"</button>
+    </header>
+    <div class="tiles">
+      for dish in Dish.all { <DishTile dish={dish} on.choose={choose(dish)}/> }
+    </div>
+  </dialog.Dialog>
+}

@@ -1,0 +1,81 @@
+import test_tabs { BrowserTab, css, open_tab }
+import ./player { chapati, choose, lay_smile, roll }
+
+with test_tabs
+
+fn heading(tab: BrowserTab) -> List<Text> { tab.texts(css(".ticket h2")) }
+
+test "stars are kept, and a worse roll doesn't lose them" {
+  tab = open_tab("/")
+  lay_smile(tab)
+  roll(tab)
+  tab.click("Unroll")
+  tab.click("Lay egg")
+  roll(tab)
+  expect tab.texts(css(".verdict strong")) == ["74% match"]
+
+  tab.reload()
+  expect tab.texts(css(".total")) == ["★ 3 / 36"]
+  tab.click("Menu")
+  expect tab.is_visible("Big smile, 3 of 3 stars") and tab.is_visible("Bananas, 0 of 3 stars")
+  expect tab.texts(css(".record small")) == ["99%"]
+}
+
+test "each order keeps its own chapati, even after a reload" {
+  tab = open_tab("/")
+  tab.click("Lay egg")
+  first = chapati(tab)
+  choose(tab, "Watermelon")
+  expect chapati(tab) == "A bare chapati" and tab.is_disabled("Undo")
+  tab.click("Lay tomato")
+  second = chapati(tab)
+
+  tab.reload()
+  expect heading(tab) == ["Watermelon for Auntie Rose"] and chapati(tab) == second
+  choose(tab, "Big smile")
+  expect chapati(tab) == first
+}
+
+test "the next customer comes after a good roll, and not after a bad one" {
+  tab = open_tab("/")
+  tab.click("Lay egg")
+  roll(tab)
+  expect not tab.is_visible("Next customer")
+  tab.click("Unroll")
+  tab.click("Start over")
+  lay_smile(tab)
+  roll(tab)
+  tab.click("Next customer")
+  expect heading(tab) == ["Bananas for Mama Kato"] and chapati(tab) == "A bare chapati"
+}
+
+test "changing the order in the middle of a roll doesn't score the new one" {
+  tab = open_tab("/")
+  tab.set_frame_rate(5)
+  lay_smile(tab)
+  tab.click("Roll it!")
+  choose(tab, "The wink")
+  test_tabs.wait(6s)
+  expect tab.is_visible("Roll it!") and tab.texts(css(".total")) == ["★ 0 / 36"]
+}
+
+test "two tabs both keep their work" {
+  (one, other) = (open_tab("/"), open_tab("/"))
+  choose(other, "Bananas")
+  lay_smile(one)
+  other.click("Lay egg")
+  roll(one)
+  other.click("Wider")
+  other.reload()
+  expect other.texts(css(".total")) == ["★ 3 / 36"]
+  expect chapati(other) == "A chapati with egg, 48 wide, crossing A at 110, B at 110, C at 110"
+}
+
+test "a saved strip that couldn't lie on the bread isn't loaded" {
+  (x, lies) = each((300, "A chapati with egg, 44 wide"), (610, "A bare chapati"))
+  strip = `{"filling":"egg","width":44,"top_x":X,"top_y":10,"bottom_x":X,"bottom_y":210}`
+  tab = open_tab("/")
+  tab.store(:local, "notebook", `{"drafts":{"smile":[` + strip.replace("X", "{x}") + "]}}")
+  tab.reload()
+  expect chapati(tab).starts_with(lies)
+}

@@ -1,0 +1,38 @@
+// What's kept between visits: the best match for each dish, and the chapati that was left for it.
+import json { Json }
+import ./layout { Layout }
+import ./likeness { Percent }
+import ./menu { Dish }
+import ./order { Stars, stars_for }
+
+// Dishes are kept by name, so that the menu can change without making a notebook unreadable.
+pub data Notebook {
+  open_at: Text = "",
+  best: Map<Text, Percent> = Map(),
+  drafts: Map<Text, Layout> = Map(),
+}
+
+pub Notebook is Json
+
+pub fn Notebook.dish(self) -> Dish { Dish.from_name(@open_at) else Dish.all[0] }
+
+pub fn Notebook.best_for(self, dish: Dish) -> Percent? { @best.get(dish.name) }
+
+pub fn Notebook.stars(self, dish: Dish) -> Stars { stars_for(@best_for(dish) else 0) }
+
+pub fn Notebook.total_stars(self) -> Int { Dish.all.sum(dish => Int(@stars(dish))) }
+
+pub fn Notebook.record(edit self, dish: Dish, percent: Percent) {
+  claim (@best_for(dish) else 0) >= percent
+
+  // A worse roll never takes away what was earned.
+  claim every other: Dish { (@best_for(other) else 0) >= (old @best_for(other) else 0) }
+
+  @best[dish.name] = max(percent, @best_for(dish) else 0)
+}
+
+// The next dish round the menu that has stars left to earn, apart from this one.
+pub fn Notebook.next_after(self, dish: Dish) -> Dish? {
+  others = Dish.all[Int(dish) + 1..] + Dish.all[..Int(dish)]
+  others.first_where(other => @stars(other) < 3)
+}
