@@ -5,10 +5,11 @@ import ./art/plate_art { Plate }
 import ./art/roll_art
 import ./canvas { Canvas }
 import ./handles { Point, strip_at }
-import ./layout { Knife, Layout }
+import ./layout { Knife }
 import ./result { Scores }
 import ./serving { stage_at }
 import ./stall
+import ./strip { Strip }
 
 type Cursor = plain | body | end | side
 
@@ -32,17 +33,19 @@ task follow_window {
   }
 }
 
-// Says how the strips lie, for someone who can't see them.
-fn describe(layout: Layout) -> Text {
-  if layout.is_empty() { return "A bare chapati" }
-  strips = layout.map(strip => {
-    knives = Knife.all.filter(knife => knife.crosses(strip))
-    places = knives.map(knife => "{knife.label} at {strip.middle_at(knife.y)}")
-    crossed = if places.is_empty() { "no knife" } else { places.join(", ") }
-    "{strip.filling.name}, {strip.width} wide, crossing {crossed}"
-  })
+fn describe_strip(strip: Strip) -> Text {
+  knives = Knife.all.filter(knife => knife.crosses(strip))
+  places = knives.map(knife => "{knife.label} at {strip.middle_at(knife.y)}")
+  crossed = if places.is_empty() { "no knife" } else { places.join(", ") }
+  "{strip.filling.name}, {strip.width} wide, crossing {crossed}"
+}
 
-  "A chapati with {strips.join("; ")}"
+// Says what's on the board, for someone who can't see it.
+fn description() -> Text {
+  if stall.phase != :laying { return "The roll, in three slices" }
+  strips = stall.layout.map(describe_strip).join("; ")
+  chapati = if strips.is_empty() { "A bare chapati" } else { "A chapati with {strips}" }
+  chapati + stall.hints.map(hint => ". Hint: {describe_strip(hint)}").join("")
 }
 
 fn paint(pen: CanvasRenderingContext2D) {
@@ -64,6 +67,7 @@ fn paint_serving(pen: CanvasRenderingContext2D) {
 
 fn paint_flat(pen: CanvasRenderingContext2D) {
   board_art.draw_chapati(pen, stall.layout)
+  for strip in stall.hints { board_art.draw_hint(pen, strip) }
   board_art.draw_knife_lines(pen, @handle_size + 7)
   for knife in Knife.all {
     steps = stall.made_slices[Int(knife)].steps_at_top(stall.order.upright)
@@ -88,7 +92,7 @@ pub view Board() {
   // The pointer that's dragging. A second finger is ignored until the first is lifted.
   var holder: Int? = none
 
-  live food = (stall.layout, stall.bench.picked_number(), stall.order)
+  live food = (stall.layout, stall.bench.picked_number(), stall.order, stall.hints)
 
   fn press(event: PointerEvent) {
     if event.button != 0 or stall.bench.is_dragging() { return }
@@ -118,9 +122,7 @@ pub view Board() {
       class="over-{@cursor.name}"
       width={board_length * @pixels_per_step}
       height={board_width * @pixels_per_step}
-      aria-label={
-        if stall.phase == :laying { describe(stall.layout) } else { "The roll, in three slices" }
-      }
+      aria-label={description()}
       subject={(@food, stall.phase, stall.seconds, @handle_size, @pixels_per_step)}
       on.paint={paint(value)}
       on.pointerdown={press(event)}
@@ -128,7 +130,7 @@ pub view Board() {
       on.pointerup={let_go(event, false)}
       on.pointercancel={let_go(event, true)}
     />
-    if stall.layout.is_empty() {
+    if stall.layout.is_empty() and stall.hints.is_empty() {
       <p class="invitation">
         <strong>"Drag a filling here from a bowl"</strong>
         <span>"The bread is rolled from left to right, and then cut along A, B and C."</span>

@@ -23,6 +23,7 @@ pub table Command | label: Str            | keys: Str {
   put_down        | "Let go of the strip" | "escape"
   undo            | "Undo"                | "mod+z"
   redo            | "Redo"                | "mod+shift+z"
+  hint            | "Hint"                | "h"
   roll            | "Roll it"             | "r"
   clear           | "Start over"          | ""
 }
@@ -53,6 +54,7 @@ pub fn is_useful(command: Command) -> Bool {
   match command {
     :lay_egg | :lay_tomato | :lay_cabbage => not stall.bench.is_full()
     :pick_next | :clear | :roll => not stall.layout.is_empty()
+    :hint => stall.has_more_hints
     :undo => stall.bench.can_undo()
     :redo => stall.bench.can_redo()
     else => picked is not none
@@ -61,6 +63,7 @@ pub fn is_useful(command: Command) -> Bool {
 
 pub fn run(command: Command) {
   if command == :roll { return stall.roll() }
+  if command == :hint { return stall.give_hint() }
   stall.work(bench => match command {
     :lay_egg => bench.lay(:egg)
     :lay_tomato => bench.lay(:tomato)

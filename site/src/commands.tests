@@ -1,5 +1,5 @@
 import test_tabs { BrowserTab, open_tab, role }
-import ./player { chapati, point_to }
+import ./player { chapati, drag, point_to, roll, verdict }
 
 with test_tabs
 
@@ -72,5 +72,28 @@ test "keys leave the chapati alone while the help is open" {
   tab.press("t")
   expect tab.is_visible(role(:dialog, "How to play"))
   tab.click("Back to the stall")
+  expect chapati(tab) == "A bare chapati"
+}
+
+test "each hint outlines one more strip, and following them all makes a perfect roll" {
+  tab = open_tab("/")
+  tab.click("Hint")
+  expect chapati(tab)
+    == "A bare chapati. Hint: cabbage, 76 wide, crossing A at 159, B at 159, C at 159"
+  tab.click("Hint")
+  tab.press("h")
+  expect tab.is_disabled(role(:button, "Hint"))
+
+  tab.click("Lay cabbage")
+  drag(tab, (110, 70), (159, 70))
+  drag(tab, (180, 110), (203, 110))
+  tab.click("Lay tomato")
+  drag(tab, (237, 70), (228, 70))
+  tab.click("Lay tomato")
+  drag(tab, (280, 70), (275, 70))
+  roll(tab)
+  expect verdict(tab)[0] == "100% match"
+
+  tab.click("Next customer")
   expect chapati(tab) == "A bare chapati"
 }

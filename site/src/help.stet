@@ -29,6 +29,7 @@ pub view Help(on.close) {
         "best angle and compared with the order, and the weakest one decides your stars."
       </li>
     </ol>
+    <p>"If you're stuck, the light bulb outlines one more strip of a layout that works."</p>
     <details>
       <summary>"Keys"</summary>
       <shortcuts.Sheet commands={Command.all.map(shortcut_of)}/>

@@ -18,11 +18,16 @@ pub var dish = @notebook.dish()
 pub var bench = bench_for(@dish)
 pub var phase = Phase.laying
 
+// How many strips of the order's recipe are outlined on the bread.
+var hints_given = 0
+
 // How far the serving has got.
 pub var seconds = 0.0
 
 pub live order = @dish.order()
 pub live wanted_slices = cut_all(@order.recipe)
+pub live hints = @order.recipe.first_items(@hints_given).list()
+pub live has_more_hints = @hints_given < @order.recipe.size
 pub live layout = @bench.layout
 pub live made_slices = cut_all(@layout)
 
@@ -44,9 +49,16 @@ fn save_draft(name: Str, draft: Layout) {
 fn bench_for(chosen: Dish) -> Bench { Bench(@notebook.drafts.get(chosen.name) else []) }
 
 pub fn take_order(chosen: Dish) {
-  if chosen != @dish { (@dish, @bench) = (chosen, bench_for(chosen)) }
+  if chosen != @dish {
+    (@dish, @bench, @hints_given) = (chosen, bench_for(chosen), 0)
+  }
+
   @phase = :laying
   @saved.change(it => it.open_at = chosen.name)
+}
+
+pub fn give_hint() {
+  if @has_more_hints { @hints_given += 1 }
 }
 
 pub fn roll() {

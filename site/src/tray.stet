@@ -38,6 +38,7 @@ pub view Tray() {
       <Tool command={:undo} icon={icons.undo_2}/>
       <Tool command={:redo} icon={icons.redo_2}/>
       <Tool command={:clear} icon={icons.eraser}/>
+      <Tool command={:hint} icon={icons.lightbulb}/>
     </div>
     <button
       id="roll"

@@ -4,6 +4,7 @@ import ../handles { Handle, Point }
 import ../layout { Knife, Layout }
 import ../strip { Strip, bread_length, bread_width }
 import ./bread_art { cast_shadow, draw_bread, draw_strip, trace_strip }
+import ./colors { shades_of }
 import ./shapes { fill_oval }
 
 // The board is the bread with a margin round it, in steps.
@@ -107,4 +108,19 @@ pub fn draw_top_marks(pen: CanvasRenderingContext2D, knife: Knife, steps: [Int],
     pen.line_to(F64(x) - half, knife.y)
     pen.fill()
   }
+}
+
+// Outlines where a strip of the order's own recipe lies.
+pub fn draw_hint(pen: CanvasRenderingContext2D, strip: Strip) {
+  shades = shades_of(strip.filling)
+  pen.save()
+  trace_strip(pen, strip)
+  pen.stroke_style = shades.edge
+  pen.line_width = 1.5
+  pen.set_line_dash([4, 3])
+  pen.stroke()
+  pen.global_alpha = 0.25
+  pen.fill_style = shades.body
+  pen.fill()
+  pen.restore()
 }
