@@ -85,6 +85,11 @@ canvas { display: block; width: 100%; height: auto }
 .ticket h2 small { color: inherit; font-size: 0.85rem; font-weight: 400 }
 .portrait { flex: none; width: 50px; height: 50px; border-radius: 50% }
 
+.ticket.own { grid-template-rows: none; align-content: center; gap: 10px; padding: 14px 22px }
+.ticket.own p { font-size: 0.95rem; line-height: 1.4 }
+.own .share { display: flex; align-items: center; gap: 8px; min-height: 36px; font-style: italic }
+.own input { flex: 1; min-width: 0; border-color: #c99650; color: var(--ink); background: white }
+
 .by-feel { display: grid; place-items: center; aspect-ratio: 3.05; text-align: center; opacity: 0.7 }
 
 .slices { display: grid; grid-template-columns: repeat(3, minmax(0, 1fr)); gap: 4px }
@@ -240,6 +245,9 @@ dialog.menu { width: min(62rem, 100% - 24px); max-width: none }
 dialog button:not(.primary, .plain) { border-color: #ffffff33; background: #0b1f1d99 }
 
 .tiles { display: grid; grid-template-columns: repeat(auto-fill, minmax(min(8.5rem, 30%), 1fr)); gap: 8px }
+
+.specials { display: grid; grid-template-columns: 1fr 1fr; gap: 8px }
+.specials .tile { padding: 12px }
 
 .tile {
   display: grid;

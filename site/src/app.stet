@@ -1,12 +1,14 @@
 // A game in which fillings are laid on a flatbread, so that its slices show a picture.
 import icons { Icon }
+import widgets/toasts
 import widgets/tooltips
 import ./board { Board }
 import ./commands
 import ./help { Help }
 import ./menu { Dish }
 import ./menu_board { MenuBoard }
-import ./result { Result, Serving }
+import ./own_ticket { OwnTicket }
+import ./result { OwnResult, Result, Serving }
 import ./slate { Slate }
 import ./stall
 import ./ticket { Ticket }
@@ -31,17 +33,22 @@ view Page() {
       </button>
     </header>
     <main>
-      <Ticket/>
+      if stall.job == :own { <OwnTicket/> } else { <Ticket/> }
       <Slate/>
       <Board/>
       match stall.phase {
         :laying => <Tray/>
         :serving => <Serving/>
-        :served => if stall.verdict is some(verdict) { <Result verdict={verdict}/> }
+        :served => if stall.verdict is some(verdict) {
+          <Result verdict={verdict}/>
+        } else {
+          <OwnResult/>
+        }
       }
     </main>
     if @shows_menu { <MenuBoard on.close={@shows_menu = false}/> }
     if @shows_help { <Help on.close={@shows_help = false}/> }
+    <toasts.ToastList/>
     <tooltips.Tooltips/>
   </div>
 }

@@ -62,7 +62,7 @@ fn paint_serving(pen: CanvasRenderingContext2D) {
   })
 
   roll_art.draw_roll(pen, stall.layout, plates[Int(Knife.b)].made, stage)
-  plate_art.draw_plates(pen, plates, stall.order.upright, stage)
+  plate_art.draw_plates(pen, plates, stall.upright, stage)
 }
 
 fn paint_flat(pen: CanvasRenderingContext2D) {
@@ -70,7 +70,7 @@ fn paint_flat(pen: CanvasRenderingContext2D) {
   for strip in stall.hints { board_art.draw_hint(pen, strip) }
   board_art.draw_knife_lines(pen, @handle_size + 7)
   for knife in Knife.all {
-    steps = stall.made_slices[Int(knife)].steps_at_top(stall.order.upright)
+    steps = stall.made_slices[Int(knife)].steps_at_top(stall.upright)
     board_art.draw_top_marks(pen, knife, steps, @handle_size)
   }
 

@@ -38,3 +38,6 @@ pub table tip_for(dish: Dish) -> Str {
   :bloom     => "A petal in one slice delays the rest. Slant them to make up for it."
   :watch     => "The hand pushes the hour marks about. Slant them to hold them still."
 }
+
+pub const passer_by =
+  customer("a passer-by", :cap, "#2b62b0", "I ate this once. Can you make it again?")

@@ -1,6 +1,7 @@
 // The menu, from which the next order is chosen.
 import widgets/dialog
 import ./art/slice_art { radius_of }
+import ./job { Job }
 import ./menu { Dish }
 import ./result { StarRow }
 import ./slice { cut }
@@ -14,8 +15,8 @@ view DishTile(dish: Dish, on.choose) {
   <button
     class="plain tile"
     aria-label="{dish.title}, {stall.notebook.stars(dish)} of 3 stars"
-    aria-current={dish == stall.dish}
-    autofocus={dish == stall.dish}
+    aria-current={stall.job == :dish(dish)}
+    autofocus={stall.job == :dish(dish)}
     on.click={on.choose()}
   >
     <SlicePicture
@@ -33,8 +34,13 @@ view DishTile(dish: Dish, on.choose) {
 }
 
 pub view MenuBoard(on.close) {
-  fn choose(dish: Dish) {
-    stall.take_order(dish)
+  fn choose(job: Job) {
+    stall.take_job(job)
+    on.close()
+  }
+
+  fn call_passer_by() {
+    stall.call_passer_by()
     on.close()
   }
 
@@ -44,7 +50,17 @@ pub view MenuBoard(on.close) {
       <button on.click={on.close()}>"Close"</button>
     </header>
     <div class="tiles">
-      for dish in Dish.all { <DishTile dish={dish} on.choose={choose(dish)}/> }
+      for dish in Dish.all { <DishTile dish={dish} on.choose={choose(:dish(dish))}/> }
+    </div>
+    <div class="specials">
+      <button class="plain tile" on.click={call_passer_by()}>
+        <strong>"A passer-by"</strong>
+        <span>"Wants something that's never been on the menu."</span>
+      </button>
+      <button class="plain tile" aria-current={stall.job == :own} on.click={choose(:own)}>
+        <strong>"Cook's own"</strong>
+        <span>"Invent a picture, and challenge a friend to roll it."</span>
+      </button>
     </div>
   </dialog.Dialog>
 }

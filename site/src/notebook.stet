@@ -1,5 +1,6 @@
 // What's kept between visits: the best match for each dish, and the chapati that was left for it.
 import json { Json }
+import ./job { Job, job_named }
 import ./layout { Layout }
 import ./likeness { Percent }
 import ./menu { Dish }
@@ -14,7 +15,15 @@ pub data Notebook {
 
 pub Notebook is Json
 
-pub fn Notebook.dish(self) -> Dish { Dish.from_name(@open_at) else Dish.all[0] }
+pub fn Notebook.job(self) -> Job { job_named(@open_at) else :dish(Dish.all[0]) }
+
+pub fn Notebook.draft_for(self, job: Job) -> Layout { @drafts.get(job.name()) else [] }
+
+// There's no end to the orders that are off the menu, so only the latest one's chapati is kept.
+pub fn Notebook.keep_draft(edit self, job: Job, draft: Layout) {
+  if job is :off_menu(_) { @drafts.retain((name, _) => job_named(name) is not none) }
+  @drafts[job.name()] = draft
+}
 
 pub fn Notebook.best_for(self, dish: Dish) -> Percent? { @best.get(dish.name) }
 

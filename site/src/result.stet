@@ -38,7 +38,6 @@ pub view Serving() {
 }
 
 pub view Result(verdict: Verdict) {
-  live next = stall.notebook.next_after(stall.dish)
   live is_delighted = verdict.stars() == 3
   live has_cleared_menu = stall.notebook.total_stars() == 3 * Dish.all.size
 
@@ -55,23 +54,39 @@ pub view Result(verdict: Verdict) {
     </div>
     <button
       class.primary={not @is_delighted}
-      autofocus={not @is_delighted or @next is none}
+      autofocus={not @is_delighted}
       aria-describedby="verdict"
       on.click={unroll()}
     >
       "Unroll"
     </button>
-    if verdict.stars() > 0 and @next is some(dish) {
+    if verdict.stars() > 0 {
       <button
         class.primary={@is_delighted}
         autofocus={@is_delighted}
         aria-describedby="verdict"
-        on.click={stall.take_order(dish)}
+        on.click={call_next()}
       >
         "Next customer"
       </button>
     }
   </div>
+}
+
+pub view OwnResult() {
+  <div class="tray">
+    <p class="verdict">"Nobody judges a cook's own roll. Enjoy it while it's hot!"</p>
+    <button class="primary" autofocus on.click={unroll()}>"Unroll"</button>
+  </div>
+}
+
+// Passers-by keep coming once there's nobody else to serve.
+fn call_next() {
+  if stall.job is :dish(dish) and stall.notebook.next_after(dish) is some(next) {
+    stall.take_job(:dish(next))
+  } else {
+    stall.call_passer_by()
+  }
 }
 
 fn unroll() {

@@ -1,6 +1,5 @@
 // The slate, where the cook sketches how the chapati would slice as it lies now.
 import ./art/slice_art { radius_of }
-import ./customers { tip_for }
 import ./slice_views { SliceSketch, Slices }
 import ./stall
 
@@ -8,13 +7,14 @@ pub view Slate() {
   var shows_sketch = true
 
   // The sketch is drawn to the order's scale, unless it wouldn't fit.
-  live radius = max(radius_of(stall.wanted_slices), radius_of(stall.made_slices) * 0.92)
+  live order_radius = if stall.order is none { 60.0 } else { radius_of(stall.wanted_slices) }
+  live radius = max(@order_radius, radius_of(stall.made_slices) * 0.92)
 
   <section class="slate" aria-label="Your sketch">
     <header>
       <div>
         <h2>"Your sketch"</h2>
-        <p>{tip_for(stall.dish)}</p>
+        <p>{stall.job.tip()}</p>
       </div>
       <label><input type="checkbox" role="switch" checked={edit @shows_sketch}/>"Show"</label>
     </header>
@@ -24,7 +24,7 @@ pub view Slate() {
           <SliceSketch
             slice={stall.made_slices[Int(knife)]}
             radius={@radius}
-            upright={stall.order.upright}
+            upright={stall.upright}
             picked={stall.bench.picked_number()}
             label="Sketch of slice {knife.label}"
           />

@@ -1,10 +1,14 @@
 // The game's state, and every way that the player can change it.
+import router
 import storage
+import widgets/toasts
 import ./bench { Bench }
+import ./job { Job }
 import ./layout { Layout }
-import ./menu { Dish }
+import ./link { code_of, order_from }
 import ./notebook { Notebook }
 import ./order { Verdict }
+import ./passer_by
 import ./serving { total_seconds }
 import ./slice { cut_all }
 
@@ -14,8 +18,8 @@ pub type Phase = laying | serving | served
 live saved = storage.slot("notebook", Notebook {})
 pub live notebook = @saved.value
 
-pub var dish = @notebook.dish()
-pub var bench = bench_for(@dish)
+pub var job = linked_job() else @notebook.job()
+pub var bench = Bench(@notebook.draft_for(@job))
 pub var phase = Phase.laying
 
 // How many strips of the order's recipe are outlined on the bread.
@@ -24,37 +28,52 @@ var hints_given = 0
 // How far the serving has got.
 pub var seconds = 0.0
 
-pub live order = @dish.order()
-pub live wanted_slices = cut_all(@order.recipe)
-pub live hints = @order.recipe.first_items(@hints_given).list()
-pub live has_more_hints = @hints_given < @order.recipe.size
+pub live order = @job.order()
+pub live upright = @order?.upright else 0
+live recipe: Layout = @order?.recipe else []
+pub live wanted_slices = cut_all(@recipe)
+pub live hints = @recipe.first_items(@hints_given).list()
+pub live has_more_hints = @hints_given < @recipe.size
 pub live layout = @bench.layout
 pub live made_slices = cut_all(@layout)
 
 live is_rolled = @phase != :laying
-pub live verdict: Verdict? = if @is_rolled { @order.judge(@layout) } else { none }
+pub live verdict: Verdict? = if @is_rolled { @order?.judge(@layout) } else { none }
 
 // Every change to the chapati goes through here, so a rolled one can't be changed.
 pub fn work(change: fn(edit Bench)) {
   if @phase != :laying { return }
   change(edit @bench)
-  if not @bench.is_dragging() { save_draft(@dish.name, @bench.layout) }
+  if not @bench.is_dragging() { save_draft(@job, @bench.layout) }
 }
 
-fn save_draft(name: Str, draft: Layout) {
-  if (@notebook.drafts.get(name) else []) == draft { return }
-  @saved.change(it => it.drafts[name] = copy draft)
+fn save_draft(current: Job, draft: Layout) {
+  if @notebook.draft_for(current) != draft { @saved.change(it => it.keep_draft(current, draft)) }
 }
 
-fn bench_for(chosen: Dish) -> Bench { Bench(@notebook.drafts.get(chosen.name) else []) }
+fn linked_job() -> Job? { :off_menu(try order_from(try router.query("order"))) }
 
-pub fn take_order(chosen: Dish) {
-  if chosen != @dish {
-    (@dish, @bench, @hints_given) = (chosen, bench_for(chosen), 0)
+task explain_bad_link {
+  if router.query("order") is none or linked_job() is not none { return }
+  toasts.show("That link's order can't be rolled, so here's one from the menu.", kind: :warning)
+}
+
+pub fn take_job(chosen: Job) {
+  if chosen != @job {
+    (@job, @bench, @hints_given) = (chosen, Bench(@notebook.draft_for(chosen)), 0)
   }
 
   @phase = :laying
-  @saved.change(it => it.open_at = chosen.name)
+  if chosen is :off_menu(wanted) {
+    router.replace("?order={code_of(wanted.recipe)}")
+  } else {
+    router.replace("?")
+    @saved.change(it => it.open_at = chosen.name())
+  }
+}
+
+pub fn call_passer_by() {
+  take_job(:off_menu(passer_by.order(Random.below(1_000_000_000))))
 }
 
 pub fn give_hint() {
@@ -86,8 +105,9 @@ task serve {
 pub fn finish_serving() {
   if @phase != :serving { return }
   (@phase, @seconds) = (:served, total_seconds)
-  (served, percent) = (@dish, @verdict?.percent() else return)
-  @saved.change(it => it.record(served, percent))
+  :dish(dish) = @job else return
+  percent = @verdict?.percent() else return
+  @saved.change(it => it.record(dish, percent))
 }
 
 pub fn unroll() { @phase = :laying }

@@ -1,19 +1,18 @@
 // The paper ticket, which shows who has ordered what.
 import ./art/slice_art { radius_of }
-import ./customers { customer_for }
 import ./portrait { Portrait }
 import ./slice_views { SlicePicture, Slices }
 import ./stall
 
 pub view Ticket() {
-  live customer = customer_for(stall.dish)
+  live customer = stall.job.customer()
   live stars = if stall.phase == :served { stall.verdict?.stars() } else { none }
 
   <section class="ticket" aria-label="The order">
     <header>
       <Portrait customer={@customer} stars={@stars}/>
       <div>
-        <h2>{stall.dish.title} " " <small>"for {@customer.name}"</small></h2>
+        <h2>{stall.job.title()} " " <small>"for {@customer.name}"</small></h2>
         <p>"“{@customer.request}”"</p>
       </div>
     </header>
@@ -22,7 +21,7 @@ pub view Ticket() {
         <SlicePicture
           slice={stall.wanted_slices[Int(knife)]}
           radius={radius_of(stall.wanted_slices)}
-          upright={stall.order.upright}
+          upright={stall.upright}
           label="Ordered slice {knife.label}"
         />
       }

@@ -1,0 +1,56 @@
+import test_tabs { css, open_tab }
+import ./player { chapati, choose, roll, verdict }
+
+with test_tabs
+
+test "a cook's own roll goes to a friend as an order, which the same layout fills" {
+  tab = open_tab("/")
+  choose(tab, "Cook's own")
+  expect not tab.is_visible("Copy link")
+  for key in ["t", "[", "e", "."] { tab.press(key) }
+  tab.click("Copy link")
+  (_, some(query)) = (tab.copied() else "").cut('?') else panic("no link was copied")
+  expect query == "order=t24-110-75-110-210_e44-166-10-158-210"
+
+  friend = open_tab("/?{query}", browser: "friend")
+  expect friend.texts(css(".ticket h2")) == ["Off the menu for a passer-by"]
+  expect chapati(friend) == "A bare chapati"
+  for key in ["t", "[", "e", "."] { friend.press(key) }
+  roll(friend)
+  expect verdict(friend)[0] == "100% match"
+  expect friend.texts(css(".total")) == ["★ 0 / 36"]
+}
+
+test "a cook's own roll is sliced but not judged, and is there after a reload" {
+  tab = open_tab("/")
+  choose(tab, "Cook's own")
+  tab.click("Lay egg")
+  expect tab.is_disabled("Hint")
+  before = chapati(tab)
+  roll(tab)
+  expect tab.count(css(".scores li")) == 0 and tab.is_focused("Unroll")
+  tab.reload()
+  expect tab.is_visible("Copy link") and chapati(tab) == before
+}
+
+test "a passer-by's order outlasts a reload, until another is taken" {
+  tab = open_tab("/")
+  choose(tab, "A passer-by")
+  tab.click("Lay egg")
+  (address, before) = (tab.address(), chapati(tab))
+  expect address.contains("?order=")
+  tab.reload()
+  expect tab.address() == address and chapati(tab) == before
+
+  choose(tab, "A passer-by")
+  expect tab.address() != address and chapati(tab) == "A bare chapati"
+  choose(tab, "Bananas")
+  tab.reload()
+  expect tab.texts(css(".ticket h2")) == ["Bananas for Mama Kato"]
+}
+
+test "a link to an order that can't be rolled is turned away" {
+  tab = open_tab("/?order=t24-630-10-630-210")
+  expect tab.is_visible("That link's order can't be rolled, so here's one from the menu.")
+  expect tab.texts(css(".ticket h2")) == ["Big smile for Nakato"]
+}
