@@ -32,9 +32,10 @@ body { background: var(--night) }
     radial-gradient(20px 14px at 50% 12px, #000 96%, #0000) 0 0 / 40px 26px;
 }
 
-/* The stall narrows in a short window, so that the order and the bread are in view together. */
+/* The slices and the board share the window's spare height, so that they're in view together. */
 .sign, main {
-  width: min(100% - 24px, clamp(900px, (100dvh - 270px) * 2, 1360px));
+  --spare-height: max(100dvh - 262px, 330px);
+  width: min(100% - 24px, clamp(1040px, var(--spare-height) * 1.96, 1400px));
   margin-inline: auto;
 }
 
@@ -87,11 +88,15 @@ canvas { display: block; width: 100%; height: auto }
 
 .ticket.own { grid-template-rows: none; align-content: center; gap: 10px; padding: 14px 22px }
 .ticket.own p { font-size: 0.95rem; line-height: 1.4 }
-.own .share { display: flex; align-items: center; gap: 8px; min-height: 36px; font-style: italic }
+.own .share { display: flex; align-items: center; gap: 8px; min-height: 36px }
 .own input { flex: 1; min-width: 0; border-color: #c99650; color: var(--ink); background: white }
 
 .by-feel { display: grid; place-items: center; aspect-ratio: 3.05; text-align: center; opacity: 0.7 }
 
+.slate header { position: relative }
+.slate label { position: absolute; top: 0; right: 0 }
+
+.slices, .by-feel { width: min(100%, var(--spare-height) * 0.93); justify-self: center }
 .slices { display: grid; grid-template-columns: repeat(3, minmax(0, 1fr)); gap: 4px }
 .slices figure { position: relative; margin: 0 }
 .slices figcaption { position: absolute; bottom: 4px; left: 0; margin: 0; color: inherit; font-weight: 800 }
@@ -101,6 +106,8 @@ canvas { display: block; width: 100%; height: auto }
 .board {
   position: relative;
   grid-column: 1 / -1;
+  justify-self: center;
+  width: min(100%, var(--spare-height) * 1.96);
   border-radius: 18px;
   background:
     repeating-linear-gradient(179.4deg, #0000 0 9px, #3a1a0614 10px 11px, #0000 12px 23px, #ffd9a00d 24px 27px),
@@ -124,6 +131,18 @@ canvas { display: block; width: 100%; height: auto }
 }
 
 .invitation strong { font-size: 1.4em }
+
+.full {
+  position: absolute;
+  right: 3%;
+  bottom: -6px;
+  margin: 0;
+  padding: 0 0.8em;
+  border-radius: 1em;
+  background: var(--ink);
+  font-size: 0.8rem;
+  pointer-events: none;
+}
 
 .over-body { cursor: grab }
 .over-body:active { cursor: grabbing }
@@ -174,8 +193,8 @@ canvas { display: block; width: 100%; height: auto }
 .tools button[aria-disabled=true] { background: none; opacity: 0.3 }
 
 .total { margin: 0 6px; color: var(--yolk); font-weight: 800; white-space: nowrap }
-.sign button { border-color: #ffffff33; background: #0b1f1d99 }
-.sign button:hover { background: #ffffff1f }
+.sign button { background: #ffffff24 }
+.sign button:hover { background: #ffffff38 }
 
 .tray { min-height: 60px }
 .tray > button { height: 46px; padding-inline: 18px; font-size: 1rem; font-weight: 800 }
@@ -184,7 +203,7 @@ canvas { display: block; width: 100%; height: auto }
 
 .serving { justify-content: start }
 .serving p { margin: 0 }
-.tray > button:not(.primary) { border-color: #ffffff33; background: #0b1f1d99 }
+.tray > button:not(.primary) { background: #ffffff24 }
 
 .verdict { display: flex; flex: 1 1 18rem; align-items: center; gap: 14px }
 .verdict p { display: grid; margin: 0; line-height: 1.25 }
@@ -238,11 +257,14 @@ dialog { border-color: #ffffff26; color: var(--chalk); background: #183a36 }
 dialog.help { width: min(38rem, 100% - 24px) }
 .help ol { display: grid; gap: 8px }
 .help strong { color: var(--yolk) }
+.help p, .help kbd { color: inherit }
+.help kbd { font-size: 0.9rem; font-weight: 700 }
+.help dl { display: block; columns: 14rem; column-gap: 2.5rem }
 
 dialog.menu { width: min(62rem, 100% - 24px); max-width: none }
 .menu header { display: flex; align-items: center; justify-content: space-between }
 .menu h2 { margin: 0 }
-dialog button:not(.primary, .plain) { border-color: #ffffff33; background: #0b1f1d99 }
+dialog button:not(.primary, .plain) { background: #ffffff24 }
 
 .tiles { display: grid; grid-template-columns: repeat(auto-fill, minmax(min(8.5rem, 30%), 1fr)); gap: 8px }
 
@@ -264,3 +286,32 @@ dialog button:not(.primary, .plain) { border-color: #ffffff33; background: #0b1f
 .tile:hover { background: #ffffff1f }
 .tile[aria-current=true] { box-shadow: inset 0 0 0 2px var(--yolk) }
 .record { display: flex; align-items: center; gap: 6px; font-size: 1.1rem }
+
+/* On a phone the slate goes below the ticket, and the tools get a row of their own. */
+
+@media (width < 700px) {
+  .sign, main { width: calc(100% - 12px) }
+  .sign { gap: 4px; padding-block: 4px 6px }
+  main { grid-template-columns: minmax(0, 1fr); gap: 8px }
+
+  .ticket, .slate { padding: 8px 10px 2px }
+  :is(.ticket, .slate) p { font-size: 0.8rem }
+  .portrait { width: 42px; height: 42px }
+  .slices, .by-feel { width: min(100%, 42dvh) }
+
+  .board { width: 100%; border-radius: 10px }
+  .invitation { font-size: 0.7rem }
+  .invitation span { display: none }
+
+  .tray { gap: 8px }
+  .tray > button { flex: 1 }
+  .bowls { flex: 1 0 100%; justify-content: space-between }
+  .bowl { gap: 6px; padding-right: 3px; font-size: 0.9rem }
+  .bowl canvas { width: 44px }
+  .tools { flex: 1 1 auto }
+  .tools button { flex: 1; min-width: 0; height: 44px }
+  .tools.shaping { flex-basis: 100%; min-width: 0 }
+  .verdict { flex-basis: 100% }
+  .verdict .stars { font-size: 1.7rem }
+  .tile { font-size: 0.8rem }
+}

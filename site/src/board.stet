@@ -120,10 +120,9 @@ pub view Board() {
     <Canvas
       id="board"
       class="over-{@cursor.name}"
-      width={board_length * @pixels_per_step}
-      height={board_width * @pixels_per_step}
+      pixels={(board_length * @pixels_per_step, board_width * @pixels_per_step)}
       aria-label={description()}
-      subject={(@food, stall.phase, stall.seconds, @handle_size, @pixels_per_step)}
+      subject={(@food, stall.phase, stall.seconds, @handle_size)}
       on.paint={paint(value)}
       on.pointerdown={press(event)}
       on.pointermove={move(event)}
@@ -135,6 +134,9 @@ pub view Board() {
         <strong>"Drag a filling here from a bowl"</strong>
         <span>"The bread is rolled from left to right, and then cut along A, B and C."</span>
       </p>
+    }
+    if stall.phase == :laying and stall.bench.is_full() {
+      <p class="full">"That's all a chapati will hold."</p>
     }
     if stall.phase == :served and stall.verdict is some(verdict) { <Scores verdict={verdict}/> }
   </div>

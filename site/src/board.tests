@@ -57,6 +57,9 @@ test "a second finger doesn't take over a drag, and a canceled touch puts the st
 
 test "the bowls are put away when the chapati is full" {
   tab = open_tab("/")
-  for _ in 0..12 { tab.click("Lay tomato") }
+  for _ in 0..11 { tab.click("Lay tomato") }
+  expect not tab.is_visible("That's all a chapati will hold.")
+  tab.click("Lay tomato")
+  expect tab.is_visible("That's all a chapati will hold.")
   expect tab.is_disabled("Lay egg") and tab.is_disabled("Lay tomato")
 }

@@ -64,8 +64,7 @@ pub view Bowl(filling: Filling) {
     on.click={lay(event)}
   >
     <Canvas
-      width="132"
-      height="132"
+      pixels={(132, 132)}
       aria-hidden="true"
       subject={filling}
       on.paint={paint(value, filling)}

@@ -1,8 +1,9 @@
 import browser
 
-// A canvas that's wiped and painted again whenever `subject` changes.
+// A canvas that's wiped and painted again whenever `subject` or its size in pixels changes.
 pub view Canvas<T: Equal + Copy + Owned>(
   subject: T,
+  pixels: (Int, Int),
   on.paint: CanvasRenderingContext2D,
   ...canvas,
 ) {
@@ -10,12 +11,19 @@ pub view Canvas<T: Equal + Copy + Owned>(
   live is_ready = @pen is not none
 
   task repaint {
-    restart on subject, @is_ready
+    restart on subject, pixels, @is_ready
 
+    // The size is set here and not in the markup, where it could wipe what had just been painted.
     context = @pen else return
-    context.reset()
+    context.canvas.width = pixels.0
+    context.canvas.height = pixels.1
     on.paint(context)
   }
 
-  <canvas role="img" on.mount={@pen = element.get_context("2d")} ...></canvas>
+  <canvas
+    role="img"
+    style.aspect-ratio="{pixels.0} / {pixels.1}"
+    on.mount={@pen = element.get_context("2d")}
+    ...
+  ></canvas>
 }

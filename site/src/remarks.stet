@@ -23,5 +23,5 @@ pub fn advice(label: Str, made: Slice, wanted: Slice) -> Text {
     return "Slice {label} should have {needs.with_noun("piece")} of {filling.name}, and has {has}."
   }
 
-  "Slice {label} is furthest from the dotted lines."
+  "Compare slice {label} with the dotted lines."
 }

@@ -21,8 +21,7 @@ pub fn describe(slice: Slice, upright: Int) -> Text {
 // `radius` is how many steps fit between the picture's middle and its edge.
 pub view SlicePicture(slice: Slice, radius: F64, upright: Int, label: Str) {
   <Canvas
-    width="360"
-    height="360"
+    pixels={(360, 360)}
     aria-label="{label}: {describe(slice, upright)}"
     subject={(copy slice, radius, upright)}
     on.paint={
@@ -34,8 +33,7 @@ pub view SlicePicture(slice: Slice, radius: F64, upright: Int, label: Str) {
 
 pub view SliceSketch(slice: Slice, radius: F64, upright: Int, picked: Int?, label: Str) {
   <Canvas
-    width="360"
-    height="360"
+    pixels={(360, 360)}
     aria-label="{label}: {describe(slice, upright)}"
     subject={(copy slice, radius, upright, picked)}
     on.paint={

@@ -22,7 +22,7 @@ pub view Tray() {
     <div class="bowls">
       for filling in Filling.all { <Bowl filling={filling}/> }
     </div>
-    <div class="tools" role="group" aria-label="The picked strip">
+    <div class="tools shaping" role="group" aria-label="The picked strip">
       <Tool command={:left} icon={icons.arrow_left}/>
       <Tool command={:right} icon={icons.arrow_right}/>
       <Tool command={:narrow} icon={icons.fold_horizontal}/>
