@@ -1,4 +1,7 @@
+import json
 import test_tabs { css, open_tab, wait }
+import ./link { order_from }
+import ./notebook { Notebook }
 import ./player { food_on_board, roll }
 
 with test_tabs
@@ -24,4 +27,20 @@ test "clicking and typing at random breaks nothing" {
   tab = open_tab("/")
   tab.set_frame_rate(2)
   tab.run_random_steps(120)
+}
+
+test "the heaviest order that a link can hold is judged" {
+  code = List.filled_by(12, i => "e160-{120 + i * 15}-10-{320 + i * 15}-210").join("_")
+  tab = open_tab("/?order={code}")
+  strips = order_from(code)?.recipe else panic("the order can't be rolled")
+  tab.store(:local, "notebook", json.encode(Notebook {
+    drafts: Map.of([code], it => (it, strips)),
+  }))
+
+  tab.reload()
+  tab.press("n")
+  tab.press("left")
+  tab.press("ctrl+z")
+  roll(tab)
+  expect tab.texts(css(".scores li")) == ["A 100%", "B 100%", "C 100%"]
 }

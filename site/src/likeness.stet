@@ -12,12 +12,16 @@ const too_far = 90
 
 const steps_between_dots = 4
 
+// Only this many of a piece's dots are looked for in the other picture, which keeps a heavy roll
+// quick to judge.
+const most_probes = 12
+
 pub type Percent = Int where 0 <= it <= 100
 type Fault = Int where 0 <= it <= worst_fault
 
 // A point on a slice's face, in tenths of a degree and tenths of a step. The angle doesn't say
 // which turn of the spiral it's on, because a customer can't tell.
-data Dot { angle: Int, radius: Int }
+data Dot { angle: Int, radius: Int } where 0 <= angle < 3600
 
 // One piece of filling, as a row of dots along its middle.
 data Mark { filling: Filling, dots: List<Dot> } where dots.size > 0
@@ -28,10 +32,13 @@ pub type Picture { marks: List<Mark> }
 // `turn` is how many degrees clockwise the slice was turned to get this score.
 pub data Likeness { percent: Percent, turn: Int }
 
+// This many of the items, evenly spaced.
+fn spread<T: Copy>(items: [T], count: Int) -> List<T> {
+  List.filled_by(count, i => items[(2 * i + 1) * items.size / (2 * count)])
+}
+
 fn mark_of(piece: Piece) -> Mark {
-  count = piece.bands.size.ceil_div(steps_between_dots)
-  dots = List.filled_by(count, i => {
-    band = piece.bands[(2 * i + 1) * piece.bands.size / (2 * count)]
+  dots = spread(piece.bands, piece.bands.size.ceil_div(steps_between_dots)).map(band => {
     Dot {
       angle: (band.angle * 10 / degree).floor_mod(3600),
       radius: (band.inner + band.outer) / 20,
@@ -43,29 +50,34 @@ fn mark_of(piece: Piece) -> Mark {
 
 pub fn picture_of(slice: Slice) -> Picture { Picture { marks: slice.pieces.map(mark_of) } }
 
-fn fault_between(dot: Dot, other: Dot, turn: Int) -> Fault {
-  claim if dot == other and turn == 0 { result == 0 }
+fn Dot.turned(self, degrees: Int) -> Dot {
+  Dot { ..self, angle: (@angle + degrees * 10).floor_mod(3600) }
+}
 
-  outward = dot.radius - other.radius
-  if outward.abs() >= too_far { return worst_fault }
+fn fault_between(dot: Dot, other: Dot) -> Fault {
+  claim if dot == other { result == 0 }
+
+  outward = (dot.radius - other.radius).abs()
+  if outward >= too_far { return worst_fault }
 
   // A radian is 573 tenths of a degree.
-  angle = (dot.angle + turn * 10 - other.angle + 1800).floor_mod(3600) - 1800
-  sideways = (dot.radius + other.radius) * angle / (2 * 573)
+  apart = (dot.angle - other.angle).abs()
+  sideways = (dot.radius + other.radius) * min(apart, 3600 - apart) / (2 * 573)
+  if sideways >= too_far { return worst_fault }
   min((outward * outward + sideways * sideways) * worst_fault / (too_far * too_far), worst_fault)
 }
 
 // How far the dot is from the nearest of its own filling in the other picture.
-fn fault_of_dot(dot: Dot, filling: Filling, other: Picture, turn: Int) -> Fault {
+fn fault_of_dot(dot: Dot, filling: Filling, other: Picture) -> Fault {
   claim if other.marks.all(mark => mark.filling != filling) { result == worst_fault }
   claim every mark in other.marks {
-    if turn == 0 and mark.filling == filling and mark.dots.has(dot) { result == 0 }
+    if mark.filling == filling and mark.dots.has(dot) { result == 0 }
   }
 
   var least = worst_fault
   for mark in other.marks {
     if mark.filling != filling { continue }
-    for other_dot in mark.dots { least = min(least, fault_between(dot, other_dot, turn)) }
+    for other_dot in mark.dots { least = min(least, fault_between(dot, other_dot)) }
   }
 
   least
@@ -78,11 +90,17 @@ fn mean(faults: [Fault]) -> Fault {
   if faults.is_empty() { 0 } else { faults.sum() / faults.size }
 }
 
+fn probes_of(mark: Mark) -> List<Dot> {
+  claim result.size > 0 and result.all(dot => mark.dots.has(dot))
+
+  spread(mark.dots, min(mark.dots.size, most_probes))
+}
+
 // How badly `picture`, once turned, is missing from `other`. Each piece counts the same, so that a
 // small eye matters as much as a wide smile.
 fn fault_of(picture: Picture, other: Picture, turn: Int) -> Fault {
   mean(picture.marks.map(mark => {
-    mean(mark.dots.map(dot => fault_of_dot(dot, mark.filling, other, turn)))
+    mean(probes_of(mark).map(dot => fault_of_dot(dot.turned(turn), mark.filling, other)))
   }))
 }
 
@@ -108,6 +126,8 @@ pub fn compare(made: Picture, wanted: Picture) -> Likeness {
 
   var best_turn = 0, least = fault_at(made, wanted, 0)
   for turn in 1..360 {
+    // Most turns are ruled out by half of the work.
+    if fault_of(made, wanted, turn) >= least { continue }
     fault = fault_at(made, wanted, turn)
     if fault < least { (best_turn, least) = (turn, fault) }
   }
