@@ -48,6 +48,10 @@ fn gap_at(piles: [Int], x: Int) -> Int {
 
 // The pile sits in the middle of its gap, and the strip on top of it is nearest the core.
 fn band_at(strips: [Crossing], level: Int, x: Int, rib: Rib) -> Band {
+  claim if rib.floor >= 0 and rib.radius - rib.floor >= pile_at(strips, x) {
+    rib.floor <= result.inner and result.outer <= rib.radius
+  }
+
   inner = (rib.floor + rib.radius - pile_at(strips, x)) / 2 + pile_at(strips[level + 1..], x)
   Band { angle: rib.angle, inner, outer: inner + thickness_at(strips[level], x) }
 }
@@ -79,6 +83,14 @@ pub fn cut(layout: Layout, knife: Knife) -> Slice {
           (one.from + i < other.from + j) == (band.angle < other_band.angle)
         }
       }
+    }
+  }
+
+  // The bread is lifted clear of every filling, so none pokes through it or into the turn beneath.
+  claim every piece in result.pieces {
+    every i, band in piece.bands {
+      result.ribs[piece.from + i].floor <= band.inner
+        and band.outer <= result.ribs[piece.from + i].radius
     }
   }
 

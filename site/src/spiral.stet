@@ -29,8 +29,15 @@ fn sweep(radius: Int) -> Int {
   step_sweep.ceil_div(radius + bread_thickness / 2)
 }
 
+// Bread that's further out never gets further round.
+pub proof fn sweep_shrinks(inner: Size, outer: Size) {
+  claim if inner <= outer { sweep(outer) <= sweep(inner) }
+}
+
 // How high an earlier rib holds up the bread that arrives at `angle`, about a turn later.
 fn support(earlier: Rib, angle: Int) -> Int {
+  claim if angle == earlier.angle + full_turn { result == earlier.radius + bread_thickness }
+
   tenths_of_degrees = (earlier.angle + full_turn - angle) / 100
   earlier.radius + bread_thickness - tenths_of_degrees * tenths_of_degrees / 150
 }
