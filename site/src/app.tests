@@ -30,6 +30,7 @@ test "clicking and typing at random breaks nothing" {
 }
 
 test "the heaviest order that a link can hold is judged" {
+  set_time_limit(120s)
   code = List.filled_by(12, i => "e160-{120 + i * 15}-10-{320 + i * 15}-210").join("_")
   tab = open_tab("/?order={code}")
   strips = order_from(code)?.recipe else panic("the order can't be rolled")

@@ -1,5 +1,6 @@
-import test_tabs { css, open_blank_tab, open_tab }
+import test_tabs { BrowserTab, css, open_blank_tab, open_tab }
 import ./player { board, chapati, drag, food_on_board, pixel_of, point_to }
+import ./slice { cut }
 
 with test_tabs
 
@@ -62,4 +63,30 @@ test "the bowls are put away when the chapati is full" {
   tab.click("Lay tomato")
   expect tab.is_visible("That's all a chapati will hold.")
   expect tab.is_disabled("Lay egg") and tab.is_disabled("Lay tomato")
+}
+
+// Whether there's a ▲ at this step of a knife's line.
+fn is_marked(tab: BrowserTab, x: Int, knife: Knife) -> Bool {
+  (left, top) = pixel_of(tab, x, knife.y - 2)
+  tab.color_at(css(board), left, top).r < 150
+}
+
+test "a thick filling moves the later marks, on just the lines that it crosses" {
+  // The first order is shown turned by 60 degrees.
+  bare = cut([], :b).steps_at_top(60)
+  tab = open_tab("/")
+  expect Knife.all.all(knife => bare.all(x => is_marked(tab, x, knife)))
+
+  tab.click("Lay tomato")
+  tab.click("Trim the top")
+  expect Knife.all.map(knife => is_marked(tab, bare[0], knife)) == [true, true, true]
+  expect Knife.all.map(knife => is_marked(tab, bare[3], knife)) == [true, false, false]
+}
+
+test "a hint tints the bread where its strip should go" {
+  tab = open_tab("/")
+  (left, top) = pixel_of(tab, 159, 70)
+  before = tab.color_at(css(board), left, top)
+  tab.click("Hint")
+  expect tab.color_at(css(board), left, top).r < before.r - 25
 }

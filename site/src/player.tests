@@ -29,7 +29,7 @@ pub fn chapati(tab: BrowserTab) -> Text { tab.attribute(css(board), "aria-label"
 pub fn food_of(color: TestColor) -> Text {
   if color.a < 200 { return "nothing" }
   if color.g > color.r + 15 { return "cabbage" }
-  if color.r > 160 and color.g < 110 { return "tomato" }
+  if color.r > color.g + 90 { return "tomato" }
   if color.r > 230 and color.b < 70 { "egg" } else { "bread" }
 }
 

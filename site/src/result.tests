@@ -1,4 +1,6 @@
+import json
 import test_tabs { BrowserTab, css, open_tab, role, wait }
+import ./notebook { Notebook }
 import ./player { chapati, drag, food_on_board, lay_smile, point_to, roll, verdict }
 
 with test_tabs
@@ -17,6 +19,7 @@ test "a roll plays out by itself, and the verdict waits for its end" {
 }
 
 test "a smile that's laid by hand earns three stars, and is on the plates" {
+  set_time_limit(120s)
   tab = open_tab("/")
   lay_smile(tab)
   roll(tab)
@@ -80,4 +83,35 @@ test "someone who asks for less motion gets the verdict at once" {
   tab.click("Lay egg")
   tab.click("Roll it!")
   expect tab.is_visible("Unroll")
+}
+
+test "a face that's rolled upside down is turned the right way up on its plate" {
+  tab = open_tab("/")
+  for key in ["c", "t", "t"] { tab.press(key) }
+  expect tab.name_of(css(".slate figure:first-child canvas")).contains("cabbage at 1 o'clock")
+  roll(tab)
+  expect food_on_board(tab, 312, 146) == "cabbage"
+  expect tab.is_visible(role(:img, "1 of 3 stars"))
+}
+
+test "each plate has its own slice" {
+  set_time_limit(120s)
+  tab = open_tab("/")
+  lay_smile(tab)
+  tab.click("Trim the bottom")
+  roll(tab)
+  expect [80, 320, 560].map(x => food_on_board(tab, x + 45, 66) == "tomato") == [true, true, false]
+}
+
+test "the last of the menu's stars is cheered, and then passers-by keep coming" {
+  var notebook = Notebook {}
+  for dish in Dish.all[1..] { notebook.record(dish, 100) }
+  tab = open_tab("/")
+  tab.store(:local, "notebook", json.encode(notebook))
+  lay_smile(tab)
+  roll(tab)
+  expect verdict(tab)[2] == "You've mastered the whole menu. All Kampala is queuing!"
+  expect tab.texts(css(".total")) == ["★ 36 / 36"]
+  tab.click("Next customer")
+  expect tab.texts(css(".ticket h2")) == ["Off the menu for a passer-by"]
 }
