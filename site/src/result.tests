@@ -1,7 +1,9 @@
 import json
 import test_tabs { BrowserTab, css, open_tab, role, wait }
 import ./notebook { Notebook }
-import ./player { chapati, drag, food_on_board, lay_smile, point_to, roll, verdict }
+import ./player {
+  board, chapati, drag, food_on_board, lay_smile, pixel_of, point_to, roll, verdict,
+}
 
 with test_tabs
 
@@ -101,6 +103,21 @@ test "each plate has its own slice" {
   tab.click("Trim the bottom")
   roll(tab)
   expect [80, 320, 560].map(x => food_on_board(tab, x + 45, 66) == "tomato") == [true, true, false]
+}
+
+test "an eye that was left out is outlined in blue on the plate" {
+  set_time_limit(120s)
+  tab = open_tab("/")
+  tab.click("Lay cabbage")
+  roll(tab)
+
+  // These steps run diagonally through the left eye, and so cross its dotted line twice.
+  colors = List.filled_by(56, i => {
+    (left, top) = pixel_of(tab, 256 + i, 46 + i)
+    tab.color_at(css(board), left, top)
+  })
+
+  expect colors.any(color => color.r < 80 and color.b > color.r + 40)
 }
 
 test "the last of the menu's stars is cheered, and then passers-by keep coming" {

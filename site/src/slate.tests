@@ -1,5 +1,5 @@
 import test_tabs { BrowserTab, css, open_tab }
-import ./player { drag, food_of }
+import ./player { food_of, lay_smile }
 
 with test_tabs
 
@@ -18,15 +18,15 @@ test "the sketch follows the chapati, slice by slice" {
   expect sketched(tab) == ["bare bread", tomato, tomato]
 }
 
-test "the sketch paints a filling where the order has it" {
+test "the sketch paints each filling where the order has it" {
+  set_time_limit(120s)
   tab = open_tab("/")
-  tab.click("Lay cabbage")
-  drag(tab, (110, 70), (159, 70))
-  drag(tab, (180, 110), (203, 110))
+  lay_smile(tab)
   for picture in [sketch(2), css(".ticket figure:nth-child(2) canvas")] {
     size = tab.bounding_box(picture).width
-    foods = [0.3, 0.7].map(down => food_of(tab.color_at(picture, size * 0.48, size * down)))
-    expect foods[0] != "cabbage" and foods[1] == "cabbage"
+    places = [(0.35, 0.34), (0.68, 0.31), (0.48, 0.7), (0.48, 0.3)]
+    foods = places.map(((x, y)) => food_of(tab.color_at(picture, size * x, size * y)))
+    expect foods[..3] == ["tomato", "tomato", "cabbage"] and foods[3] is "bread" | "nothing"
   }
 }
 
