@@ -51,6 +51,6 @@ test "a passer-by's order outlasts a reload, until another is taken" {
 
 test "a link to an order that can't be rolled is turned away" {
   tab = open_tab("/?order=t24-630-10-630-210")
-  expect tab.is_visible("That link's order can't be rolled, so here's one from the menu.")
+  expect tab.is_visible("That link doesn't hold an order that can be rolled.")
   expect tab.texts(css(".ticket h2")) == ["Big smile for Nakato"]
 }

@@ -55,7 +55,7 @@ fn linked_job() -> Job? { :off_menu(try order_from(try router.query("order"))) }
 
 task explain_bad_link {
   if router.query("order") is none or linked_job() is not none { return }
-  toasts.show("That link's order can't be rolled, so here's one from the menu.", kind: :warning)
+  toasts.show("That link doesn't hold an order that can be rolled.", kind: :warning)
 }
 
 pub fn take_job(chosen: Job) {
