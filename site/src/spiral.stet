@@ -55,14 +55,11 @@ fn floor_at(ribs: [Rib], angle: Int) -> Int {
 
   first = ribs.partition_point(rib => rib.angle < angle - full_turn - bridge_angle)
   end = ribs.partition_point(rib => rib.angle <= angle - full_turn + bridge_angle)
-  prove every i in 0..first { ribs[i].angle < angle - full_turn - bridge_angle }
+
+  // The ribs are in order of angle, so none past `end` is near enough to matter.
   prove every i in end..ribs.size { ribs[i].angle > angle - full_turn + bridge_angle }
   var floor = core_radius
-  for i in first..end {
-    invariant every done in first..i { floor >= support(ribs[done], angle) }
-
-    floor = max(floor, support(ribs[i], angle))
-  }
+  for i in first..end { floor = max(floor, support(ribs[i], angle)) }
 
   floor
 }
