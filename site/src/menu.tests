@@ -38,3 +38,48 @@ test "a picture that changes along the roll can't be made of straight, whole str
 test "no dish passes for another" (dish: Dish, other: Dish) {
   if other != dish { expect stars(dish, recipe(other)) <= 1 }
 }
+
+// Straight strips of one filling and width, with their middles at these steps.
+fn row(filling: Filling, width: Width, middles: [Along]) -> List<Strip> {
+  middles.map(x => straight(filling, width, x))
+}
+
+fn has_no_three_star_slice(dish: Dish, layout: Layout) -> Bool {
+  dish.order().judge(layout).slices.all(slice => slice.percent < 92)
+}
+
+test "one band doesn't pass for four toes" {
+  expect has_no_three_star_slice(:paw, [straight(:tomato, 60, 150), straight(:tomato, 110, 258)])
+}
+
+test "one bar doesn't pass for two eyes" {
+  expect has_no_three_star_slice(:smile, [straight(:cabbage, 76, 159), straight(:tomato, 80, 254)])
+}
+
+test "eleven dots don't pass for two rinds" {
+  dotted: Layout = row(:tomato, 72, [88])
+    + row(:egg, 12, [208, 228, 248, 268, 288])
+    + row(:cabbage, 12, [425, 446, 467, 488, 509, 530])
+  expect has_no_three_star_slice(:melon, dotted)
+}
+
+test "a split pad and three toes don't pass for a paw, though they're five pieces" {
+  expect has_no_three_star_slice(:paw, row(:tomato, 30, [135, 165, 219, 253, 287]))
+}
+
+test "a paw that's a few steps out earns three stars" {
+  expect stars(:paw, row(:tomato, 60, [152]) + row(:tomato, 24, [213, 241, 268, 295])) == 3
+}
+
+test "a smile that's three steps out, and laid in another order, earns three stars" {
+  layout: Layout = [
+    straight(:tomato, 24, 278), straight(:cabbage, 76, 162), straight(:tomato, 24, 225),
+  ]
+  expect stars(:smile, layout) == 3
+}
+
+test "a smile that comes out turned earns three stars" {
+  verdict = Dish.smile.order().judge(row(:cabbage, 76, [174]) + row(:tomato, 24, [244, 292]))
+  expect verdict.stars() == 3
+  expect verdict.slices.map(slice => slice.turn) == [306, 306, 306]
+}

@@ -1,9 +1,11 @@
 import json
 import test_tabs { BrowserTab, css, open_tab, role, wait }
+import ./layout { Layout }
 import ./notebook { Notebook }
 import ./player {
   board, chapati, drag, food_on_board, lay_smile, pixel_of, point_to, roll, verdict,
 }
+import ./strip { fresh }
 
 with test_tabs
 
@@ -44,6 +46,25 @@ test "an eye that's missing from one slice costs that slice a third" {
     "66% match",
     "I can see it, if I squint. Slice C should have 2 pieces of tomato, and has 1.",
   ]
+}
+
+test "a paw with no toes is told so, and doesn't take away the stars that were saved" {
+  toeless: Layout = [fresh(:tomato, 150).with_width(60), fresh(:tomato, 258).with_width(110)]
+  var notebook = Notebook { open_at: "paw" }
+  notebook.record(:paw, 99)
+  notebook.keep_draft(:dish(:paw), toeless)
+  tab = open_tab("/")
+  tab.store(:local, "notebook", json.encode(notebook))
+  tab.reload()
+  roll(tab)
+  expect tab.texts(css(".scores li")) == ["A 91%", "B 91%", "C 91%"]
+  expect tab.count(css(".scores .is-good")) == 0
+  expect tab.attribute(css(".verdict .stars"), "aria-label") == "2 of 3 stars"
+  expect verdict(tab)
+    == ["91% match", "So close, nearly there! Slice A should have 5 pieces of tomato, and has 2."]
+
+  tab.click("Menu")
+  expect tab.is_visible("Lion's paw, 3 of 3 stars") and tab.texts(css(".record small")) == ["99%"]
 }
 
 test "a bare chapati isn't rolled" {
