@@ -10,6 +10,9 @@ const worst_fault = 1000
 // That's how it counts from this many tenths of a step away.
 const too_far = 90
 
+// The fault of a dot that's six steps away, which is as far as a piece's partner may be.
+const near_enough = 60 * 60 * worst_fault / (too_far * too_far)
+
 const steps_between_dots = 4
 
 // Only this many of a piece's dots are looked for in the other picture, which keeps a heavy roll
@@ -48,7 +51,11 @@ fn mark_of(piece: Piece) -> Mark {
   Mark { filling: piece.filling, dots }
 }
 
-pub fn picture_of(slice: Slice) -> Picture { Picture { marks: slice.pieces.map(mark_of) } }
+pub fn picture_of(slice: Slice) -> Picture {
+  claim result.marks.map(mark => mark.filling) == slice.pieces.map(piece => piece.filling)
+
+  Picture { marks: slice.pieces.map(mark_of) }
+}
 
 fn Dot.turned(self, degrees: Int) -> Dot {
   Dot { ..self, angle: (@angle + degrees * 10).floor_mod(3600) }
@@ -110,6 +117,45 @@ fn fault_at(made: Picture, wanted: Picture, turn: Int) -> Fault {
 }
 
 fn percent_of(fault: Fault) -> Percent { (worst_fault - fault) * 100 / worst_fault }
+
+// Whether most of the mark, once turned, is near `partner` and no nearer to another of `other`'s
+// marks. That's why a band across two toes lies on neither of them, however near it is to both.
+fn lies_on(mark: Mark, partner: Mark, other: Picture, turn: Int) -> Bool {
+  claim if result { mark.filling == partner.filling }
+  claim if mark == partner and turn == 0 { result }
+
+  alone = Picture { marks: [partner] }
+  probes = probes_of(mark).map(dot => dot.turned(turn))
+  on_partner = probes.count(dot => {
+    fault = fault_of_dot(dot, mark.filling, alone)
+    fault <= near_enough and fault <= fault_of_dot(dot, mark.filling, other)
+  })
+
+  2 * on_partner > probes.size
+}
+
+// Whether a made piece and an ordered one are of the same filling, and in about the same place.
+fn is_pair(mark: Mark, partner: Mark, made: Picture, wanted: Picture, turn: Int) -> Bool {
+  claim if mark == partner and turn == 0 { result }
+
+  lies_on(mark, partner, wanted, turn) and lies_on(partner, mark, made, -turn)
+}
+
+// `partners` gives the first few pieces an ordered piece each, and no two of them the same one.
+spec fn are_partners(partners: [Int], made: Picture, wanted: Picture, turn: Int) -> Bool {
+  partners.size <= made.marks.size and every piece, partner in partners {
+    0 <= partner < wanted.marks.size
+      and is_pair(made.marks[piece], wanted.marks[partner], made, wanted, turn)
+      and every earlier in 0..piece { partners[earlier] != partner }
+  }
+}
+
+// Every piece has a partner of its own in the order, and none is left over on either side.
+pub spec fn is_one_for_one(made: Picture, wanted: Picture, turn: Int) -> Bool {
+  made.marks.size == wanted.marks.size and any partners: List<Int> {
+    partners.size == made.marks.size and are_partners(partners, made, wanted, turn)
+  }
+}
 
 pub fn percent_at(made: Picture, wanted: Picture, turn: Int) -> Percent {
   percent_of(fault_at(made, wanted, turn))

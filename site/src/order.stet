@@ -1,6 +1,6 @@
 // What a customer asks for, and what they make of the roll that they get.
 import ./layout { Knife, Layout }
-import ./likeness { Likeness, Percent, compare, picture_of }
+import ./likeness { Likeness, Percent, compare, is_one_for_one, picture_of }
 import ./slice { cut }
 
 // An order has no picture of its own, only a layout that's rolled to get one, so it can't ask for
@@ -51,6 +51,18 @@ fn Order.likeness(self, layout: Layout, knife: Knife) -> Likeness {
 
 pub fn Order.judge(self, layout: Layout) -> Verdict {
   claim every knife: Knife { result.of_slice(knife) == @likeness(layout, knife) }
+
+  // A slice only earns three stars if, as it's turned on its plate, every ordered piece has a piece
+  // of its own and no piece is left over.
+  claim every knife: Knife {
+    if stars_for(result.of_slice(knife).percent) == 3 {
+      is_one_for_one(
+        picture_of(cut(layout, knife)),
+        picture_of(cut(@recipe, knife)),
+        result.of_slice(knife).turn,
+      )
+    }
+  }
 
   // Every order can be filled perfectly.
   claim if identical(layout, @recipe) { result.percent() == 100 and result.stars() == 3 }

@@ -1,4 +1,6 @@
-import ./strip { fresh }
+import ./menu { Dish }
+import ./passer_by
+import ./strip { Strip, fresh }
 
 test "one bad slice decides the stars" {
   whole = fresh(:tomato, 200)
@@ -8,3 +10,64 @@ test "one bad slice decides the stars" {
 }
 
 expect [54, 55, 77, 78, 91, 92].map(percent => stars_for(percent)) == [0, 1, 1, 2, 2, 3]
+
+type Source = dish(Dish) | passer_by(seed: Int)
+
+fn Source.order(self) -> Order {
+  match self {
+    :dish(dish) => dish.order()
+    :passer_by(seed) => passer_by.order(seed)
+  }
+}
+
+// Two strips, side by side, that cover the same bread as this one.
+fn halves(strip: Strip) -> List<Strip> {
+  half = strip.with_width(strip.width / 2)
+  [half.moved(-half.reach(), 0), half.moved(half.reach(), 0)]
+}
+
+// One strip that covers two straight ones, and the bread between them.
+fn joined(left: Strip, right: Strip) -> Strip {
+  (from, to) = (left.top_x - left.reach(), right.top_x + right.reach())
+  fresh(left.filling, (from + to) / 2).with_width(to - from)
+}
+
+test "two pieces never pass for one, nor one for two" (source: Source, choice: u8) {
+  whole = source.order().recipe
+  chosen = Int(choice) % whole.size
+  split: Layout = whole[..chosen] + halves(whole[chosen]) + whole[chosen + 1..]
+
+  // Each is tried as the order, since a link can ask for either.
+  for (recipe, layout) in [(whole, split), (split, whole)] {
+    verdict = Order { recipe }.judge(layout)
+    for knife in Knife.all.filter(knife => knife.crosses(whole[chosen])) {
+      expect verdict.of_slice(knife).percent < 92
+    }
+  }
+}
+
+test "joining two pieces isn't made up for by splitting another" {
+  order = each(Dish.paw, Dish.sun).order()
+  first = each(0..order.recipe.size - 1)
+  split = each(0..order.recipe.size)
+  (left, right) = (order.recipe[first], order.recipe[first + 1])
+  if left.filling != right.filling or split == first or split == first + 1 { return }
+
+  var layout: Layout = [joined(left, right)]
+  for i, strip in order.recipe {
+    if i == split {
+      layout.extend(halves(strip))
+    } else if i != first and i != first + 1 {
+      layout.push(strip)
+    }
+  }
+
+  expect order.likeness(layout, :b).percent < 92
+}
+
+test "a ray that's clear of its place isn't carried by the other seven" {
+  var layout = Dish.sun.order().recipe
+  ray = each(1..=8)
+  layout[ray] = layout[ray].moved(each(-15, 15), 0)
+  expect Dish.sun.order().likeness(layout, :b).percent < 92
+}
