@@ -13,6 +13,10 @@ const too_far = 90
 // The fault of a dot that's six steps away, which is as far as a piece's partner may be.
 const near_enough = 60 * 60 * worst_fault / (too_far * too_far)
 
+// A slice whose pieces don't pair off with the order's scores no more than this, however well they
+// cover the same ground. It's just short of three stars.
+const most_unpaired_percent = 91
+
 const steps_between_dots = 4
 
 // Only this many of a piece's dots are looked for in the other picture, which keeps a heavy roll
@@ -119,7 +123,7 @@ fn fault_at(made: Picture, wanted: Picture, turn: Int) -> Fault {
 fn percent_of(fault: Fault) -> Percent { (worst_fault - fault) * 100 / worst_fault }
 
 // Whether most of the mark, once turned, is near `partner` and no nearer to another of `other`'s
-// marks. That's why a band across two toes lies on neither of them, however near it is to both.
+// marks. Being near isn't enough, since half of a split toe is near the next toe as well.
 fn lies_on(mark: Mark, partner: Mark, other: Picture, turn: Int) -> Bool {
   claim if result { mark.filling == partner.filling }
   claim if mark == partner and turn == 0 { result }
@@ -157,18 +161,58 @@ pub spec fn is_one_for_one(made: Picture, wanted: Picture, turn: Int) -> Bool {
   }
 }
 
-pub fn percent_at(made: Picture, wanted: Picture, turn: Int) -> Percent {
+fn pairs_off(made: Picture, wanted: Picture, turn: Int) -> Bool {
+  claim if result { is_one_for_one(made, wanted, turn) }
+  claim if made == wanted and turn == 0 { result }
+
+  if made.marks.size != wanted.marks.size { return false }
+  var partners = List<Int>()
+  for piece, mark in made.marks {
+    invariant partners.size == piece and are_partners(partners, made, wanted, turn)
+    invariant if made == wanted and turn == 0 {
+      every i, partner in partners { partner == i }
+    }
+
+    partners.push(free_partner(mark, made, wanted, turn, partners) else return false)
+  }
+
+  true
+}
+
+// Short of a dead heat, a piece can only lie on one other, so the first that suits it will do.
+fn free_partner(mark: Mark, made: Picture, wanted: Picture, turn: Int, taken: [Int]) -> Int? {
+  claim if result is some(partner) {
+    0 <= partner < wanted.marks.size
+      and not taken.has(partner)
+      and is_pair(mark, wanted.marks[partner], made, wanted, turn)
+  }
+
+  claim every i, other in wanted.marks {
+    if other == mark and turn == 0 and not taken.has(i) { result is some(partner) and partner <= i }
+  }
+
+  for partner, other in wanted.marks {
+    if not taken.has(partner) and is_pair(mark, other, made, wanted, turn) { return partner }
+  }
+
+  none
+}
+
+// How well the two cover the same ground, whatever pieces each is made of.
+fn overlap_at(made: Picture, wanted: Picture, turn: Int) -> Percent {
   percent_of(fault_at(made, wanted, turn))
 }
 
-// Tries every whole degree, and gives the best.
-pub fn compare(made: Picture, wanted: Picture) -> Likeness {
-  claim 0 <= result.turn < 360 and result.percent == percent_at(made, wanted, result.turn)
-  claim every turn in 0..360 { result.percent >= percent_at(made, wanted, turn) }
+pub fn percent_at(made: Picture, wanted: Picture, turn: Int) -> Percent {
+  overlap = overlap_at(made, wanted, turn)
+  if pairs_off(made, wanted, turn) { overlap } else { min(overlap, most_unpaired_percent) }
+}
 
-  // The very picture that was ordered is never marked down, and bare bread never passes for one.
-  claim if made == wanted { result.percent == 100 }
-  claim if made.marks.is_empty() and not wanted.marks.is_empty() { result.percent == 0 }
+// The turn at which they overlap most, and that overlap.
+fn best_overlap(made: Picture, wanted: Picture) -> Likeness {
+  claim 0 <= result.turn < 360 and result.percent == overlap_at(made, wanted, result.turn)
+  claim every turn in 0..360 { result.percent >= overlap_at(made, wanted, turn) }
+  claim if made == wanted { result.percent == 100 and result.turn == 0 }
 
   var best_turn = 0, least = fault_at(made, wanted, 0)
   for turn in 1..360 {
@@ -179,4 +223,33 @@ pub fn compare(made: Picture, wanted: Picture) -> Likeness {
   }
 
   Likeness { percent: percent_of(least), turn: best_turn }
+}
+
+// Tries every whole degree, and gives the best.
+pub fn compare(made: Picture, wanted: Picture) -> Likeness {
+  claim 0 <= result.turn < 360 and result.percent == percent_at(made, wanted, result.turn)
+  claim every turn in 0..360 { result.percent >= percent_at(made, wanted, turn) }
+  claim if result.percent > most_unpaired_percent { is_one_for_one(made, wanted, result.turn) }
+
+  // The very picture that was ordered is never marked down, and bare bread never passes for one.
+  claim if made == wanted { result.percent == 100 }
+  claim if made.marks.is_empty() and not wanted.marks.is_empty() { result.percent == 0 }
+
+  closest = best_overlap(made, wanted)
+  var best = Likeness { ..closest, percent: percent_at(made, wanted, closest.turn) }
+  if best.percent == closest.percent { return best }
+
+  // The pieces may yet pair off at another turn. If they don't, the closest is the one to show.
+  for turn in 0..360 {
+    invariant best.percent >= most_unpaired_percent
+    invariant every tried in 0..turn {
+      if percent_at(made, wanted, tried) returns percent { percent <= best.percent }
+    }
+
+    if not pairs_off(made, wanted, turn) { continue }
+    percent = percent_at(made, wanted, turn)
+    if percent > best.percent { best = Likeness { percent, turn } }
+  }
+
+  best
 }

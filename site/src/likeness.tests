@@ -1,4 +1,6 @@
-import ./layout { Layout }
+import ./layout { Knife, Layout }
+import ./menu { Dish }
+import ./passer_by
 import ./slice { cut }
 import ./strip { fresh }
 
@@ -58,4 +60,55 @@ test "a different layout that rolls into the same picture is a good match" {
   made = rolled([fresh(:tomato, 330), fresh(:cabbage, 413)])
   expect percent_at(made, wanted, 0) < 20
   expect compare(made, wanted).percent >= 95
+}
+
+// Twelve eggs round a clock's face, so that one of them costs little. The first is at this angle
+// and radius, and belongs at 0 and 50.
+fn clock(angle: Int, radius: Int) -> Picture {
+  dotted(List.filled_by(12, hour => if hour == 0 {
+    (Filling.egg, angle, radius)
+  } else {
+    (Filling.egg, 30 * hour, 50)
+  }))
+}
+
+test "a piece's partner may be six steps away, but not seven" {
+  expect compare(clock(0, 56), clock(0, 50)).percent == 96
+  expect best_overlap(clock(0, 57), clock(0, 50)).percent == 95
+  expect compare(clock(0, 57), clock(0, 50)).percent == 91
+}
+
+test "a turn at which the pieces pair off beats a closer one at which they don't" {
+  // At this radius, seven degrees is just over six steps.
+  (made, wanted) = (clock(-8, 50), clock(0, 50))
+  expect best_overlap(made, wanted) == Likeness { percent: 95, turn: 1 }
+  expect compare(made, wanted) == Likeness { percent: 94, turn: 2 }
+}
+
+test "a slice that pairs off at no turn is still turned to where it looks best" {
+  three_eyes = Picture { marks: face(0).marks + dotted([(:tomato, 50, 30)]).marks }
+  expect compare(three_eyes, face(100)) == Likeness { percent: 91, turn: 100 }
+}
+
+type Slip = Int where -3 <= it <= 3
+
+test "pairing costs an honest roll nothing, whichever way round it's laid" (
+  dish: Dish?,
+  seed: Int,
+  knife: Knife,
+  slips: [(Slip, Slip); 9],
+  is_laid_backward: Bool,
+) {
+  recipe = (dish?.order() else passer_by.order(seed)).recipe
+  var layout = recipe
+  for i, strip in recipe {
+    (along, wider) = slips[i]
+    layout[i] = strip.moved(along, 0).with_width(strip.width + wider)
+  }
+
+  if is_laid_backward { layout.reverse() }
+  (made, wanted) = (picture_of(cut(layout, knife)), picture_of(cut(recipe, knife)))
+  overlap = best_overlap(made, wanted).percent
+  percent = compare(made, wanted).percent
+  expect if overlap >= 92 { percent >= 92 } else { percent == overlap }
 }
