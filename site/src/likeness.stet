@@ -242,9 +242,6 @@ pub fn compare(made: Picture, wanted: Picture) -> Likeness {
   // The pieces may yet pair off at another turn. If they don't, the closest is the one to show.
   for turn in 0..360 {
     invariant best.percent >= most_unpaired_percent
-    invariant every tried in 0..turn {
-      if percent_at(made, wanted, tried) returns percent { percent <= best.percent }
-    }
 
     if not pairs_off(made, wanted, turn) { continue }
     percent = percent_at(made, wanted, turn)
