@@ -17,10 +17,16 @@ pub table Knife | label: Str | y: Across {
 pub data Crossing { strip: Int, filling: Filling, from: Along, to: Along }
   where to - from >= narrowest
 
-pub fn Knife.crosses(self, strip: Strip) -> Bool { strip.top_y <= @y <= strip.bottom_y }
+pub fn Knife.crosses(self, strip: Strip) -> Bool {
+  // The knife only misses a strip that lies wholly to one side of its line.
+  claim result == not (strip.bottom_y < @y or strip.top_y > @y)
+
+  strip.top_y <= @y <= strip.bottom_y
+}
 
 pub fn crossing_of(number: Int, strip: Strip, knife: Knife) -> Crossing {
   require knife.crosses(strip)
+  claim strip.covers(knife.y, result.from, result.to)
 
   middle = strip.middle_at(knife.y)
   reach = strip.reach()
@@ -42,6 +48,11 @@ pub fn crossings(layout: Layout, knife: Knife) -> List<Crossing> {
 
   var found = List<Crossing>()
   for number, strip in layout {
+    invariant every other, laid in layout {
+      found.count(crossing => crossing.strip == other)
+        == if other < number and knife.crosses(laid) { 1 } else { 0 }
+    }
+
     if knife.crosses(strip) { found.push(crossing_of(number, strip, knife)) }
   }
 

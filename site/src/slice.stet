@@ -106,11 +106,17 @@ spec fn is_whole(piece: Piece, strip: Strip, knife: Knife) -> Bool {
     and piece.filling == strip.filling
     and piece.from == strip.middle_at(knife.y) - strip.reach()
     and piece.bands.size == 2 * strip.reach() + 1
+    and strip.covers(knife.y, piece.from, piece.from + piece.bands.size - 1)
     and every i in 1..piece.bands.size - 1 { piece.bands[i].inner < piece.bands[i].outer }
 }
 
 // The three slices, in the order of the knives.
-pub fn cut_all(layout: Layout) -> List<Slice> { Knife.all.map(knife => cut(layout, knife)) }
+pub fn cut_all(layout: Layout) -> List<Slice> {
+  claim result.size == Knife.all.size
+  claim every knife: Knife { result[Int(knife)] == cut(layout, knife) }
+
+  Knife.all.map(knife => cut(layout, knife))
+}
 
 // The steps of bread that end up at the very top of the slice, when it's shown turned by `upright`
 // degrees. There's one in each turn.

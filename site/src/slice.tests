@@ -1,5 +1,6 @@
+import ./scatter { Scatter, layout_of }
 import ./spiral { full_turn }
-import ./strip { fitted, fresh }
+import ./strip { fresh }
 
 // Where the middle of each piece lands, in whole degrees round the spiral.
 fn landings(layout: Layout, knife: Knife) -> List<Int> {
@@ -41,15 +42,8 @@ test "the tallest pile still rolls, wherever it is" {
   expect slice.ribs[bread_length].angle > full_turn / 2
 }
 
-data Scatter { filling: Filling, width: u8, top: (u8, u8), bottom: (u8, u8) }
-
-fn Scatter.strip(self) -> Strip {
-  fitted(@filling, @width, (Int(@top.0) * 3, Int(@top.1)), (Int(@bottom.0) * 3, Int(@bottom.1)))
-}
-
 test "no filling pokes through the bread or into another" (scatters: List<Scatter>, knife: Knife) {
-  layout: Layout = scatters.first_items(12).map(scatter => scatter.strip())
-  slice = cut(layout, knife)
+  slice = cut(layout_of(scatters), knife)
 
   // Pieces are listed from the bread inward, so each has to fit inside the last one at its step.
   var ceilings = slice.ribs.map(rib => rib.radius)

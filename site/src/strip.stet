@@ -52,10 +52,58 @@ pub Strip is Json
 fn reach_of(width: Width, lean: Int, height: Int) -> Int {
   require lean.abs() <= height and 0 < height <= bread_width
   claim narrowest / 2 <= result <= widest
+  claim is_half_chord(result, width, lean, height)
 
   length = (lean * lean + height * height).isqrt()
   prove height <= length <= 2 * height
+  prove if lean == 0 { length == height }
+  proof rounds_to_half_chord(width * length / height / 2, width, length, lean, height)
   width * length / height / 2
+}
+
+// By Pythagoras, a band this wide covers width × √(lean² + height²) / height of a level line.
+// `reach` is never more than half of that. It's short by less than a step, plus width / 2 / height
+// steps for the root's rounding, and a straight strip reaches just half its width.
+spec fn is_half_chord(reach: Int, width: Int, lean: Int, height: Int) -> Bool {
+  square = width * width * (lean * lean + height * height)
+  (under, over) = (2 * height * reach, 2 * height * (reach + 1) + width)
+  reach > 0 and under * under <= square < over * over and if lean == 0 { reach == width / 2 }
+}
+
+proof fn squares_keep_order(low: Int, high: Int) {
+  require 0 <= low <= high
+  claim low * low <= high * high
+  claim if low < high { low * low < high * high }
+}
+
+proof fn rounds_to_half_chord(reach: Int, width: Width, length: Int, lean: Int, height: Int) {
+  require height > 0 and length > 0 and reach > 0 and reach == width * length / height / 2
+  require length * length <= lean * lean + height * height < (length + 1) * (length + 1)
+  require if lean == 0 { length == height }
+  claim is_half_chord(reach, width, lean, height)
+
+  prove 2 * height * reach <= width * length < 2 * height * (reach + 1)
+
+  squares_keep_order(2 * height * reach, width * length)
+  squares_keep_order(width * (length + 1), 2 * height * (reach + 1) + width)
+  prove width * width * (length * length) <= width * width * (lean * lean + height * height)
+  prove width * width * (lean * lean + height * height)
+    <= width * width * ((length + 1) * (length + 1))
+}
+
+// The straight line from the top end to the bottom end passes y at x, rounded down.
+spec fn Strip.passes(self, x: Int, y: Int) -> Bool {
+  height = @bottom_y - @top_y
+  x * height <= @top_x * (@bottom_y - y) + @bottom_x * (y - @top_y) < (x + 1) * height
+}
+
+// The strip covers the level line at y from `from` to `to`. This is said of the strip's own fields,
+// so that it shares no arithmetic with the code that it checks.
+pub spec fn Strip.covers(self, y: Int, from: Int, to: Int) -> Bool {
+  reach = (to - from) / 2
+  to == from + 2 * reach
+    and @passes(from + reach, y)
+    and is_half_chord(reach, @width, @bottom_x - @top_x, @bottom_y - @top_y)
 }
 
 pub fn Strip.height(self) -> Int { @bottom_y - @top_y }
@@ -68,6 +116,7 @@ pub fn Strip.reach(self) -> Int { reach_of(@width, @lean(), @height()) }
 // Where the strip's middle line is at y, or would be if the strip went that far.
 pub fn Strip.middle_at(self, y: Across) -> Int {
   claim if @top_y <= y <= @bottom_y { min(@top_x, @bottom_x) <= result <= max(@top_x, @bottom_x) }
+  claim @passes(result, y)
 
   @top_x + (@lean() * (y - @top_y)).floor_div(@height())
 }
