@@ -1,22 +1,29 @@
 // What the knife shows: the spiral of bread, with a piece of each strip that it crossed.
-import ./layout { Crossing, Knife, Layout, crossings }
-import ./spiral { Rib, degree, full_turn, wind }
-import ./strip { Filling, Strip, bread_length }
+must not panic
+
+import ./layout { Crossing, Knife, Layout, crossings, most_strips }
+import ./spiral { Angle, Gap, Radius, Rib, degree, full_turn, thickest, wind }
+import ./strip { Along, Filling, Strip, bread_length, narrowest }
 
 // The bread slopes down from a filling for this many steps on each side.
 const drape_steps = 26
 
 // A piece of filling at one step of bread, in the spiral's units.
-pub data Band { angle: Int, inner: Int, outer: Int }
+pub data Band { angle: Angle, inner: Radius, outer: Radius }
 
 // The cut face of one strip. It has a band for each step of bread that the strip covers.
-pub data Piece { strip: Int, filling: Filling, from: Int, bands: List<Band> }
+pub data Piece { strip: Int, filling: Filling, from: Along, bands: List<Band> }
+  where narrowest < bands.size <= bread_length
 
 pub data Slice { ribs: List<Rib>, pieces: List<Piece> }
+  where ribs.size == bread_length + 1 and pieces.size <= most_strips
+
+// How far clockwise a slice is shown.
+pub type Upright = Int where 0 <= it < 360
 
 // How thick a strip is at x. Its edges are rounded, so a narrow one is an oval.
 fn thickness_at(crossing: Crossing, x: Int) -> Int {
-  claim result >= 0
+  claim 0 <= result <= thickest
   claim (result > 0) == (crossing.from < x < crossing.to)
 
   if x <= crossing.from or x >= crossing.to { return 0 }
@@ -27,14 +34,14 @@ fn thickness_at(crossing: Crossing, x: Int) -> Int {
 }
 
 // How thick these strips are at x, where they lie on one another.
-fn pile_at(strips: [Crossing], x: Int) -> Int {
-  claim result >= 0
+fn pile_at(strips: [Crossing], x: Int) -> Gap {
+  require strips.size <= most_strips
 
   strips.sum(crossing => thickness_at(crossing, x))
 }
 
 // The room under the bread at x, which is the filling there or the air beside one that's near.
-fn gap_at(piles: [Int], x: Int) -> Int {
+fn gap_at(piles: [Gap], x: Int) -> Gap {
   require 0 <= x < piles.size
   claim result >= piles[x]
 
@@ -48,15 +55,29 @@ fn gap_at(piles: [Int], x: Int) -> Int {
 
 // The pile sits in the middle of its gap, and the strip on top of it is nearest the core.
 fn band_at(strips: [Crossing], level: Int, x: Int, rib: Rib) -> Band {
-  claim if rib.floor >= 0 and rib.radius - rib.floor >= pile_at(strips, x) {
-    rib.floor <= result.inner and result.outer <= rib.radius
-  }
+  require 0 <= level < strips.size <= most_strips
+  proved require rib.radius - rib.floor >= pile_at(strips, x)
+  claim rib.floor <= result.inner and result.outer <= rib.radius
+  claim result.angle == rib.angle and result.outer - result.inner == thickness_at(strips[level], x)
 
   inner = (rib.floor + rib.radius - pile_at(strips, x)) / 2 + pile_at(strips[level + 1..], x)
   Band { angle: rib.angle, inner, outer: inner + thickness_at(strips[level], x) }
 }
 
 fn piece_of(strips: [Crossing], level: Int, ribs: [Rib]) -> Piece {
+  require 0 <= level < strips.size <= most_strips and ribs.size == bread_length + 1
+  proved require every x, rib in ribs { rib.radius - rib.floor >= pile_at(strips, x) }
+  spec crossing = strips[level]
+  claim result.strip == crossing.strip and result.filling == crossing.filling
+  claim result.from == crossing.from and result.bands.size == crossing.to - crossing.from + 1
+  claim every i, band in result.bands {
+    rib = ribs[result.from + i]
+    band.angle == rib.angle
+      and rib.floor <= band.inner
+      and band.outer <= rib.radius
+      and band.outer - band.inner == thickness_at(crossing, result.from + i)
+  }
+
   Crossing { strip, filling, from, to } = strips[level]
   bands = List.filled_by(to - from + 1, i => band_at(strips, level, from + i, ribs[from + i]))
   Piece { strip, filling, from, bands }
@@ -64,8 +85,6 @@ fn piece_of(strips: [Crossing], level: Int, ribs: [Rib]) -> Piece {
 
 // Rolls up the layout, and cuts it with one knife.
 pub fn cut(layout: Layout, knife: Knife) -> Slice {
-  claim result.ribs.size == bread_length + 1
-
   // Every strip that the knife crosses appears exactly once, and nothing else appears.
   claim every number, strip in layout {
     result.pieces.count(piece => piece.strip == number) == if knife.crosses(strip) { 1 } else { 0 }
@@ -97,7 +116,9 @@ pub fn cut(layout: Layout, knife: Knife) -> Slice {
   strips = crossings(layout, knife)
   piles = List.filled_by(bread_length + 1, x => pile_at(strips, x))
   ribs = wind(List.filled_by(bread_length + 1, x => gap_at(piles, x)))
-  Slice { ribs, pieces: List.filled_by(strips.size, level => piece_of(strips, level, ribs)) }
+  pieces = List.filled_by(strips.size, level => piece_of(strips, level, ribs))
+  prove pieces.map(piece => piece.strip) == strips.map(crossing => crossing.strip)
+  Slice { ribs, pieces }
 }
 
 // The piece is of the strip's filling, covers just the bread that the strip does, and can be seen.
@@ -120,7 +141,7 @@ pub fn cut_all(layout: Layout) -> List<Slice> {
 
 // The steps of bread that end up at the very top of the slice, when it's shown turned by `upright`
 // degrees. There's one in each turn.
-pub fn Slice.steps_at_top(self, upright: Int) -> List<Int> {
+pub fn Slice.steps_at_top(self, upright: Upright) -> List<Int> {
   turns = @ribs.map(rib => (rib.angle + upright * degree).floor_div(full_turn))
   var steps = List<Int>()
   for x in 1..turns.size {

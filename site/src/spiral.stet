@@ -2,6 +2,8 @@
 //
 // Radii are in hundredths of a step and angles in thousandths of a degree. They're whole numbers so
 // that a roll comes out the same in every browser, and so that its rules can be proved.
+import ./layout { most_strips }
+import ./strip { Filling, bread_length }
 
 pub const degree = 1000
 pub const full_turn = 360 * degree
@@ -17,38 +19,53 @@ const step_sweep = 5_729_578
 // beneath from this far away.
 const bridge_angle = 70 * degree
 
+// The tallest pile is a full chapati of the thickest filling.
+pub const thickest = Filling.all.map(filling => filling.thickness).max() else 0
+pub type Gap = Int where 0 <= it <= most_strips * thickest
+
+// No step of bread can rise or go round by more than these. The limits that follow from them are
+// far beyond any real roll, and are only there to rule out an overflow.
+const most_rise = most_strips * thickest + bread_thickness
+const most_sweep = step_sweep.ceil_div(core_radius + bread_thickness / 2)
+const most_ribs = bread_length + 1
+
+pub type Radius = Int where 0 <= it <= core_radius + most_ribs * most_rise
+pub type Angle = Int where 0 <= it <= most_ribs * most_sweep
+
 // The spiral at one step of bread. `angle` counts on past a full turn, `floor` is the outside of
 // what was rolled before, and `radius` is the inside of the bread. Fillings lie between the two.
-pub data Rib { angle: Int, floor: Int, radius: Int }
+pub data Rib { angle: Angle, floor: Radius, radius: Radius }
 
 // The angle that one step of bread covers, which shrinks as the bread is pushed outward.
-fn sweep(radius: Int) -> Int {
-  require radius >= 0
+fn sweep(radius: Radius) -> Int {
   claim result > 0
+  claim if radius >= core_radius { result <= most_sweep }
 
   step_sweep.ceil_div(radius + bread_thickness / 2)
 }
 
 // Bread that's further out never gets further round.
-pub proof fn sweep_shrinks(inner: Size, outer: Size) {
+pub proof fn sweep_shrinks(inner: Radius, outer: Radius) {
   claim if inner <= outer { sweep(outer) <= sweep(inner) }
 }
 
 // How high an earlier rib holds up the bread that arrives at `angle`, about a turn later.
-fn support(earlier: Rib, angle: Int) -> Int {
+fn support(earlier: Rib, angle: Angle) -> Int {
   claim if angle == earlier.angle + full_turn { result == earlier.radius + bread_thickness }
+  claim result <= earlier.radius + bread_thickness
 
   tenths_of_degrees = (earlier.angle + full_turn - angle) / 100
   earlier.radius + bread_thickness - tenths_of_degrees * tenths_of_degrees / 150
 }
 
 // The height of the roll so far, at the angle where the next step of bread will land.
-fn floor_at(ribs: [Rib], angle: Int) -> Int {
+fn floor_at(ribs: [Rib], angle: Angle) -> Int {
   proved require every j in 0..ribs.size {
     every i in 0..j { ribs[i].angle < ribs[j].angle }
   }
 
   claim result >= core_radius
+  claim result == core_radius or any rib in ribs { result <= rib.radius + bread_thickness }
   claim every rib in ribs {
     if (rib.angle + full_turn - angle).abs() <= bridge_angle { result >= support(rib, angle) }
   }
@@ -65,8 +82,8 @@ fn floor_at(ribs: [Rib], angle: Int) -> Int {
 }
 
 // `gaps` says how much room the fillings need at each step of the bread.
-pub fn wind(gaps: [Int]) -> List<Rib> {
-  require gaps.all(gap => gap >= 0)
+pub fn wind(gaps: [Gap]) -> List<Rib> {
+  require gaps.size <= most_ribs
   claim result.size == gaps.size
 
   // The bread only ever goes forward round the roll.
@@ -94,6 +111,9 @@ pub fn wind(gaps: [Int]) -> List<Rib> {
 
   var ribs = List<Rib>(), angle = 0
   for gap in gaps {
+    invariant 0 <= angle <= ribs.size * most_sweep
+    invariant every rib in ribs { rib.radius <= core_radius + ribs.size * most_rise }
+
     floor = floor_at(ribs, angle)
     ribs.push(Rib { angle, floor, radius: floor + gap })
     angle += sweep(floor + gap)

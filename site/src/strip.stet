@@ -41,7 +41,7 @@ pub data Strip {
   bottom_y: Across,
 }
   where bottom_y - top_y >= shortest
-    and (bottom_x - top_x).abs() <= bottom_y - top_y
+    and top_y - bottom_y <= bottom_x - top_x <= bottom_y - top_y
     and min(top_x, bottom_x) - reach_of(width, bottom_x - top_x, bottom_y - top_y) >= first_x
     and max(top_x, bottom_x) + reach_of(width, bottom_x - top_x, bottom_y - top_y) <= last_x
 
@@ -50,7 +50,7 @@ pub Strip is Json
 // How far a strip reaches along the bread on each side of its middle. That grows as it's turned,
 // since the knife then crosses it on a slant.
 fn reach_of(width: Width, lean: Int, height: Int) -> Int {
-  require lean.abs() <= height and 0 < height <= bread_width
+  require 0 < height <= bread_width and -height <= lean <= height
   claim narrowest / 2 <= result <= widest
   claim is_half_chord(result, width, lean, height)
 
