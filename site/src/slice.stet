@@ -2,7 +2,7 @@
 must not panic
 
 import ./layout { Crossing, Knife, Layout, crossings, most_strips }
-import ./spiral { Angle, Gap, Radius, Rib, degree, full_turn, thickest, wind }
+import ./spiral { Angle, Gap, Radius, Rib, degree, full_turn, is_wound, thickest, wind }
 import ./strip { Along, Filling, Strip, bread_length, narrowest }
 
 // The bread slopes down from a filling for this many steps on each side.
@@ -85,6 +85,8 @@ fn piece_of(strips: [Crossing], level: Int, ribs: [Rib]) -> Piece {
 
 // Rolls up the layout, and cuts it with one knife.
 pub fn cut(layout: Layout, knife: Knife) -> Slice {
+  claim is_wound(result.ribs)
+
   // Every strip that the knife crosses appears exactly once, and nothing else appears.
   claim every number, strip in layout {
     result.pieces.count(piece => piece.strip == number) == if knife.crosses(strip) { 1 } else { 0 }

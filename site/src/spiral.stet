@@ -40,8 +40,32 @@ pub data Rib { angle: Angle, floor: Radius, radius: Radius }
 fn sweep(radius: Radius) -> Int {
   claim result > 0
   claim if radius >= core_radius { result <= most_sweep }
+  claim is_one_step_round(result, radius)
 
   step_sweep.ceil_div(radius + bread_thickness / 2)
+}
+
+// Going round by `angle`, along the middle of the bread, covers one step of it, rounded up to a
+// whole unit of angle. A step is 100 units of radius, and 710 / 113 stands for 2π.
+spec fn is_one_step_round(angle: Int, radius: Int) -> Bool {
+  circle = 710 * (radius + bread_thickness / 2)
+  (angle - 1) * circle < 113 * 100 * full_turn <= angle * circle
+}
+
+// Each step of bread goes one step round, and none sinks more than a fifth of a step into the turn
+// beneath. No step is 11 degrees wide, so there's always a rib of that turn within 5.5 degrees.
+pub spec fn is_wound(ribs: [Rib]) -> Bool {
+  (every i in 1..ribs.size {
+    0 < ribs[i].angle - ribs[i - 1].angle < 11 * degree
+      and is_one_step_round(ribs[i].angle - ribs[i - 1].angle, ribs[i - 1].radius)
+  })
+    and every j, later in ribs {
+      every i in 0..j {
+        if (later.angle - ribs[i].angle - full_turn).abs() <= 11 * degree / 2 {
+          later.floor >= ribs[i].radius + bread_thickness - 20
+        }
+      }
+    }
 }
 
 // Bread that's further out never gets further round.
@@ -53,6 +77,9 @@ pub proof fn sweep_shrinks(inner: Radius, outer: Radius) {
 fn support(earlier: Rib, angle: Angle) -> Int {
   claim if angle == earlier.angle + full_turn { result == earlier.radius + bread_thickness }
   claim result <= earlier.radius + bread_thickness
+  claim if (angle - earlier.angle - full_turn).abs() <= 11 * degree / 2 {
+    result >= earlier.radius + bread_thickness - 20
+  }
 
   tenths_of_degrees = (earlier.angle + full_turn - angle) / 100
   earlier.radius + bread_thickness - tenths_of_degrees * tenths_of_degrees / 150
@@ -85,6 +112,7 @@ fn floor_at(ribs: [Rib], angle: Angle) -> Int {
 pub fn wind(gaps: [Gap]) -> List<Rib> {
   require gaps.size <= most_ribs
   claim result.size == gaps.size
+  claim is_wound(result)
 
   // The bread only ever goes forward round the roll.
   claim every j in 0..result.size {
