@@ -1,7 +1,7 @@
 // How alike two slices look, once one has been turned to suit the other.
 import ./slice { Piece, Slice }
-import ./spiral { degree }
-import ./strip { Filling }
+import ./spiral { Radius, degree }
+import ./strip { Filling, bread_length }
 
 // A fault runs from 0, for a filling that's just where it should be, up to this for one that has
 // nothing like it nearby.
@@ -24,23 +24,28 @@ const steps_between_dots = 4
 const most_probes = 12
 
 pub type Percent = Int where 0 <= it <= 100
+
+// Degrees clockwise. The order is turned back by as much as the slice is turned forward.
+pub type Turn = Int where -360 < it < 360
 type Fault = Int where 0 <= it <= worst_fault
 
 // A point on a slice's face, in tenths of a degree and tenths of a step. The angle doesn't say
 // which turn of the spiral it's on, because a customer can't tell.
-data Dot { angle: Int, radius: Int } where 0 <= angle < 3600
+data Dot { angle: Int, radius: Radius } where 0 <= angle < 3600
 
 // One piece of filling, as a row of dots along its middle.
-data Mark { filling: Filling, dots: List<Dot> } where dots.size > 0
+data Mark { filling: Filling, dots: List<Dot> } where 0 < dots.size <= bread_length
 
 // All that's judged of a slice. The bread itself isn't.
 pub type Picture { marks: List<Mark> }
 
 // `turn` is how many degrees clockwise the slice was turned to get this score.
-pub data Likeness { percent: Percent, turn: Int }
+pub data Likeness { percent: Percent, turn: Turn }
 
 // This many of the items, evenly spaced.
 fn spread<T: Copy>(items: [T], count: Int) -> List<T> {
+  require 0 < count <= items.size <= bread_length
+
   List.filled_by(count, i => items[(2 * i + 1) * items.size / (2 * count)])
 }
 
@@ -61,7 +66,7 @@ pub fn picture_of(slice: Slice) -> Picture {
   Picture { marks: slice.pieces.map(mark_of) }
 }
 
-fn Dot.turned(self, degrees: Int) -> Dot {
+fn Dot.turned(self, degrees: Turn) -> Dot {
   Dot { ..self, angle: (@angle + degrees * 10).floor_mod(3600) }
 }
 
@@ -109,14 +114,14 @@ fn probes_of(mark: Mark) -> List<Dot> {
 
 // How badly `picture`, once turned, is missing from `other`. Each piece counts the same, so that a
 // small eye matters as much as a wide smile.
-fn fault_of(picture: Picture, other: Picture, turn: Int) -> Fault {
+fn fault_of(picture: Picture, other: Picture, turn: Turn) -> Fault {
   mean(picture.marks.map(mark => {
     mean(probes_of(mark).map(dot => fault_of_dot(dot.turned(turn), mark.filling, other)))
   }))
 }
 
 // Filling that wasn't ordered is as bad as filling that's missing, so the worse of the two counts.
-fn fault_at(made: Picture, wanted: Picture, turn: Int) -> Fault {
+fn fault_at(made: Picture, wanted: Picture, turn: Turn) -> Fault {
   max(fault_of(made, wanted, turn), fault_of(wanted, made, -turn))
 }
 
@@ -124,7 +129,7 @@ fn percent_of(fault: Fault) -> Percent { (worst_fault - fault) * 100 / worst_fau
 
 // Whether most of the mark, once turned, is near `partner` and no nearer to another of `other`'s
 // marks. Being near isn't enough, since half of a split toe is near the next toe as well.
-fn lies_on(mark: Mark, partner: Mark, other: Picture, turn: Int) -> Bool {
+fn lies_on(mark: Mark, partner: Mark, other: Picture, turn: Turn) -> Bool {
   claim if result { mark.filling == partner.filling }
   claim if mark == partner and turn == 0 { result }
 
@@ -139,14 +144,14 @@ fn lies_on(mark: Mark, partner: Mark, other: Picture, turn: Int) -> Bool {
 }
 
 // Whether a made piece and an ordered one are of the same filling, and in about the same place.
-fn is_pair(mark: Mark, partner: Mark, made: Picture, wanted: Picture, turn: Int) -> Bool {
+fn is_pair(mark: Mark, partner: Mark, made: Picture, wanted: Picture, turn: Turn) -> Bool {
   claim if mark == partner and turn == 0 { result }
 
   lies_on(mark, partner, wanted, turn) and lies_on(partner, mark, made, -turn)
 }
 
 // `partners` gives the first few pieces an ordered piece each, and no two of them the same one.
-spec fn are_partners(partners: [Int], made: Picture, wanted: Picture, turn: Int) -> Bool {
+spec fn are_partners(partners: [Int], made: Picture, wanted: Picture, turn: Turn) -> Bool {
   partners.size <= made.marks.size and every piece, partner in partners {
     0 <= partner < wanted.marks.size
       and is_pair(made.marks[piece], wanted.marks[partner], made, wanted, turn)
@@ -155,13 +160,13 @@ spec fn are_partners(partners: [Int], made: Picture, wanted: Picture, turn: Int)
 }
 
 // Every piece has a partner of its own in the order, and none is left over on either side.
-pub spec fn is_one_for_one(made: Picture, wanted: Picture, turn: Int) -> Bool {
+pub spec fn is_one_for_one(made: Picture, wanted: Picture, turn: Turn) -> Bool {
   made.marks.size == wanted.marks.size and any partners: List<Int> {
     partners.size == made.marks.size and are_partners(partners, made, wanted, turn)
   }
 }
 
-fn pairs_off(made: Picture, wanted: Picture, turn: Int) -> Bool {
+fn pairs_off(made: Picture, wanted: Picture, turn: Turn) -> Bool {
   claim if result { is_one_for_one(made, wanted, turn) }
   claim if made == wanted and turn == 0 { result }
 
@@ -180,7 +185,7 @@ fn pairs_off(made: Picture, wanted: Picture, turn: Int) -> Bool {
 }
 
 // Short of a dead heat, a piece can only lie on one other, so the first that suits it will do.
-fn free_partner(mark: Mark, made: Picture, wanted: Picture, turn: Int, taken: [Int]) -> Int? {
+fn free_partner(mark: Mark, made: Picture, wanted: Picture, turn: Turn, taken: [Int]) -> Int? {
   claim if result is some(partner) {
     0 <= partner < wanted.marks.size
       and not taken.has(partner)
@@ -199,11 +204,11 @@ fn free_partner(mark: Mark, made: Picture, wanted: Picture, turn: Int, taken: [I
 }
 
 // How well the two cover the same ground, whatever pieces each is made of.
-fn overlap_at(made: Picture, wanted: Picture, turn: Int) -> Percent {
+fn overlap_at(made: Picture, wanted: Picture, turn: Turn) -> Percent {
   percent_of(fault_at(made, wanted, turn))
 }
 
-pub fn percent_at(made: Picture, wanted: Picture, turn: Int) -> Percent {
+pub fn percent_at(made: Picture, wanted: Picture, turn: Turn) -> Percent {
   overlap = overlap_at(made, wanted, turn)
   if pairs_off(made, wanted, turn) { overlap } else { min(overlap, most_unpaired_percent) }
 }

@@ -1,9 +1,10 @@
 // The stall's twelve pictures, from the easiest to the hardest.
 import ./layout { Layout }
 import ./order { Order }
+import ./slice { Upright }
 import ./strip { Across, Along, Filling, Strip, Width, first_y, last_y }
 
-pub table Dish | title: Str       | upright: Int {
+pub table Dish | title: Str       | upright: Upright {
   smile        | "Big smile"      | 60
   bananas      | "Bananas"        | 0
   lights       | "Traffic lights" | 0

@@ -1,11 +1,13 @@
 // What a customer asks for, and what they make of the roll that they get.
+must not panic
+
 import ./layout { Knife, Layout }
 import ./likeness { Likeness, Percent, compare, is_one_for_one, picture_of }
-import ./slice { cut }
+import ./slice { Upright, cut }
 
 // An order has no picture of its own, only a layout that's rolled to get one, so it can't ask for
 // anything that a cook couldn't make. `upright` is how many degrees clockwise its slices are shown.
-pub data Order { recipe: Layout, upright: Int = 0 } where shows_filling(recipe)
+pub data Order { recipe: Layout, upright: Upright = 0 } where shows_filling(recipe)
 
 pub fn shows_filling(layout: Layout) -> Bool {
   layout.any(strip => Knife.all.any(knife => knife.crosses(strip)))

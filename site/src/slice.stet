@@ -1,6 +1,4 @@
 // What the knife shows: the spiral of bread, with a piece of each strip that it crossed.
-must not panic
-
 import ./layout { Crossing, Knife, Layout, crossings, most_strips }
 import ./spiral { Angle, Gap, Radius, Rib, degree, full_turn, is_wound, thickest, wind }
 import ./strip { Along, Filling, Strip, bread_length, narrowest }
