@@ -1,5 +1,5 @@
 // How alike two slices look, once one has been turned to suit the other.
-import ./slice { Piece, Slice }
+import ./slice { Band, Piece, Slice }
 import ./spiral { Radius, degree }
 import ./strip { Filling, bread_length }
 
@@ -42,14 +42,45 @@ pub type Picture { marks: List<Mark> }
 // `turn` is how many degrees clockwise the slice was turned to get this score.
 pub data Likeness { percent: Percent, turn: Turn }
 
+// If `size` things are shared into `count` equal runs, this one is in the middle of a run.
+spec fn middle_of_run(run: Int, count: Int, size: Int) -> Int {
+  require 0 <= run < count <= size
+  claim 0 <= result < size
+
+  (2 * run + 1) * size / (2 * count)
+}
+
+// The dot is halfway through the band, and at its angle, both rounded down.
+spec fn is_in_band(dot: Dot, band: Band) -> Bool {
+  100 * dot.angle <= band.angle % 360_000 < 100 * (dot.angle + 1)
+    and 20 * dot.radius <= band.inner + band.outer < 20 * (dot.radius + 1)
+}
+
+// The mark has the piece's filling, and a dot for every four steps, evenly spaced from end to end.
+spec fn traces(mark: Mark, piece: Piece) -> Bool {
+  mark.filling == piece.filling
+    and mark.dots.size == (piece.bands.size + 3) / 4
+    and every i, dot in mark.dots {
+      is_in_band(dot, piece.bands[middle_of_run(i, mark.dots.size, piece.bands.size)])
+    }
+}
+
+pub spec fn Picture.shows(self, slice: Slice) -> Bool {
+  @marks.size == slice.pieces.size and every i, mark in @marks { traces(mark, slice.pieces[i]) }
+}
+
 // This many of the items, evenly spaced.
 fn spread<T: Copy>(items: [T], count: Int) -> List<T> {
   require 0 < count <= items.size <= bread_length
+  claim result.size == count
+  claim every i, item in result { identical(item, items[middle_of_run(i, count, items.size)]) }
 
   List.filled_by(count, i => items[(2 * i + 1) * items.size / (2 * count)])
 }
 
 fn mark_of(piece: Piece) -> Mark {
+  claim traces(result, piece)
+
   dots = spread(piece.bands, piece.bands.size.ceil_div(steps_between_dots)).map(band => {
     Dot {
       angle: (band.angle * 10 / degree).floor_mod(3600),
@@ -62,16 +93,32 @@ fn mark_of(piece: Piece) -> Mark {
 
 pub fn picture_of(slice: Slice) -> Picture {
   claim result.marks.map(mark => mark.filling) == slice.pieces.map(piece => piece.filling)
+  claim result.shows(slice)
 
   Picture { marks: slice.pieces.map(mark_of) }
 }
 
+// The square of the distance between two dots, in tenths of a step, once the first is turned. The
+// way round is measured along the shorter arc, at their mean radius.
+spec fn squared_distance(dot: Dot, other: Dot, turn: Int) -> Int {
+  claim result >= 0
+
+  ahead = (dot.angle + 10 * turn - other.angle).floor_mod(3600)
+  sideways = (dot.radius + other.radius) * min(ahead, 3600 - ahead) / 1146
+  (dot.radius - other.radius) * (dot.radius - other.radius) + sideways * sideways
+}
+
 fn Dot.turned(self, degrees: Turn) -> Dot {
+  claim every other: Dot {
+    squared_distance(result, other, 0) == squared_distance(self, other, degrees)
+  }
+
   Dot { ..self, angle: (@angle + degrees * 10).floor_mod(3600) }
 }
 
 fn fault_between(dot: Dot, other: Dot) -> Fault {
   claim if dot == other { result == 0 }
+  claim result == min(squared_distance(dot, other, 0) * 1000 / 8100, 1000)
 
   outward = (dot.radius - other.radius).abs()
   if outward >= too_far { return worst_fault }
@@ -90,6 +137,17 @@ fn fault_of_dot(dot: Dot, filling: Filling, other: Picture) -> Fault {
     if mark.filling == filling and mark.dots.has(dot) { result == 0 }
   }
 
+  claim every mark in other.marks {
+    if mark.filling == filling {
+      every other_dot in mark.dots { result <= fault_between(dot, other_dot) }
+    }
+  }
+
+  claim result == worst_fault or any mark in other.marks {
+    mark.filling == filling
+      and any other_dot in mark.dots { result == fault_between(dot, other_dot) }
+  }
+
   var least = worst_fault
   for mark in other.marks {
     if mark.filling != filling { continue }
@@ -106,7 +164,14 @@ fn mean(faults: [Fault]) -> Fault {
   if faults.is_empty() { 0 } else { faults.sum() / faults.size }
 }
 
+// The points at which a piece is measured: all its dots, or twelve that are evenly spaced.
+spec fn measured_dots(mark: Mark) -> [Dot] {
+  count = min(mark.dots.size, 12)
+  range_list(0, count).map(run => mark.dots[middle_of_run(run, count, mark.dots.size)])
+}
+
 fn probes_of(mark: Mark) -> List<Dot> {
+  claim result == measured_dots(mark)
   claim result.size > 0 and result.all(dot => mark.dots.has(dot))
 
   spread(mark.dots, min(mark.dots.size, most_probes))
@@ -127,24 +192,82 @@ fn fault_at(made: Picture, wanted: Picture, turn: Turn) -> Fault {
 
 fn percent_of(fault: Fault) -> Percent { (worst_fault - fault) * 100 / worst_fault }
 
+// Faults are whole numbers, so squared distances that are this close may count as the same. At six
+// steps, that's less than a hundredth of a step.
+const rounding = 8
+
+// Once turned, the dot is within six steps of `partner`, and no nearer to any other piece of that
+// filling in `other`. Each squared distance may be over by `slack`.
+spec fn is_on(dot: Dot, partner: Mark, other: Picture, turn: Int, slack: Int) -> Bool {
+  any near in partner.dots {
+    squared_distance(dot, near, turn) <= 60 * 60 + slack and every rival in other.marks {
+      if rival.filling == partner.filling {
+        every far in rival.dots {
+          squared_distance(dot, near, turn) <= squared_distance(dot, far, turn) + slack
+        }
+      }
+    }
+  }
+}
+
+spec fn is_mostly_on(mark: Mark, partner: Mark, other: Picture, turn: Int, slack: Int) -> Bool {
+  dots = measured_dots(mark)
+  mark.filling == partner.filling
+    and 2 * dots.count(dot => is_on(dot, partner, other, turn, slack)) > dots.size
+}
+
+// README.md's rule for a pair, in distances alone.
+spec fn are_near_enough(
+  mark: Mark,
+  partner: Mark,
+  made: Picture,
+  wanted: Picture,
+  turn: Int,
+  slack: Int,
+) -> Bool {
+  is_mostly_on(mark, partner, wanted, turn, slack)
+    and is_mostly_on(partner, mark, made, -turn, slack)
+}
+
+// `alone` holds just the partner.
+fn dot_lies_on(dot: Dot, alone: Picture, other: Picture, turn: Turn) -> Bool {
+  require alone.marks.size == 1
+  spec partner = alone.marks[0]
+  claim if result { is_on(dot, partner, other, turn, rounding) }
+  claim if is_on(dot, partner, other, turn, 0) { result }
+  claim if partner.dots.has(dot) and turn == 0 { result }
+
+  (turned, filling) = (dot.turned(turn), alone.marks[0].filling)
+  fault = fault_of_dot(turned, filling, alone)
+  fault <= near_enough and fault <= fault_of_dot(turned, filling, other)
+}
+
 // Whether most of the mark, once turned, is near `partner` and no nearer to another of `other`'s
 // marks. Being near isn't enough, since half of a split toe is near the next toe as well.
 fn lies_on(mark: Mark, partner: Mark, other: Picture, turn: Turn) -> Bool {
-  claim if result { mark.filling == partner.filling }
+  claim if result { is_mostly_on(mark, partner, other, turn, rounding) }
+  claim if is_mostly_on(mark, partner, other, turn, 0) { result }
   claim if mark == partner and turn == 0 { result }
 
+  if mark.filling != partner.filling { return false }
   alone = Picture { marks: [partner] }
-  probes = probes_of(mark).map(dot => dot.turned(turn))
-  on_partner = probes.count(dot => {
-    fault = fault_of_dot(dot, mark.filling, alone)
-    fault <= near_enough and fault <= fault_of_dot(dot, mark.filling, other)
-  })
+  probes = probes_of(mark)
+  var on_partner = 0
+  for i, dot in probes {
+    invariant on_partner <= probes[..i].count(it => is_on(it, partner, other, turn, rounding))
+    invariant on_partner >= probes[..i].count(it => is_on(it, partner, other, turn, 0))
+    invariant if mark == partner and turn == 0 { on_partner == i }
+
+    if dot_lies_on(dot, alone, other, turn) { on_partner += 1 }
+  }
 
   2 * on_partner > probes.size
 }
 
 // Whether a made piece and an ordered one are of the same filling, and in about the same place.
 fn is_pair(mark: Mark, partner: Mark, made: Picture, wanted: Picture, turn: Turn) -> Bool {
+  claim if result { are_near_enough(mark, partner, made, wanted, turn, rounding) }
+  claim if are_near_enough(mark, partner, made, wanted, turn, 0) { result }
   claim if mark == partner and turn == 0 { result }
 
   lies_on(mark, partner, wanted, turn) and lies_on(partner, mark, made, -turn)
@@ -154,7 +277,7 @@ fn is_pair(mark: Mark, partner: Mark, made: Picture, wanted: Picture, turn: Turn
 spec fn are_partners(partners: [Int], made: Picture, wanted: Picture, turn: Turn) -> Bool {
   partners.size <= made.marks.size and every piece, partner in partners {
     0 <= partner < wanted.marks.size
-      and is_pair(made.marks[piece], wanted.marks[partner], made, wanted, turn)
+      and are_near_enough(made.marks[piece], wanted.marks[partner], made, wanted, turn, rounding)
       and every earlier in 0..piece { partners[earlier] != partner }
   }
 }
@@ -221,6 +344,8 @@ fn best_overlap(made: Picture, wanted: Picture) -> Likeness {
 
   var best_turn = 0, least = fault_at(made, wanted, 0)
   for turn in 1..360 {
+    invariant if made == wanted { least == 0 and best_turn == 0 }
+
     // Most turns are ruled out by half of the work.
     if fault_of(made, wanted, turn) >= least { continue }
     fault = fault_at(made, wanted, turn)
