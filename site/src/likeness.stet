@@ -3,6 +3,8 @@ import ./slice { Band, Piece, Slice }
 import ./spiral { Radius, degree }
 import ./strip { Filling, bread_length }
 
+part nearness
+
 // A fault runs from 0, for a filling that's just where it should be, up to this for one that has
 // nothing like it nearby.
 const worst_fault = 1000

@@ -2,7 +2,10 @@
 must not panic
 
 import ./layout { Knife, Layout }
-import ./likeness { Likeness, Percent, compare, is_one_for_one, picture_of }
+import ./likeness {
+  Likeness, Percent, compare, has_nothing_astray, is_one_for_one, pairing_leaves_nothing_astray,
+  picture_of,
+}
 import ./slice { Upright, cut }
 
 // An order has no picture of its own, only a layout that's rolled to get one, so it can't ask for
@@ -52,7 +55,10 @@ fn Order.likeness(self, layout: Layout, knife: Knife) -> Likeness {
 }
 
 pub fn Order.judge(self, layout: Layout) -> Verdict {
-  claim every knife: Knife { result.of_slice(knife) == @likeness(layout, knife) }
+  claim every knife: Knife {
+    result.of_slice(knife)
+      == compare(picture_of(cut(layout, knife)), picture_of(cut(@recipe, knife)))
+  }
 
   // A slice only earns three stars if, as it's turned on its plate, every ordered piece has a piece
   // of its own and no piece is left over.
@@ -64,6 +70,19 @@ pub fn Order.judge(self, layout: Layout) -> Verdict {
         result.of_slice(knife).turn,
       )
     }
+  }
+
+  // Nor does it ever earn them with a filling in the wrong place.
+  claim every knife: Knife {
+    if stars_for(result.of_slice(knife).percent) == 3 {
+      has_nothing_astray(cut(layout, knife), cut(@recipe, knife), result.of_slice(knife).turn)
+    }
+  } by {
+    pairing_leaves_nothing_astray(
+      cut(layout, knife),
+      cut(@recipe, knife),
+      result.of_slice(knife).turn,
+    )
   }
 
   // Every order can be filled perfectly.

@@ -1,0 +1,82 @@
+// The harm that judging must never do, which is to give three stars to a filling in the wrong
+// place. It's stated of the slices themselves, and shares nothing with how they're sampled and
+// scored.
+part of likeness
+
+// Once the first band is turned, their middles are within 6.1 steps of each other, both outward and
+// round the slice. That allows a tenth of a step and a tenth of a degree for rounding.
+spec fn is_beside(band: Band, other: Band, turn: Int) -> Bool {
+  (diameter, other_diameter) = (band.inner + band.outer, other.inner + other.outer)
+  ahead = (band.angle + turn * degree - other.angle).floor_mod(360 * degree)
+  apart = min(ahead, 360 * degree - ahead)
+  (diameter - other_diameter).abs() <= 2 * 610
+    and (min(diameter, other_diameter) - 20) * (apart - 100) <= 2 * 610 * 57_300
+}
+
+spec fn touches(piece: Piece, other: Piece, turn: Int) -> Bool {
+  piece.filling == other.filling and any band in piece.bands {
+    any other_band in other.bands { is_beside(band, other_band, turn) }
+  }
+}
+
+// The slice has as many pieces as were ordered, and each is beside an ordered one of its filling.
+pub spec fn has_nothing_astray(made: Slice, wanted: Slice, turn: Int) -> Bool {
+  made.pieces.size == wanted.pieces.size and every piece in made.pieces {
+    any ordered in wanted.pieces { touches(piece, ordered, turn) }
+  }
+}
+
+proof fn near_dots_are_beside(dot: Dot, near: Dot, band: Band, other: Band, turn: Int) {
+  require is_in_band(dot, band) and is_in_band(near, other)
+  require squared_distance(dot, near, turn) <= 60 * 60 + rounding
+  claim is_beside(band, other, turn)
+
+  ahead = (dot.angle + 10 * turn - near.angle).floor_mod(3600)
+  tenths = min(ahead, 3600 - ahead)
+  sideways = (dot.radius + near.radius) * tenths / 1146
+  prove sideways <= 60 and -60 <= dot.radius - near.radius <= 60
+  prove min(dot.radius, near.radius) * tenths < 61 * 573
+  exact = (band.angle + turn * degree - other.angle).floor_mod(360 * degree)
+  prove min(exact, 360 * degree - exact) - 100 <= 100 * tenths
+}
+
+proof fn pairs_touch(
+  mark: Mark,
+  partner: Mark,
+  piece: Piece,
+  ordered: Piece,
+  wanted: Picture,
+  turn: Int,
+) {
+  require traces(mark, piece) and traces(partner, ordered)
+  require is_mostly_on(mark, partner, wanted, turn, rounding)
+  claim touches(piece, ordered, turn)
+
+  prove any dot in measured_dots(mark) { is_on(dot, partner, wanted, turn, rounding) }
+  prove every i, dot in mark.dots {
+    every j, near in partner.dots {
+      if squared_distance(dot, near, turn) <= 60 * 60 + rounding { touches(piece, ordered, turn) }
+    }
+  } by {
+    band = piece.bands[middle_of_run(i, mark.dots.size, piece.bands.size)]
+    other = ordered.bands[middle_of_run(j, partner.dots.size, ordered.bands.size)]
+    near_dots_are_beside(dot, near, band, other, turn)
+  }
+}
+
+pub proof fn pairing_leaves_nothing_astray(made: Slice, wanted: Slice, turn: Turn) {
+  claim if is_one_for_one(picture_of(made), picture_of(wanted), turn) {
+    has_nothing_astray(made, wanted, turn)
+  }
+
+  (picture, order) = (picture_of(made), picture_of(wanted))
+  prove every i, mark in picture.marks {
+    every j, partner in order.marks {
+      if is_mostly_on(mark, partner, order, turn, rounding) {
+        touches(made.pieces[i], wanted.pieces[j], turn)
+      }
+    }
+  } by {
+    pairs_touch(mark, partner, made.pieces[i], wanted.pieces[j], order, turn)
+  }
+}
