@@ -7,12 +7,17 @@ import ./commands
 import ./help { Help }
 import ./menu { Dish }
 import ./menu_board { MenuBoard }
+import ./order { Order }
 import ./own_ticket { OwnTicket }
 import ./result { OwnResult, Result, Serving }
+import ./round { Round }
 import ./slate { Slate }
 import ./stall
 import ./ticket { Ticket }
 import ./tray { Tray }
+
+// No part of the page judges a roll for itself, so every verdict that it has comes from a Round.
+claim never uses Order.judge except [Round.roll]
 
 view Page() {
   var shows_help = false

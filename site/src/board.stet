@@ -1,12 +1,13 @@
 // The board with the chapati on it, and the pointer's dealings with it.
 import browser
 import ./art/board_art { board_length, board_width, point_at }
-import ./art/plate_art { Plate }
+import ./art/plate_art
 import ./art/roll_art
 import ./canvas { Canvas }
 import ./handles { Point, strip_at }
 import ./layout { Knife }
 import ./result { Scores }
+import ./round { Plates }
 import ./serving { stage_at }
 import ./stall
 import ./strip { Strip }
@@ -50,17 +51,11 @@ fn description() -> Text {
 
 fn paint(pen: CanvasRenderingContext2D) {
   board_art.frame(pen)
-  if stall.phase == :laying { paint_flat(pen) } else { paint_serving(pen) }
+  if stall.plates is some(plates) { paint_serving(pen, plates) } else { paint_flat(pen) }
 }
 
-fn paint_serving(pen: CanvasRenderingContext2D) {
+fn paint_serving(pen: CanvasRenderingContext2D, plates: Plates) {
   stage = stage_at(stall.seconds)
-  plates = Knife.all.map(knife => Plate {
-    made: stall.made_slices[Int(knife)],
-    wanted: stall.wanted_slices[Int(knife)],
-    turn: stall.verdict?.of_slice(knife).turn else 0,
-  })
-
   roll_art.draw_roll(pen, stall.layout, plates[Int(Knife.b)].made, stage)
   plate_art.draw_plates(pen, plates, stall.upright, stage)
 }
@@ -74,12 +69,14 @@ fn paint_flat(pen: CanvasRenderingContext2D) {
     board_art.draw_top_marks(pen, knife, steps, @handle_size)
   }
 
-  if stall.bench.picked_strip() is some(strip) { board_art.draw_handles(pen, strip, @handle_size) }
+  if stall.round.bench.picked_strip() is some(strip) {
+    board_art.draw_handles(pen, strip, @handle_size)
+  }
 }
 
 fn cursor_at(point: Point) -> Cursor {
   if stall.phase != :laying { return :plain }
-  match stall.bench.handle_under(point, @handle_size) {
+  match stall.round.bench.handle_under(point, @handle_size) {
     some(:top | :bottom) => :end
     some(:left | :right) => :side
     none => if strip_at(stall.layout, point, @handle_size) is none { :plain } else { :body }
@@ -92,10 +89,10 @@ pub view Board() {
   // The pointer that's dragging. A second finger is ignored until the first is lifted.
   var holder: Int? = none
 
-  live food = (stall.layout, stall.bench.picked_number(), stall.order, stall.hints)
+  live food = (stall.layout, stall.round.bench.picked_number(), stall.order, stall.hints)
 
   fn press(event: PointerEvent) {
-    if event.button != 0 or stall.bench.is_dragging() { return }
+    if event.button != 0 or stall.round.bench.is_dragging() { return }
     @holder = event.id
     size = @handle_size
     stall.work(bench => bench.grab(point_at(event.x, event.y, event.width), size))
@@ -103,7 +100,7 @@ pub view Board() {
 
   fn move(event: PointerEvent) {
     point = point_at(event.x, event.y, event.width)
-    if not stall.bench.is_dragging() {
+    if not stall.round.bench.is_dragging() {
       @cursor = cursor_at(point)
     } else if @holder == event.id {
       stall.work(bench => bench.drag_to(point))
@@ -135,9 +132,9 @@ pub view Board() {
         <span>"The bread is rolled from left to right, and then cut along A, B and C."</span>
       </p>
     }
-    if stall.phase == :laying and stall.bench.is_full() {
+    if stall.phase == :laying and stall.round.bench.is_full() {
       <p class="full">"That's all a chapati will hold."</p>
     }
-    if stall.phase == :served and stall.verdict is some(verdict) { <Scores verdict={verdict}/> }
+    if stall.verdict is some(verdict) { <Scores verdict={verdict}/> }
   </div>
 }

@@ -56,7 +56,7 @@ pub view Bowl(filling: Filling) {
   <button
     class="plain bowl"
     aria-label="Lay {filling.name}"
-    disabled={stall.bench.is_full() and not @is_pressed}
+    disabled={stall.round.bench.is_full() and not @is_pressed}
     on.pointerdown={(@is_pressed, @has_carried) = (event.button == 0, false)}
     on.pointermove={carry(event)}
     on.pointerup={let_go(false)}

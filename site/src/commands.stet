@@ -46,17 +46,17 @@ table tweak_of(command: Command) -> Tweak? {
 // Whether the command would do anything now.
 pub fn is_useful(command: Command) -> Bool {
   if stall.phase != :laying { return false }
-  picked = stall.bench.picked_strip()
+  picked = stall.round.bench.picked_strip()
   if tweak_of(command) is some(tweak) {
     return picked is some(strip) and tweaked(strip, tweak) != strip
   }
 
   match command {
-    :lay_egg | :lay_tomato | :lay_cabbage => not stall.bench.is_full()
+    :lay_egg | :lay_tomato | :lay_cabbage => not stall.round.bench.is_full()
     :pick_next | :clear | :roll => not stall.layout.is_empty()
     :hint => stall.has_more_hints
-    :undo => stall.bench.can_undo()
-    :redo => stall.bench.can_redo()
+    :undo => stall.round.bench.can_undo()
+    :redo => stall.round.bench.can_redo()
     else => picked is not none
   }
 }

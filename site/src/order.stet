@@ -31,8 +31,8 @@ claim every percent: Percent {
   (stars_for(percent) == 3) == (percent >= percent_for_three_stars)
 }
 
-// How each slice matched, in the order of the knives.
-pub data Verdict { slices: List<Likeness> } where slices.size == Knife.all.size
+// How each slice matched, in the order of the knives. Only `Order.judge` makes one.
+pub type Verdict { pub readonly slices: List<Likeness> } where slices.size == Knife.all.size
 
 pub fn Verdict.of_slice(self, knife: Knife) -> Likeness { @slices[Int(knife)] }
 

@@ -25,7 +25,7 @@ pub view Slate() {
             slice={stall.made_slices[Int(knife)]}
             radius={@radius}
             upright={stall.upright}
-            picked={stall.bench.picked_number()}
+            picked={stall.round.bench.picked_number()}
             label="Sketch of slice {knife.label}"
           />
         }

@@ -7,20 +7,15 @@ import ./job { Job }
 import ./layout { Layout }
 import ./link { code_of, order_from }
 import ./notebook { Notebook }
-import ./order { Verdict }
 import ./passer_by
+import ./round { Round }
 import ./serving { total_seconds }
 import ./slice { cut_all }
-
-// The chapati is flat, or is being rolled and cut, or is on the plates.
-pub type Phase = laying | serving | served
 
 live saved = storage.slot("notebook", Notebook {})
 pub live notebook = @saved.value
 
-pub var job = linked_job() else @notebook.job()
-pub var bench = Bench(@notebook.draft_for(@job))
-pub var phase = Phase.laying
+pub var round = round_for(linked_job() else @notebook.job())
 
 // How many strips of the order's recipe are outlined on the bread.
 var hints_given = 0
@@ -28,23 +23,25 @@ var hints_given = 0
 // How far the serving has got.
 pub var seconds = 0.0
 
+pub live job = @round.job
+pub live phase = @round.phase
+pub live verdict = @round.verdict()
+pub live plates = @round.plates()
 pub live order = @job.order()
 pub live upright = @order?.upright else 0
 live recipe: Layout = @order?.recipe else []
 pub live wanted_slices = cut_all(@recipe)
 pub live hints = @recipe.first_items(@hints_given).list()
 pub live has_more_hints = @hints_given < @recipe.size
-pub live layout = @bench.layout
+pub live layout = @round.bench.layout
 pub live made_slices = cut_all(@layout)
 
-live is_rolled = @phase != :laying
-pub live verdict: Verdict? = if @is_rolled { @order?.judge(@layout) } else { none }
+fn round_for(chosen: Job) -> Round { Round(chosen, @notebook.draft_for(chosen)) }
 
-// Every change to the chapati goes through here, so a rolled one can't be changed.
 pub fn work(change: fn(edit Bench)) {
   if @phase != :laying { return }
-  change(edit @bench)
-  if not @bench.is_dragging() { save_draft(@job, @bench.layout) }
+  @round.work(change)
+  if not @round.bench.is_dragging() { save_draft(@job, @layout) }
 }
 
 fn save_draft(current: Job, draft: Layout) {
@@ -59,11 +56,7 @@ task explain_bad_link {
 }
 
 pub fn take_job(chosen: Job) {
-  if chosen != @job {
-    (@job, @bench, @hints_given) = (chosen, Bench(@notebook.draft_for(chosen)), 0)
-  }
-
-  @phase = :laying
+  if chosen == @job { @round.unroll() } else { (@round, @hints_given) = (round_for(chosen), 0) }
   if chosen is :off_menu(wanted) {
     router.replace("?order={code_of(wanted.recipe)}")
   } else {
@@ -82,8 +75,9 @@ pub fn give_hint() {
 
 pub fn roll() {
   if @phase != :laying or @layout.is_empty() { return }
-  work(bench => bench.put_down())
-  (@phase, @seconds) = (:serving, 0.0)
+  @round.roll()
+  @seconds = 0.0
+  save_draft(@job, @layout)
   if Window.matches_media("(prefers-reduced-motion: reduce)") { finish_serving() }
 }
 
@@ -104,10 +98,11 @@ task serve {
 
 pub fn finish_serving() {
   if @phase != :serving { return }
-  (@phase, @seconds) = (:served, total_seconds)
+  @round.finish_serving()
+  @seconds = total_seconds
   :dish(dish) = @job else return
   percent = @verdict?.percent() else return
   @saved.change(it => it.record(dish, percent))
 }
 
-pub fn unroll() { @phase = :laying }
+pub fn unroll() { @round.unroll() }

@@ -6,7 +6,7 @@ import ./stall
 
 pub view Ticket() {
   live customer = stall.job.customer()
-  live stars = if stall.phase == :served { stall.verdict?.stars() } else { none }
+  live stars = stall.verdict?.stars()
 
   <section class="ticket" aria-label="The order">
     <header>

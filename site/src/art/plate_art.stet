@@ -1,6 +1,7 @@
 // Draws the three slices on their enamel plates, with the order outlined over them.
 import browser
 import ../layout { Knife }
+import ../round { Plate, Plates }
 import ../serving { Stage }
 import ../slice { Slice }
 import ../strip { bread_length, bread_width }
@@ -10,9 +11,6 @@ import ./shapes { fill_oval }
 import ./slice_art { draw_slice, radius_of, trace_piece }
 
 const plate_radius = 112.0
-
-// A slice, the one that was ordered, and how many degrees clockwise the first is turned to match.
-pub data Plate { made: Slice, wanted: Slice, turn: Int }
 
 fn draw_enamel(pen: CanvasRenderingContext2D) {
   pen.save()
@@ -50,7 +48,7 @@ fn draw_food(pen: CanvasRenderingContext2D, plate: Plate, turned: F64) {
 }
 
 // Each plate grows from where its cut was made.
-pub fn draw_plates(pen: CanvasRenderingContext2D, plates: [Plate], upright: Int, stage: Stage) {
+pub fn draw_plates(pen: CanvasRenderingContext2D, plates: Plates, upright: Int, stage: Stage) {
   if stage.plated == 0.0 { return }
   radius = radius_of(plates.flat_map(plate => [plate.made, plate.wanted]))
   scale = (plate_radius - 9.0) / radius
