@@ -19,6 +19,9 @@ import ./tray { Tray }
 // No part of the page judges a roll for itself, so every verdict that it has comes from a Round.
 claim never uses Order.judge except [Round.roll]
 
+// Nor does any part write to the browser's storage, but for these three changes to the notebook.
+claim never uses Storage.set except [stall.save_draft, stall.save_open_job, stall.save_score]
+
 view Page() {
   var shows_help = false
   var shows_menu = false

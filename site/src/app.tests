@@ -33,11 +33,10 @@ test "the heaviest order that a link can hold is judged" {
   set_time_limit(120s)
   code = List.filled_by(12, i => "e160-{120 + i * 15}-10-{320 + i * 15}-210").join("_")
   tab = open_tab("/?order={code}")
-  strips = order_from(code)?.recipe else panic("the order can't be rolled")
-  tab.store(:local, "notebook", json.encode(Notebook {
-    drafts: Map.of([code], it => (it, strips)),
-  }))
-
+  order = order_from(code) else panic("the order can't be rolled")
+  var notebook = Notebook()
+  notebook.keep_draft(:off_menu(order), order.recipe)
+  tab.store(:local, "notebook", json.encode(notebook))
   tab.reload()
   tab.press("n")
   tab.press("left")

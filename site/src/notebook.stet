@@ -5,15 +5,20 @@ import ./layout { Layout }
 import ./likeness { Percent }
 import ./menu { Dish }
 import ./order { Stars, stars_for }
+import ./round { Round }
 
 // Dishes are kept by name, so that the menu can change without making a notebook unreadable.
-pub data Notebook {
-  open_at: Text = "",
+pub type Notebook {
+  pub open_at: Text = "",
   best: Map<Text, Percent> = Map(),
   drafts: Map<Text, Layout> = Map(),
 }
+  // Nothing but a round that's been served can change a score.
+  claim every method except [record] { identical(@best, old @best) }
 
 pub Notebook is Json
+
+pub fn Notebook.new() -> Notebook { Notebook {} }
 
 pub fn Notebook.job(self) -> Job { job_named(@open_at) else :dish(Dish.all[0]) }
 
@@ -31,12 +36,22 @@ pub fn Notebook.stars(self, dish: Dish) -> Stars { stars_for(@best_for(dish) els
 
 pub fn Notebook.total_stars(self) -> Int { Dish.all.sum(dish => Int(@stars(dish))) }
 
-pub fn Notebook.record(edit self, dish: Dish, percent: Percent) {
-  claim (@best_for(dish) else 0) >= percent
+pub fn Notebook.record(edit self, round: Round) {
+  // A dish only gets its own customer's score for the roll that's on the plates.
+  claim every dish: Dish {
+    if round.phase == :served and round.job == :dish(dish) {
+      earned = dish.order().judge(round.bench.layout).percent()
+      @best_for(dish) == max(earned, old @best_for(dish) else 0)
+    } else {
+      @best_for(dish) == old @best_for(dish)
+    }
+  }
 
   // A worse roll never takes away what was earned.
   claim every other: Dish { (@best_for(other) else 0) >= (old @best_for(other) else 0) }
 
+  :dish(dish) = round.job else return
+  percent = round.verdict()?.percent() else return
   @best[dish.name] = max(percent, @best_for(dish) else 0)
 }
 

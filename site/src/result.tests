@@ -1,7 +1,7 @@
 import json
 import test_tabs { BrowserTab, css, open_tab, role, wait }
 import ./layout { Layout }
-import ./notebook { Notebook }
+import ./notebook { with_best }
 import ./player {
   board, chapati, drag, food_on_board, lay_smile, pixel_of, point_to, roll, verdict,
 }
@@ -50,8 +50,8 @@ test "an eye that's missing from one slice costs that slice a third" {
 
 test "a paw with no toes is told so, and doesn't take away the stars that were saved" {
   toeless: Layout = [fresh(:tomato, 150).with_width(60), fresh(:tomato, 258).with_width(110)]
-  var notebook = Notebook { open_at: "paw" }
-  notebook.record(:paw, 99)
+  var notebook = with_best([(:paw, 99)])
+  notebook.open_at = "paw"
   notebook.keep_draft(:dish(:paw), toeless)
   tab = open_tab("/")
   tab.store(:local, "notebook", json.encode(notebook))
@@ -142,8 +142,7 @@ test "an eye that was left out is outlined in blue on the plate" {
 }
 
 test "the last of the menu's stars is cheered, and then passers-by keep coming" {
-  var notebook = Notebook {}
-  for dish in Dish.all[1..] { notebook.record(dish, 100) }
+  notebook = with_best(Dish.all[1..].map(dish => (dish, 100)))
   tab = open_tab("/")
   tab.store(:local, "notebook", json.encode(notebook))
   lay_smile(tab)

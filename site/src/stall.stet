@@ -12,7 +12,7 @@ import ./round { Round }
 import ./serving { total_seconds }
 import ./slice { cut_all }
 
-live saved = storage.slot("notebook", Notebook {})
+live saved = storage.slot("notebook", Notebook())
 pub live notebook = @saved.value
 
 pub var round = round_for(linked_job() else @notebook.job())
@@ -48,6 +48,10 @@ fn save_draft(current: Job, draft: Layout) {
   if @notebook.draft_for(current) != draft { @saved.change(it => it.keep_draft(current, draft)) }
 }
 
+fn save_open_job(current: Job) { @saved.change(it => it.open_at = current.name()) }
+
+fn save_score(served: Round) { @saved.change(it => it.record(served)) }
+
 fn linked_job() -> Job? { :off_menu(try order_from(try router.query("order"))) }
 
 task explain_bad_link {
@@ -61,7 +65,7 @@ pub fn take_job(chosen: Job) {
     router.replace("?order={code_of(wanted.recipe)}")
   } else {
     router.replace("?")
-    @saved.change(it => it.open_at = chosen.name())
+    save_open_job(chosen)
   }
 }
 
@@ -100,9 +104,7 @@ pub fn finish_serving() {
   if @phase != :serving { return }
   @round.finish_serving()
   @seconds = total_seconds
-  :dish(dish) = @job else return
-  percent = @verdict?.percent() else return
-  @saved.change(it => it.record(dish, percent))
+  if @job is :dish(_) { save_score(@round) }
 }
 
 pub fn unroll() { @round.unroll() }
