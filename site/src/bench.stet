@@ -1,6 +1,6 @@
 // The chapati that's being worked on: its strips, the one that's picked, and the steps to undo.
 import extra/undo
-import ./handles { Handle, Point, handle_at, pulled, strip_at }
+import ./handles { Handle, HandleSize, Point, Pull, handle_at, pulled, strip_at }
 import ./layout { Layout, most_strips }
 import ./strip { Filling, Strip, first_y, fresh, last_y }
 
@@ -8,7 +8,7 @@ import ./strip { Filling, Strip, first_y, fresh, last_y }
 const trim_lines = [75, 145]
 
 // A small change to the picked strip, made by a button or a key.
-pub type Tweak = slide(Int) | widen(Int) | turn(Int) | trim_top | trim_bottom | untrim
+pub type Tweak = slide(Pull) | widen(Pull) | turn(Pull) | trim_top | trim_bottom | untrim
 
 // A drag that's under way. It's measured from `start`, where the strip was still `strip`.
 data Grip { handle: Handle?, start: Point, strip: Strip, before: Layout }
@@ -53,12 +53,12 @@ pub fn Bench.carry_in(edit self, filling: Filling, point: Point) {
   @picked = @layout.size - 1
 }
 
-pub fn Bench.handle_under(self, point: Point, handle_size: Int) -> Handle? {
+pub fn Bench.handle_under(self, point: Point, handle_size: HandleSize) -> Handle? {
   handle_at(try @picked_strip(), point, handle_size)
 }
 
 // Takes hold of what's at the point. On bare bread, that leaves nothing picked.
-pub fn Bench.grab(edit self, point: Point, handle_size: Int) {
+pub fn Bench.grab(edit self, point: Point, handle_size: HandleSize) {
   @release()
   handle = @handle_under(point, handle_size)
   if handle is none { @picked = strip_at(@layout, point, handle_size) }

@@ -4,7 +4,7 @@ import ./art/board_art { board_length, board_width, point_at }
 import ./art/plate_art
 import ./art/roll_art
 import ./canvas { Canvas }
-import ./handles { Point, strip_at }
+import ./handles { HandleSize, Point, strip_at }
 import ./layout { Knife }
 import ./result { Scores }
 import ./round { Plates }
@@ -18,7 +18,7 @@ var window_width = Window.size().0
 var pixels_per_step = sharpness()
 
 // A handle's radius in steps, which has to be more on a small board to be big enough to touch.
-live handle_size = (7200 / max(@window_width, 1)).clamp(6, 14)
+live handle_size: HandleSize = (7200 / max(@window_width, 1)).clamp(6, 14)
 
 // Enough pixels to each step for the board to be sharp on this screen.
 fn sharpness() -> Int {
@@ -94,7 +94,7 @@ pub view Board() {
   fn press(event: PointerEvent) {
     if event.button != 0 or stall.round.bench.is_dragging() { return }
     @holder = event.id
-    size = @handle_size
+    size: HandleSize = @handle_size
     stall.work(bench => bench.grab(point_at(event.x, event.y, event.width), size))
   }
 

@@ -21,13 +21,20 @@ pub table Dish | title: Str       | upright: Upright {
 
 pub fn Dish.order(self) -> Order { Order { recipe: recipe(self), upright: @upright } }
 
-fn straight(filling: Filling, width: Width, x: Along) -> Strip { slanted(filling, width, x, x) }
+inline fn straight(filling: Filling, width: Width, x: Along) -> Strip {
+  slanted(filling, width, x, x)
+}
 
-fn slanted(filling: Filling, width: Width, top_x: Along, bottom_x: Along) -> Strip {
+inline fn slanted(filling: Filling, width: Width, top_x: Along, bottom_x: Along) -> Strip {
   Strip { filling, width, top_x, top_y: first_y, bottom_x, bottom_y: last_y }
 }
 
-fn trimmed(filling: Filling, width: Width, top: (Along, Across), bottom: (Along, Across)) -> Strip {
+inline fn trimmed(
+  filling: Filling,
+  width: Width,
+  top: (Along, Across),
+  bottom: (Along, Across),
+) -> Strip {
   Strip { filling, width, top_x: top.0, top_y: top.1, bottom_x: bottom.0, bottom_y: bottom.1 }
 }
 

@@ -1,4 +1,6 @@
 // What's kept between visits: the best match for each dish, and the chapati that was left for it.
+must not panic
+
 import json { Json }
 import ./job { Job, job_named }
 import ./layout { Layout }
