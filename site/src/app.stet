@@ -1,4 +1,6 @@
 // A game in which fillings are laid on a flatbread, so that its slices show a picture.
+must only panic explicitly
+
 import icons { Icon }
 import widgets/toasts
 import widgets/tooltips

@@ -1,8 +1,11 @@
 import json
 import test_tabs { css, open_tab, wait }
-import ./link { order_from }
+import ./layout { Layout }
+import ./link { code_of, order_from }
 import ./notebook { Notebook }
-import ./player { food_on_board, roll }
+import ./order { Order }
+import ./player { chapati, food_on_board, roll }
+import ./strip { fresh }
 
 with test_tabs
 
@@ -43,4 +46,36 @@ test "the heaviest order that a link can hold is judged" {
   tab.press("ctrl+z")
   roll(tab)
   expect tab.texts(css(".scores li")) == ["A 100%", "B 100%", "C 100%"]
+}
+
+test "the tallest pile is drawn and judged, at either end of the bread" {
+  set_time_limit(120s)
+  recipe: Layout =
+    List.filled(12, fresh(:tomato, 300).with_width(each(12, 160)).moved(each(-640, 640), 0))
+  var notebook = Notebook()
+  notebook.keep_draft(:off_menu(Order { recipe }), recipe)
+  tab = open_tab("/?order={code_of(recipe)}")
+  tab.store(:local, "notebook", json.encode(notebook))
+  tab.reload()
+  roll(tab)
+  expect tab.texts(css(".scores li")) == ["A 100%", "B 100%", "C 100%"]
+}
+
+test "a notebook that breaks a rule is set aside, and the stall still opens" {
+  egg = `{"filling":"egg","width":44,"top_x":300,"top_y":10,"bottom_x":300,"bottom_y":210}`
+  drafts = [
+    List.filled(13, egg).join(","),
+    egg.replace(`"bottom_x":300`, `"bottom_x":501`),  // It's turned too far, one way or the other.
+    egg.replace(`"bottom_x":300`, `"bottom_x":99`),
+    egg.replace(`"bottom_y":210`, `"bottom_y":10`),  // It has no height to divide by.
+    egg.replace(`"top_x":300`, `"top_x":-9223372036854775808`),
+  ]
+  notebooks = drafts.map(draft => `{"drafts":{"smile":[` + draft + "]}}")
+    + [`{"best":{"smile":101}}`, "[", ""]
+  tab = open_tab("/")
+  for notebook in notebooks {
+    tab.store(:local, "notebook", notebook)
+    tab.reload()
+    expect chapati(tab) == "A bare chapati" and tab.texts(css(".total")) == ["★ 0 / 36"]
+  }
 }

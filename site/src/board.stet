@@ -13,15 +13,16 @@ import ./stall
 import ./strip { Strip }
 
 type Cursor = plain | body | end | side
+type Sharpness = Int where 1 <= it <= 3
 
 var window_width = Window.size().0
-var pixels_per_step = sharpness()
+var pixels_per_step: Sharpness = sharpness()
 
 // A handle's radius in steps, which has to be more on a small board to be big enough to touch.
 live handle_size: HandleSize = (7200 / max(@window_width, 1)).clamp(6, 14)
 
 // Enough pixels to each step for the board to be sharp on this screen.
-fn sharpness() -> Int {
+fn sharpness() -> Sharpness {
   pixels = F64(Window.size().0) * window.device_pixel_ratio
   (pixels / F64(board_length)).ceil().to_int_clamped(1, 3)
 }

@@ -3,7 +3,7 @@ import widgets/shortcuts
 import ./bench { Tweak, tweaked }
 import ./stall
 
-pub table Command | label: Str            | keys: Str {
+pub table Command | label: Str            | keys: shortcuts.Keys {
   lay_egg         | "Lay egg"             | "e"
   lay_tomato      | "Lay tomato"          | "t"
   lay_cabbage     | "Lay cabbage"         | "c"

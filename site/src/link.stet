@@ -20,6 +20,7 @@ fn parse_strip(code: Str) -> Strip? {
 // Anyone can edit a link, so this is none unless the code is just that of a layout that can be
 // rolled and that has something to show.
 pub fn order_from(code: Str) -> Order? {
+  claim terminates
   claim if result is some(order) { code_of(order.recipe) == code }
 
   strips = code.split('_').list().filter_map(parse_strip)

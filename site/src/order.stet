@@ -55,6 +55,7 @@ fn Order.likeness(self, layout: Layout, knife: Knife) -> Likeness {
 }
 
 pub fn Order.judge(self, layout: Layout) -> Verdict {
+  claim terminates
   claim every knife: Knife {
     result.of_slice(knife)
       == compare(picture_of(cut(layout, knife)), picture_of(cut(@recipe, knife)))

@@ -8,6 +8,7 @@ const seconds_per_cut = 0.36
 
 // How far each part of the show has got, from 0 to 1.
 pub data Stage { rolled: F64, cuts: List<F64>, plated: F64, turned: F64 }
+  where cuts.size == Knife.all.size
 
 fn progress(seconds: F64, start: F64, length: F64) -> F64 {
   share = ((seconds - start) / length).clamp(0.0, 1.0)

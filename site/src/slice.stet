@@ -132,8 +132,9 @@ spec fn is_whole(piece: Piece, strip: Strip, knife: Knife) -> Bool {
 }
 
 // The three slices, in the order of the knives.
-pub fn cut_all(layout: Layout) -> List<Slice> {
-  claim result.size == Knife.all.size
+pub type ThreeSlices = List<Slice> where it.size == Knife.all.size
+
+pub fn cut_all(layout: Layout) -> ThreeSlices {
   claim every knife: Knife { result[Int(knife)] == cut(layout, knife) }
 
   Knife.all.map(knife => cut(layout, knife))

@@ -3,10 +3,10 @@ import browser
 import ./art/slice_art
 import ./canvas { Canvas }
 import ./layout { Knife }
-import ./slice { Slice }
+import ./slice { Slice, Upright }
 
 // Says what's in a slice, from the core outward, for someone who can't see it.
-pub fn describe(slice: Slice, upright: Int) -> Text {
+pub fn describe(slice: Slice, upright: Upright) -> Text {
   if slice.pieces.is_empty() { return "bare bread" }
   pieces = slice.pieces.sorted_by(piece => 2 * piece.from + piece.bands.size)
   places = pieces.map(piece => {
@@ -19,7 +19,7 @@ pub fn describe(slice: Slice, upright: Int) -> Text {
 }
 
 // `radius` is how many steps fit between the picture's middle and its edge.
-pub view SlicePicture(slice: Slice, radius: F64, upright: Int, label: Str) {
+pub view SlicePicture(slice: Slice, radius: F64, upright: Upright, label: Str) {
   <Canvas
     pixels={(360, 360)}
     aria-label="{label}: {describe(slice, upright)}"
@@ -31,7 +31,7 @@ pub view SlicePicture(slice: Slice, radius: F64, upright: Int, label: Str) {
   />
 }
 
-pub view SliceSketch(slice: Slice, radius: F64, upright: Int, picked: Int?, label: Str) {
+pub view SliceSketch(slice: Slice, radius: F64, upright: Upright, picked: Int?, label: Str) {
   <Canvas
     pixels={(360, 360)}
     aria-label="{label}: {describe(slice, upright)}"

@@ -28,13 +28,15 @@ pub type Gap = Int where 0 <= it <= most_strips * thickest
 const most_rise = most_strips * thickest + bread_thickness
 const most_sweep = step_sweep.ceil_div(core_radius + bread_thickness / 2)
 const most_ribs = bread_length + 1
+const farthest = core_radius + most_ribs * most_rise
 
-pub type Radius = Int where 0 <= it <= core_radius + most_ribs * most_rise
+pub type Radius = Int where 0 <= it <= farthest
 pub type Angle = Int where 0 <= it <= most_ribs * most_sweep
 
 // The spiral at one step of bread. `angle` counts on past a full turn, `floor` is the outside of
 // what was rolled before, and `radius` is the inside of the bread. Fillings lie between the two.
 pub data Rib { angle: Angle, floor: Radius, radius: Radius }
+  where radius + bread_thickness <= farthest
 
 // The angle that one step of bread covers, which shrinks as the bread is pushed outward.
 fn sweep(radius: Radius) -> Int {
@@ -140,7 +142,9 @@ pub fn wind(gaps: [Gap]) -> List<Rib> {
   var ribs = List<Rib>(), angle = 0
   for gap in gaps {
     invariant 0 <= angle <= ribs.size * most_sweep
-    invariant every rib in ribs { rib.radius <= core_radius + ribs.size * most_rise }
+    invariant every rib in ribs {
+      rib.radius + bread_thickness <= core_radius + ribs.size * most_rise
+    }
 
     floor = floor_at(ribs, angle)
     ribs.push(Rib { angle, floor, radius: floor + gap })

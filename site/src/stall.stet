@@ -4,13 +4,15 @@ import storage
 import widgets/toasts
 import ./bench { Bench }
 import ./job { Job }
-import ./layout { Layout }
+import ./layout { Layout, most_strips }
 import ./link { code_of, order_from }
 import ./notebook { Notebook }
 import ./passer_by
 import ./round { Round }
 import ./serving { total_seconds }
-import ./slice { cut_all }
+import ./slice { ThreeSlices, Upright, cut_all }
+
+type StripCount = Int where 0 <= it <= most_strips
 
 live saved = storage.slot("notebook", Notebook())
 pub live notebook = @saved.value
@@ -18,7 +20,7 @@ pub live notebook = @saved.value
 pub var round = round_for(linked_job() else @notebook.job())
 
 // How many strips of the order's recipe are outlined on the bread.
-var hints_given = 0
+var hints_given: StripCount = 0
 
 // How far the serving has got.
 pub var seconds = 0.0
@@ -28,13 +30,13 @@ pub live phase = @round.phase
 pub live verdict = @round.verdict()
 pub live plates = @round.plates()
 pub live order = @job.order()
-pub live upright = @order?.upright else 0
+pub live upright: Upright = @order?.upright else 0
 live recipe: Layout = @order?.recipe else []
-pub live wanted_slices = cut_all(@recipe)
+pub live wanted_slices: ThreeSlices = cut_all(@recipe)
 pub live hints = @recipe.first_items(@hints_given).list()
 pub live has_more_hints = @hints_given < @recipe.size
 pub live layout = @round.bench.layout
-pub live made_slices = cut_all(@layout)
+pub live made_slices: ThreeSlices = cut_all(@layout)
 
 fn round_for(chosen: Job) -> Round { Round(chosen, @notebook.draft_for(chosen)) }
 
@@ -73,9 +75,7 @@ pub fn call_passer_by() {
   take_job(:off_menu(passer_by.order(Random.below(1_000_000_000))))
 }
 
-pub fn give_hint() {
-  if @has_more_hints { @hints_given += 1 }
-}
+pub fn give_hint() { @hints_given = min(@hints_given + 1, @recipe.size) }
 
 pub fn roll() {
   if @phase != :laying or @layout.is_empty() { return }

@@ -1,6 +1,6 @@
 // Draws the board while strips are being laid: the bread, and the guides and handles over it.
 import browser
-import ../handles { Handle, Point }
+import ../handles { Handle, HandleSize, Point }
 import ../layout { Knife, Layout }
 import ../strip { Strip, bread_length, bread_width }
 import ./bread_art { cast_shadow, draw_bread, draw_strip, trace_strip }
@@ -61,7 +61,7 @@ pub fn draw_knife_lines(pen: CanvasRenderingContext2D, label_size: Int) {
   pen.restore()
 }
 
-pub fn draw_handles(pen: CanvasRenderingContext2D, strip: Strip, size: Int) {
+pub fn draw_handles(pen: CanvasRenderingContext2D, strip: Strip, size: HandleSize) {
   pen.save()
   trace_strip(pen, strip)
   pen.stroke_style = "white"

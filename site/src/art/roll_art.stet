@@ -25,6 +25,8 @@ const shading: List<(F64, F64, Str)> = [
 
 // The roll's mean radius over its last turn, once this many steps of bread are in it.
 fn radius_after(ribs: [Rib], steps: Int) -> F64 {
+  require 0 <= steps < ribs.size <= bread_length + 1
+
   last_turn = ribs[..steps + 1].filter(rib => rib.angle > ribs[steps].angle - full_turn)
   F64(last_turn.sum(rib => rib.radius + bread_thickness)) / F64(last_turn.size) / 100.0
 }
@@ -104,6 +106,8 @@ pub fn draw_roll(pen: CanvasRenderingContext2D, layout: Layout, middle: Slice, s
 
 // The roll is in one more part for each cut that has begun.
 fn draw_parts(pen: CanvasRenderingContext2D, cuts: [F64], radius: F64, spin: F64) {
+  require cuts.size == Knife.all.size
+
   pen.save()
   pen.translate(0, -cuts.sum() * cut_gap / 2.0)
   var top = -2.0

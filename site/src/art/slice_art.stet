@@ -1,6 +1,7 @@
 // Draws a slice, in steps, with its core at the origin. Angles run clockwise from the top.
 import browser
 import math { tau }
+import ../likeness { Percent }
 import ../slice { Band, Piece, Slice }
 import ../spiral { bread_thickness, full_turn }
 import ./colors { crumb, crust, scorch, shades_of }
@@ -27,7 +28,7 @@ pub fn line_to(pen: CanvasRenderingContext2D, angle: Int, radius: Int) {
 }
 
 // The radius that's this many percent of the way from a band's inside to its outside.
-fn within(band: Band, percent: Int) -> Int {
+fn within(band: Band, percent: Percent) -> Int {
   band.inner + (band.outer - band.inner) * percent / 100
 }
 
@@ -86,7 +87,7 @@ fn draw_bread(pen: CanvasRenderingContext2D, bread: [Band]) {
 }
 
 // Strokes a line along the piece, clear of its two tips.
-fn draw_grain(pen: CanvasRenderingContext2D, piece: Piece, percent: Int, dashes: [F64]) {
+fn draw_grain(pen: CanvasRenderingContext2D, piece: Piece, percent: Percent, dashes: [F64]) {
   pen.set_line_dash(dashes)
   pen.begin_path()
   for band in piece.bands[4..piece.bands.size - 4] {
