@@ -19,10 +19,17 @@ pub data Slice { ribs: List<Rib>, pieces: List<Piece> }
 // How far clockwise a slice is shown.
 pub type Upright = Int where 0 <= it < 360
 
+// A piece is never thicker than its filling, and only thinner within half that of an edge.
+spec fn is_as_thick_as(filling: Filling, thickness: Int, steps_from_edge: Int) -> Bool {
+  thickness <= filling.thickness
+    and if 2 * 100 * steps_from_edge >= filling.thickness { thickness == filling.thickness }
+}
+
 // How thick a strip is at x. Its edges are rounded, so a narrow one is an oval.
 fn thickness_at(crossing: Crossing, x: Int) -> Int {
   claim 0 <= result <= thickest
   claim (result > 0) == (crossing.from < x < crossing.to)
+  claim is_as_thick_as(crossing.filling, result, min(x - crossing.from, crossing.to - x))
 
   if x <= crossing.from or x >= crossing.to { return 0 }
   full = crossing.filling.thickness
@@ -83,6 +90,7 @@ fn piece_of(strips: [Crossing], level: Int, ribs: [Rib]) -> Piece {
 
 // Rolls up the layout, and cuts it with one knife.
 pub fn cut(layout: Layout, knife: Knife) -> Slice {
+  // The bread keeps its length on the way round, and each turn lies outside the one beneath.
   claim is_wound(result.ribs)
 
   // Every strip that the knife crosses appears exactly once, and nothing else appears.
@@ -102,6 +110,12 @@ pub fn cut(layout: Layout, knife: Knife) -> Slice {
           (one.from + i < other.from + j) == (band.angle < other_band.angle)
         }
       }
+    }
+  }
+
+  claim every piece in result.pieces {
+    every i, band in piece.bands {
+      is_as_thick_as(piece.filling, band.outer - band.inner, min(i, piece.bands.size - 1 - i))
     }
   }
 
