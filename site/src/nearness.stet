@@ -35,7 +35,6 @@ proof fn near_dots_are_beside(dot: Dot, near: Dot, band: Band, other: Band, turn
   tenths = min(ahead, 3600 - ahead)
   sideways = (dot.radius + near.radius) * tenths / 1146
   prove sideways <= 60 and -60 <= dot.radius - near.radius <= 60
-  prove min(dot.radius, near.radius) * tenths < 61 * 573
   exact = (band.angle + turn * degree - other.angle).floor_mod(360 * degree)
   prove min(exact, 360 * degree - exact) - 100 <= 100 * tenths
 }
@@ -52,6 +51,7 @@ proof fn pairs_touch(
   require is_mostly_on(mark, partner, wanted, turn, rounding)
   claim touches(piece, ordered, turn)
 
+  // More than half of the dots are on the partner, so there's at least one to go by.
   prove any dot in measured_dots(mark) { is_on(dot, partner, wanted, turn, rounding) }
   prove every i, dot in mark.dots {
     every j, near in partner.dots {

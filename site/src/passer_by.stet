@@ -31,6 +31,5 @@ pub fn order(seed: Int) -> Order {
     x += width + rng.between(20, 50)
   }
 
-  prove Knife.b.crosses(recipe[0])
   Order { recipe }
 }

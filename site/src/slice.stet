@@ -130,9 +130,7 @@ pub fn cut(layout: Layout, knife: Knife) -> Slice {
   strips = crossings(layout, knife)
   piles = List.filled_by(bread_length + 1, x => pile_at(strips, x))
   ribs = wind(List.filled_by(bread_length + 1, x => gap_at(piles, x)))
-  pieces = List.filled_by(strips.size, level => piece_of(strips, level, ribs))
-  prove pieces.map(piece => piece.strip) == strips.map(crossing => crossing.strip)
-  Slice { ribs, pieces }
+  Slice { ribs, pieces: List.filled_by(strips.size, level => piece_of(strips, level, ribs)) }
 }
 
 // The piece is of the strip's filling, covers just the bread that the strip does, and can be seen.

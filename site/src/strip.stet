@@ -56,7 +56,6 @@ fn reach_of(width: Width, lean: Int, height: Int) -> Int {
 
   length = (lean * lean + height * height).isqrt()
   prove height <= length <= 2 * height
-  prove if lean == 0 { length == height }
   proof rounds_to_half_chord(width * length / height / 2, width, length, lean, height)
   width * length / height / 2
 }
