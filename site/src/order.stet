@@ -46,9 +46,18 @@ pub fn Verdict.weakest(self) -> Knife {
 }
 
 // A roll is only as good as its weakest slice.
-pub fn Verdict.percent(self) -> Percent { @of_slice(@weakest()).percent }
+pub fn Verdict.percent(self) -> Percent {
+  claim @slices.all(slice => slice.percent >= result)
+    and @slices.any(slice => slice.percent == result)
 
-pub fn Verdict.stars(self) -> Stars { stars_for(@percent()) }
+  @of_slice(@weakest()).percent
+}
+
+pub fn Verdict.stars(self) -> Stars {
+  claim (result == 3) == @slices.all(slice => slice.percent >= 92)
+
+  stars_for(@percent())
+}
 
 fn Order.likeness(self, layout: Layout, knife: Knife) -> Likeness {
   compare(picture_of(cut(layout, knife)), picture_of(cut(@recipe, knife)))
