@@ -54,3 +54,26 @@ test "a link to an order that can't be rolled is turned away" {
   expect tab.is_visible("That link doesn't hold an order that can be rolled.")
   expect tab.texts(css(".ticket h2")) == ["Big smile for Nakato"]
 }
+
+test "a friend's order keeps its chapati while a passer-by is served" {
+  link = "/?order=t24-100-10-130-210"
+  tab = open_tab(link)
+  tab.click("Lay tomato")
+  before = chapati(tab)
+  choose(tab, "A passer-by")
+  tab.click("Lay egg")
+  tab.visit(link)
+  expect chapati(tab) == before
+}
+
+test "a passer-by's chapati can be found again after the tab is closed" {
+  tab = open_tab("/")
+  choose(tab, "A passer-by")
+  tab.click("Lay egg")
+  (address, before) = (tab.address(), chapati(tab))
+  tab.close()
+
+  later = open_tab("/")
+  choose(later, "Earlier order 1")
+  expect later.address() == address and chapati(later) == before
+}
