@@ -9,6 +9,9 @@ import ./menu { Dish }
 import ./order { Stars, stars_for }
 import ./round { Round }
 
+// There's no end to the orders that are off the menu, so only this many of their chapatis are kept.
+const most_off_menu = 60
+
 // Dishes are kept by name, so that the menu can change without making a notebook unreadable.
 pub type Notebook {
   pub open_at: Text = "",
@@ -17,6 +20,7 @@ pub type Notebook {
 }
   // Nothing but a round that's been served can change a score.
   claim every method except [record] { identical(@best, old @best) }
+  claim every method except [keep_draft] { identical(@drafts, old @drafts) }
 
 pub Notebook is Json
 
@@ -26,8 +30,22 @@ pub fn Notebook.job(self) -> Job { job_named(@open_at) else :dish(Dish.all[0]) }
 
 pub fn Notebook.draft_for(self, job: Job) -> Layout { @drafts.get(job.name()) else [] }
 
-// There's no end to the orders that are off the menu, so only the latest one's chapati is kept.
+// What the chapatis that are off the menu are saved under, from the one that was left longest ago.
+fn Notebook.off_menu_names(self) -> List<Text> {
+  @drafts.keys().filter(name => job_named(name) is none)
+}
+
 pub fn Notebook.keep_draft(edit self, job: Job, draft: Layout) {
+  claim @draft_for(job) == draft
+
+  // No other chapati is changed or lost, unless it's the oldest of a full set off the menu.
+  spec earlier = old @off_menu_names()
+  claim every name, kept in old @drafts {
+    name == job.name()
+      or @drafts.get(name) == kept
+      or (earlier.size >= most_off_menu and name == earlier[0])
+  }
+
   if job is :off_menu(_) { @drafts.retain((name, _) => job_named(name) is not none) }
   @drafts[job.name()] = draft
 }

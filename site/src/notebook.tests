@@ -1,3 +1,4 @@
+import ./order { Order }
 import ./passer_by
 import ./strip { fresh }
 
@@ -24,4 +25,34 @@ test "only the latest chapati that's off the menu is kept" {
   var notebook = Notebook {}
   for job in jobs { notebook.keep_draft(job, [fresh(:egg, 100)]) }
   expect jobs.map(job => notebook.draft_for(job).size) == [1, 1, 0, 1]
+}
+
+type Place = Int where 0 <= it < 66
+
+fn job_at(place: Place) -> Job {
+  match place {
+    0 => :own
+    1..=2 => :dish(Dish.all[place])
+    else => :off_menu(Order { recipe: [fresh(:tomato, 100 + place)] })
+  }
+}
+
+test "every chapati is kept, until sixty others have been worked on off the menu" (
+  visits: List<Place>,
+) {
+  // The notebook starts one short of full, and the model lists the latest work first.
+  var notebook = Notebook(), latest = List<(Int, Layout)>()
+  for i, place in List.filled_by(62, place => place) + visits.map(place => Int(place)) {
+    draft: Layout = [fresh(:egg, 100 + i)]
+    notebook.keep_draft(job_at(place), draft)
+    latest = [(place, draft)] + latest.filter(((other, _)) => other != place)
+  }
+
+  notebook = json.decode<Notebook>(json.encode(notebook))
+  var off_menu = 0
+  for (place, draft) in latest {
+    if job_at(place) is :off_menu(_) { off_menu += 1 }
+    is_forgotten = job_at(place) is :off_menu(_) and off_menu > 60
+    expect notebook.draft_for(job_at(place)) == if is_forgotten { [] } else { draft }
+  }
 }
