@@ -46,8 +46,15 @@ pub fn Notebook.keep_draft(edit self, job: Job, draft: Layout) {
       or (earlier.size >= most_off_menu and name == earlier[0])
   }
 
-  if job is :off_menu(_) { @drafts.retain((name, _) => job_named(name) is not none) }
-  @drafts[job.name()] = draft
+  saved_as = job.name()
+  names = @off_menu_names()
+  if job is :off_menu(_) and names.size >= most_off_menu and not @drafts.has(saved_as) {
+    @drafts.retain((name, _) => name != names[0])
+  }
+
+  // It's taken out first so that it goes to the end, as the latest.
+  @drafts.retain((name, _) => name != saved_as)
+  @drafts[saved_as] = draft
 }
 
 pub fn Notebook.best_for(self, dish: Dish) -> Percent? { @best.get(dish.name) }

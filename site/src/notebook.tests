@@ -1,5 +1,4 @@
 import ./order { Order }
-import ./passer_by
 import ./strip { fresh }
 
 // A notebook that already has these scores.
@@ -16,15 +15,6 @@ test "the next customer is one who isn't yet delighted, going round the menu" {
   notebook = with_best(Dish.all.map(dish => (dish, 92)))
   expect notebook.next_after(:smile) is none
   expect notebook.total_stars() == 36
-}
-
-test "only the latest chapati that's off the menu is kept" {
-  jobs: List<Job> = [
-    :dish(:wink), :own, :off_menu(passer_by.order(1)), :off_menu(passer_by.order(2)),
-  ]
-  var notebook = Notebook {}
-  for job in jobs { notebook.keep_draft(job, [fresh(:egg, 100)]) }
-  expect jobs.map(job => notebook.draft_for(job).size) == [1, 1, 0, 1]
 }
 
 type Place = Int where 0 <= it < 66
