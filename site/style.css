@@ -267,6 +267,7 @@ dialog.menu { width: min(62rem, 100% - 24px); max-width: none }
 dialog button:not(.primary, .plain) { background: #ffffff24 }
 
 .tiles { display: grid; grid-template-columns: repeat(auto-fill, minmax(min(8.5rem, 30%), 1fr)); gap: 8px }
+.tiles:empty { display: none }
 
 .specials { display: grid; grid-template-columns: 1fr 1fr; gap: 8px }
 .specials .tile { padding: 12px }

@@ -24,7 +24,7 @@ pub fn Job.name(self) -> Text {
   }
 }
 
-// An order that's off the menu is found again by the page's address, and not by its name.
+// This is none for an order that's off the menu, whose name is its link's code.
 pub fn job_named(name: Str) -> Job? {
   if name == "own" { :own } else { :dish(try Dish.from_name(name)) }
 }

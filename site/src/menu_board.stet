@@ -2,10 +2,12 @@
 import widgets/dialog
 import ./art/slice_art { radius_of }
 import ./job { Job }
+import ./layout { Knife }
 import ./menu { Dish }
+import ./order { Order }
 import ./result { StarRow }
 import ./slice { cut }
-import ./slice_views { SlicePicture }
+import ./slice_views { SlicePicture, describe }
 import ./stall
 
 view DishTile(dish: Dish, on.choose) {
@@ -30,6 +32,27 @@ view DishTile(dish: Dish, on.choose) {
       <StarRow stars={stall.notebook.stars(dish)}/>
       if stall.notebook.best_for(dish) is some(percent) { <small>"{percent}%"</small> }
     </span>
+  </button>
+}
+
+view EarlierTile(order: Order, title: Str, on.choose) {
+  // A link's strips may miss a knife or two, which leaves those slices bare.
+  live knife = Knife.all.max_by(knife => order.recipe.count(strip => knife.crosses(strip))) else :b
+  live slice = cut(order.recipe, @knife)
+
+  <button
+    class="plain tile"
+    aria-label="{title}: {describe(@slice, order.upright)}"
+    aria-current={stall.job == :off_menu(order)}
+    on.click={on.choose()}
+  >
+    <SlicePicture
+      slice={@slice}
+      radius={radius_of([@slice])}
+      upright={order.upright}
+      label={title}
+    />
+    <strong>{title}</strong>
   </button>
 }
 
@@ -61,6 +84,15 @@ pub view MenuBoard(on.close) {
         <strong>"Cook's own"</strong>
         <span>"Invent a picture, and challenge a friend to roll it."</span>
       </button>
+    </div>
+    <div class="tiles">
+      for i, order in stall.notebook.earlier_orders() key i {
+        <EarlierTile
+          order={order}
+          title="Earlier order {i + 1}"
+          on.choose={choose(:off_menu(order))}
+        />
+      }
     </div>
   </dialog.Dialog>
 }

@@ -5,8 +5,9 @@ import json { Json }
 import ./job { Job, job_named }
 import ./layout { Layout }
 import ./likeness { Percent }
+import ./link { order_from }
 import ./menu { Dish }
-import ./order { Stars, stars_for }
+import ./order { Order, Stars, stars_for }
 import ./round { Round }
 
 // There's no end to the orders that are off the menu, so only this many of their chapatis are kept.
@@ -33,6 +34,11 @@ pub fn Notebook.draft_for(self, job: Job) -> Layout { @drafts.get(job.name()) el
 // What the chapatis that are off the menu are saved under, from the one that was left longest ago.
 fn Notebook.off_menu_names(self) -> List<Text> {
   @drafts.keys().filter(name => job_named(name) is none)
+}
+
+// The orders off the menu that have a chapati to go back to, with the latest first.
+pub fn Notebook.earlier_orders(self) -> List<Order> {
+  @off_menu_names().reversed().filter_map(name => order_from(name))
 }
 
 pub fn Notebook.keep_draft(edit self, job: Job, draft: Layout) {

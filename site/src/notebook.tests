@@ -1,4 +1,3 @@
-import ./order { Order }
 import ./strip { fresh }
 
 // A notebook that already has these scores.
@@ -45,4 +44,8 @@ test "every chapati is kept, until sixty others have been worked on off the menu
     is_forgotten = job_at(place) is :off_menu(_) and off_menu > 60
     expect notebook.draft_for(job_at(place)) == if is_forgotten { [] } else { draft }
   }
+
+  off_menu_jobs = latest.map(((place, _)) => job_at(place)).filter(job => job is :off_menu(_))
+  expect notebook.earlier_orders().map(order => Job.off_menu(order))
+    == off_menu_jobs.first_items(60)
 }
