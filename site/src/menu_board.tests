@@ -3,7 +3,7 @@ import test_tabs { BrowserTab, css, open_tab }
 import ./link { code_of }
 import ./notebook { Notebook }
 import ./passer_by
-import ./player { chapati, choose, lay_smile, roll }
+import ./player { chapati, choose, drag, lay_smile, roll }
 
 with test_tabs
 
@@ -101,4 +101,13 @@ test "a full notebook's earlier orders are all on the menu, and each opens its o
   expect tab.address() == "/?order={code_of(passer_by.order(1).recipe)}"
   roll(tab)
   expect tab.texts(css(".verdict strong")) == ["100% match"]
+}
+
+test "a click in a tab that was left open doesn't erase what was laid in another" {
+  (one, other) = (open_tab("/"), open_tab("/"))
+  lay_smile(one)
+  before = chapati(one)
+  drag(other, (500, 70), (500, 70))
+  one.reload()
+  expect chapati(one) == before
 }
