@@ -7,13 +7,13 @@ import ./job { Job }
 import ./layout { Layout }
 import ./menu { Dish }
 import ./notebook { Notebook }
-import ./player { choose }
+import ./player { chapati, choose }
 
 with test_tabs
 
 type Side = left | right
 type Choice = smile | bananas | own
-type Step = lay_egg | take_off | roll | skip | unroll | choose(Choice) | reload | wait
+type Step = lay_egg | take_off | undo | roll | skip | unroll | choose(Choice) | reload | wait
 
 table dish_of(choice: Choice) -> Dish? {
   :smile   => :smile
@@ -27,6 +27,7 @@ fn job_of(choice: Choice) -> Job {
 
 data Cook { choice: Choice, bench: Bench, is_rolled: Bool = false, is_served: Bool = false }
 
+// There's one chapati for each order, whichever tab works on it.
 data Model {
   cooks: List<Cook> = [],
   open_at: Choice = :smile,
@@ -58,17 +59,21 @@ fn Model.serve(edit self, side: Side) {
 fn Model.follow(edit self, side: Side, step: Step) {
   var cook = copy @cooks[Int(side)]
   match step {
-    :lay_egg | :take_off | :roll => {
-      if cook.is_rolled or (step != :lay_egg and cook.bench.layout.is_empty()) { return }
+    :lay_egg | :take_off | :undo => {
+      if cook.is_rolled { return }
       if step == :lay_egg { cook.bench.lay(:egg) }
+      if step == :undo { cook.bench.undo() }
       if step == :take_off {
         cook.bench.pick_next()
         cook.bench.remove_picked()
       }
 
-      if step == :roll { cook.bench.put_down() }
-      cook.is_rolled = step == :roll
       @drafts[Int(cook.choice)] = cook.bench.layout
+    }
+    :roll => {
+      if cook.bench.layout.is_empty() { return }
+      cook.bench.put_down()
+      cook.is_rolled = true
     }
     :unroll => if cook.is_served { (cook.is_rolled, cook.is_served) = (false, false) }
     :choose(choice) => {
@@ -86,10 +91,32 @@ fn Model.follow(edit self, side: Side, step: Step) {
   @cooks[Int(side)] = cook
 }
 
+// A flat chapati is always the saved one, and one that's changed elsewhere has nothing to undo.
+fn Model.catch_up(edit self) {
+  for side in Side.all {
+    cook = @cooks[Int(side)]
+    if not cook.is_rolled and cook.bench.layout != @drafts[Int(cook.choice)] {
+      @cooks[Int(side)] = @cook_for(cook.choice)
+    }
+  }
+}
+
+// What the board should say. All the strips in these tests are straight and whole.
+fn Cook.board(self) -> Text {
+  if @is_rolled { return "The roll, in three slices" }
+  strips = @bench.layout.map(strip => {
+    x = strip.top_x
+    "{strip.filling.name}, {strip.width} wide, crossing A at {x}, B at {x}, C at {x}"
+  })
+
+  if strips.is_empty() { "A bare chapati" } else { "A chapati with {strips.join("; ")}" }
+}
+
 fn perform(tab: BrowserTab, step: Step) {
   match step {
     :lay_egg => tab.press("e")
     :take_off => for key in ["n", "delete"] { tab.press(key) }
+    :undo => tab.press("ctrl+z")
     :roll => tab.press("r")
     :skip => if tab.is_visible("Skip") { tab.click("Skip") }
     :unroll => if tab.is_visible("Unroll") { tab.click("Unroll") }
@@ -119,7 +146,9 @@ fn play(steps: [(Side, Step)]) -> Model {
   for (side, step) in steps {
     perform(tabs[Int(side)], step)
     model.follow(side, step)
+    model.catch_up()
     for i, tab in tabs {
+      expect chapati(tab) == model.cooks[i].board()
       scores = model.cooks[i].scores()
       expect tab.texts(css(".scores li"))
         == List.filled_by(scores.size, k => "{Char('A' + u8(k))} {scores[k]}%")
@@ -129,13 +158,14 @@ fn play(steps: [(Side, Step)]) -> Model {
 
     saved = json.decode<Notebook>(tabs[0].stored(:local, "notebook") else "")
     for dish in Dish.all { expect saved.best_for(dish) == model.best.get(dish) }
+    expect Choice.all.map(choice => saved.draft_for(job_of(choice))) == model.drafts
   }
 
   model
 }
 
 const every_step: List<Step> = [
-  :lay_egg, :take_off, :roll, :skip, :unroll, :reload, :wait,
+  :lay_egg, :take_off, :undo, :roll, :skip, :unroll, :reload, :wait,
   :choose(:smile), :choose(:bananas), :choose(:own),
 ]
 
@@ -148,6 +178,15 @@ test "whatever is done in the middle of a roll, each tab shows and saves only it
     (:right, :roll),
     (:left, step),
     (:left, :wait),
+  ])
+}
+
+test "whatever one tab does next, the other's work on the same chapati is built on and not lost" {
+  set_time_limit(180s)
+  step = every_step[each(0..every_step.size)]
+  _ = play([
+    (:left, :lay_egg), (:right, :lay_egg), (:left, step),
+    (:left, :roll), (:right, :take_off), (:left, :skip), (:left, step), (:left, :lay_egg),
   ])
 }
 
