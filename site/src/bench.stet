@@ -31,6 +31,9 @@ pub fn Bench.is_full(self) -> Bool { @layout.size == most_strips }
 
 pub fn Bench.is_dragging(self) -> Bool { @grip is not none }
 
+// The layout without the drag that's under way, which isn't saved until it ends.
+pub fn Bench.settled_layout(self) -> Layout { @grip?.before else @layout }
+
 pub fn Bench.can_undo(self) -> Bool { @history.can_undo() }
 
 pub fn Bench.can_redo(self) -> Bool { @history.can_redo() }

@@ -3,7 +3,7 @@ import test_tabs { BrowserTab, css, open_tab }
 import ./link { code_of }
 import ./notebook { Notebook }
 import ./passer_by
-import ./player { chapati, choose, drag, lay_smile, roll }
+import ./player { chapati, choose, drag, lay_smile, point_to, roll }
 
 with test_tabs
 
@@ -110,4 +110,30 @@ test "a click in a tab that was left open doesn't erase what was laid in another
   drag(other, (500, 70), (500, 70))
   one.reload()
   expect chapati(one) == before
+}
+
+test "a drag and its Undo outlast another tab's save of a different chapati" {
+  (one, other) = (open_tab("/"), open_tab("/"))
+  one.click("Lay egg")
+  before = chapati(one)
+  point_to(one, 110, 70)
+  one.pointer_down()
+  point_to(one, 200, 70)
+  choose(other, "Bananas")
+  other.press("t")
+  point_to(one, 300, 70)
+  one.pointer_up()
+  expect chapati(one) == "A chapati with egg, 44 wide, crossing A at 300, B at 300, C at 300"
+  one.click("Undo")
+  expect chapati(one) == before
+}
+
+test "a chapati stays on the board when the notebook is wiped, or can't be saved" {
+  tab = open_tab("/")
+  tab.click("Lay egg")
+  if each(true, false) { tab.store(:local, "notebook", "\{}") } else { tab.set_storage_full(true) }
+  tab.click("Wider")
+  roll(tab)
+  tab.click("Unroll")
+  expect chapati(tab) == "A chapati with egg, 48 wide, crossing A at 110, B at 110, C at 110"
 }

@@ -29,6 +29,8 @@ pub fn Notebook.new() -> Notebook { Notebook {} }
 
 pub fn Notebook.job(self) -> Job { job_named(@open_at) else :dish(Dish.all[0]) }
 
+pub fn Notebook.has_draft_for(self, job: Job) -> Bool { @drafts.has(job.name()) }
+
 pub fn Notebook.draft_for(self, job: Job) -> Layout { @drafts.get(job.name()) else [] }
 
 // What the chapatis that are off the menu are saved under, from the one that was left longest ago.

@@ -14,7 +14,7 @@ import ./slice { ThreeSlices, Upright, cut_all }
 
 type StripCount = Int where 0 <= it <= most_strips
 
-live saved = storage.slot("notebook", Notebook())
+live saved = storage.slot("notebook", Notebook(), on.outside_change: catch_up())
 pub live notebook = @saved.value
 
 pub var round = round_for(linked_job() else @notebook.job())
@@ -40,6 +40,13 @@ pub live made_slices: ThreeSlices = cut_all(@layout)
 
 fn round_for(chosen: Job) -> Round { Round(chosen, @notebook.draft_for(chosen)) }
 
+// Takes up what another tab has made of this chapati, since saving this copy or undoing a step of
+// it would erase that. A chapati that's rolled waits until it's unrolled.
+fn catch_up() {
+  if @phase != :laying or not @notebook.has_draft_for(@job) { return }
+  if @notebook.draft_for(@job) != @round.bench.settled_layout() { @round = round_for(@job) }
+}
+
 pub fn work(change: fn(edit Bench)) {
   if @phase != :laying { return }
   @round.work(change)
@@ -62,7 +69,7 @@ task explain_bad_link {
 }
 
 pub fn take_job(chosen: Job) {
-  if chosen == @job { @round.unroll() } else { (@round, @hints_given) = (round_for(chosen), 0) }
+  if chosen == @job { unroll() } else { (@round, @hints_given) = (round_for(chosen), 0) }
   if chosen is :off_menu(wanted) {
     router.replace("?order={code_of(wanted.recipe)}")
   } else {
@@ -107,4 +114,7 @@ pub fn finish_serving() {
   if @job is :dish(_) { save_score(@round) }
 }
 
-pub fn unroll() { @round.unroll() }
+pub fn unroll() {
+  @round.unroll()
+  catch_up()
+}
