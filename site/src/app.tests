@@ -79,3 +79,21 @@ test "a notebook that breaks a rule is set aside, and the stall still opens" {
     expect chapati(tab) == "A bare chapati" and tab.texts(css(".total")) == ["★ 0 / 36"]
   }
 }
+
+test "one bad value in a notebook doesn't cost the other stars and chapatis" {
+  egg = `{"filling":"egg","width":44,"top_x":300,"top_y":10,"bottom_x":300,"bottom_y":210}`
+  notebook = `{"best":{"smile":100,"paw":80},"drafts":{"smile":[EGG],"paw":[BEANS]}}`
+    .replace("EGG", egg)
+    .replace("BEANS", egg.replace("egg", "beans"))
+  tab = open_tab("/")
+  tab.store(:local, "notebook", notebook)
+  tab.reload()
+  expect tab.texts(css(".total")) == ["★ 5 / 36"]
+  expect chapati(tab) == "A chapati with egg, 44 wide, crossing A at 300, B at 300, C at 300"
+
+  // The next save drops the bad value, but the browser keeps a copy of what it was in.
+  tab.press("t")
+  tab.reload()
+  expect tab.texts(css(".total")) == ["★ 5 / 36"]
+  expect tab.stored(:local, "notebook.replaced") == notebook
+}
