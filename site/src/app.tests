@@ -97,3 +97,34 @@ test "one bad value in a notebook doesn't cost the other stars and chapatis" {
   expect tab.texts(css(".total")) == ["★ 5 / 36"]
   expect tab.stored(:local, "notebook.replaced") == notebook
 }
+
+type Part = open_at | scores | score | drafts | draft
+
+// A notebook with junk in place of one part. The score and the chapati that it spoils are the
+// paw's.
+fn damaged(part: Part, junk: Str) -> Text {
+  egg = json.encode([fresh(:egg, 300)])
+  score = if part == :score { junk } else { "80" }
+  draft = if part == :draft { junk } else { egg }
+  open_at = if part == :open_at { junk } else { `"own"` }
+  scores = if part == :scores { junk } else { `{"paw":` + score + `,"sun":95}` }
+  drafts = if part == :drafts { junk } else { `{"paw":` + draft + `,"sun":` + egg + "}" }
+  `{"open_at":` + open_at + `,"best":` + scores + `,"drafts":` + drafts + "}"
+}
+
+test "whatever is damaged in a notebook, all the rest is read and saved again" {
+  set_time_limit(120s)
+  part = each(Part.all)
+  tab = open_tab("/")
+  for junk in ["null", "true", "-1", "101", "9.5", "1e999", `"x"`, "[0]", `[{"width":44}]`] {
+    tab.store(:local, "notebook", damaged(part, junk))
+    tab.reload()
+    tab.press("t")
+    saved = json.decode<Notebook>(tab.stored(:local, "notebook") else "")
+    expect (saved.job() == :own) == (part != :open_at)
+    expect (saved.best_for(:paw) == 80) == (part is not :score | :scores)
+    expect (saved.best_for(:sun) == 95) == (part != :scores)
+    expect (saved.draft_for(:dish(:paw)) == [fresh(:egg, 300)]) == (part is not :draft | :drafts)
+    expect (saved.draft_for(:dish(:sun)) == [fresh(:egg, 300)]) == (part != :drafts)
+  }
+}
