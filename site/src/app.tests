@@ -61,7 +61,7 @@ test "the tallest pile is drawn and judged, at either end of the bread" {
   expect tab.texts(css(".scores li")) == ["A 100%", "B 100%", "C 100%"]
 }
 
-test "a notebook that breaks a rule is set aside, and the stall still opens" {
+test "what breaks a rule in a notebook is set aside, and the stall still opens" {
   egg = `{"filling":"egg","width":44,"top_x":300,"top_y":10,"bottom_x":300,"bottom_y":210}`
   drafts = [
     List.filled(13, egg).join(","),

@@ -27,6 +27,26 @@ pub Notebook is Json
 
 pub fn Notebook.new() -> Notebook { Notebook {} }
 
+// Reads what was saved, leaving out any score or chapati that breaks a rule.
+pub fn notebook_from(text: Str) -> Notebook? {
+  if json.try_decode<Notebook>(text) is some(whole) { return whole }
+  saved = json.parse(text) catch _ { return none }
+  Notebook {
+    open_at: saved.at("open_at").as_text() else "",
+    best: readable_entries<Percent>(saved.at("best")),
+    drafts: readable_entries<Layout>(saved.at("drafts")),
+  }
+}
+
+fn readable_entries<T: Json + Owned>(object: json.Node) -> Map<Text, T> {
+  var entries = Map<Text, T>()
+  for member in object.as_object() else return entries {
+    entries[member.name] = member.value.decode<T>() catch _ { continue }
+  }
+
+  entries
+}
+
 pub fn Notebook.job(self) -> Job { job_named(@open_at) else :dish(Dish.all[0]) }
 
 pub fn Notebook.has_draft_for(self, job: Job) -> Bool { @drafts.has(job.name()) }

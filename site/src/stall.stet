@@ -6,7 +6,7 @@ import ./bench { Bench }
 import ./job { Job }
 import ./layout { Layout, most_strips }
 import ./link { code_of, order_from }
-import ./notebook { Notebook }
+import ./notebook { Notebook, notebook_from }
 import ./passer_by
 import ./round { Round }
 import ./serving { total_seconds }
@@ -14,7 +14,7 @@ import ./slice { ThreeSlices, Upright, cut_all }
 
 type StripCount = Int where 0 <= it <= most_strips
 
-live saved = storage.slot("notebook", Notebook(), on.outside_change: catch_up())
+live saved = storage.slot("notebook", Notebook(), from_text: notebook_from, on.outside_change: catch_up())
 pub live notebook = @saved.value
 
 pub var round = round_for(linked_job() else @notebook.job())
