@@ -1,5 +1,5 @@
 import test_tabs { BrowserTab, open_tab, role }
-import ./player { chapati, drag, point_to, roll, verdict }
+import ./player { chapati, drag, point_to, press_times, roll, verdict }
 
 with test_tabs
 
@@ -96,4 +96,22 @@ test "each hint outlines one more strip, and following them all makes a perfect 
 
   tab.click("Next customer")
   expect chapati(tab) == "A bare chapati"
+}
+
+test "a friend's short slant at the bread's edge can be rolled with the keys alone" {
+  tab = open_tab("/?order=c20-100-10-100-210_t12-16-40-86-110")
+  tab.press("c")
+  for (key, times) in [("down", 5), ("up", 2), ("shift+left", 2), ("right", 10)] {
+    press_times(tab, key, times)
+  }
+
+  // The tomato is laid at 150, trimmed and slanted there, and then slid to the edge.
+  tab.press("t")
+  for (key, times) in [("down", 3), ("]", 1), ("s", 30), ("i", 35), ("l", 70), ("shift+left", 7)] {
+    press_times(tab, key, times)
+  }
+
+  for key in ["d", "l", "d", "l", "r"] { tab.press(key) }
+  tab.press_in("Skip", "enter")
+  expect verdict(tab)[0] == "100% match"
 }
