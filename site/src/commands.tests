@@ -1,5 +1,8 @@
 import test_tabs { BrowserTab, open_tab, role }
+import ./menu { Dish }
 import ./player { chapati, drag, point_to, press_times, roll, verdict }
+import ./scatter { Scatter }
+import ./strip { Strip, fresh }
 
 with test_tabs
 
@@ -114,4 +117,40 @@ test "a friend's short slant at the bread's edge can be rolled with the keys alo
   for key in ["d", "l", "d", "l", "r"] { tab.press(key) }
   tab.press_in("Skip", "enter")
   expect verdict(tab)[0] == "100% match"
+}
+
+fn steps_apart(strip: Strip, other: Strip) -> Int {
+  (strip.width - other.width).abs()
+    + (strip.top_x - other.top_x).abs()
+    + (strip.top_y - other.top_y).abs()
+    + (strip.bottom_x - other.bottom_x).abs()
+    + (strip.bottom_y - other.bottom_y).abs()
+}
+
+// Shapes a strip clear of the bread's edges, by whichever key helps most, and slides it into place.
+fn laid_by_keys(wanted: Strip) -> Strip {
+  slides = ((wanted.top_x + wanted.bottom_x) / 2 - 308) / 3
+  shape = wanted.moved(-3 * slides, 0)
+  tweaks = Command.all.filter(command => not command.keys.is_empty()).filter_map(tweak_of)
+  var strip = fresh(wanted.filling, 308)
+  loop {
+    next =
+      tweaks.map(tweak => tweaked(strip, tweak)).min_by(it => steps_apart(it, shape)) else break
+    if steps_apart(next, shape) >= steps_apart(strip, shape) { break }
+    strip = next
+  }
+
+  slide = tweak_of(if slides < 0 { :left } else { :right }) else panic("it isn't a tweak")
+  for _ in 0..slides.abs() { strip = tweaked(strip, slide) }
+  strip
+}
+
+test "the keys can lay every recipe on the menu exactly" (dish: Dish) {
+  expect dish.order().recipe.map(laid_by_keys) == dish.order().recipe
+}
+
+test "the keys can lay any strip that the pointer can" (scatter: Scatter) {
+  // Pulling a side moves both, so the pointer only makes even widths.
+  strip = Scatter { ..scatter, width: scatter.width / 2 * 2 }.strip()
+  expect laid_by_keys(strip) == strip
 }
