@@ -2,13 +2,20 @@
 import extra/undo
 import ./handles { Handle, HandleSize, Point, Pull, handle_at, pulled, strip_at }
 import ./layout { Layout, most_strips }
-import ./strip { Filling, Strip, first_y, fresh, last_y }
+import ./strip { End, Filling, Strip, first_y, fresh, last_y }
 
 // Lines halfway between the knives, where the buttons trim a strip.
 const trim_lines = [75, 145]
 
 // A small change to the picked strip, made by a button or a key.
-pub type Tweak = slide(Pull) | widen(Pull) | turn(Pull) | trim_top | trim_bottom | untrim
+pub type Tweak =
+  | slide(Pull)
+  | widen(Pull)
+  | turn(Pull)
+  | nudge(End, Pull, Pull)
+  | trim_top
+  | trim_bottom
+  | untrim
 
 // A drag that's under way. It's measured from `start`, where the strip was still `strip`.
 data Grip { handle: Handle?, start: Point, strip: Strip, before: Layout }
@@ -93,6 +100,8 @@ pub fn tweaked(strip: Strip, tweak: Tweak) -> Strip {
     :slide(steps) => strip.moved(steps, 0)
     :widen(steps) => strip.with_width(strip.width + steps)
     :turn(steps) => strip.turned(steps)
+    :nudge(:top, dx, dy) => strip.with_end_at(:top, strip.top_x + dx, strip.top_y + dy)
+    :nudge(:bottom, dx, dy) => strip.with_end_at(:bottom, strip.bottom_x + dx, strip.bottom_y + dy)
     :trim_top => {
       y = trim_lines.first_where(y => strip.top_y < y < strip.bottom_y) else return strip
       strip.trimmed_to(:top, y)

@@ -19,6 +19,16 @@ pub table Command | label: Str            | keys: shortcuts.Keys {
   trim_top        | "Trim the top"        | "["
   trim_bottom     | "Trim the bottom"     | "]"
   untrim          | "Full length"         | "f"
+  bit_narrower    | "A little narrower"   | "-"
+  bit_wider       | "A little wider"      | "="
+  top_up          | "Top end up"          | "w"
+  top_left        | "Top end left"        | "a"
+  top_down        | "Top end down"        | "s"
+  top_right       | "Top end right"       | "d"
+  bottom_up       | "Bottom end up"       | "i"
+  bottom_left     | "Bottom end left"     | "j"
+  bottom_down     | "Bottom end down"     | "k"
+  bottom_right    | "Bottom end right"    | "l"
   remove          | "Take off"            | "delete"
   put_down        | "Let go of the strip" | "escape"
   undo            | "Undo"                | "mod+z"
@@ -29,18 +39,28 @@ pub table Command | label: Str            | keys: shortcuts.Keys {
 }
 
 table tweak_of(command: Command) -> Tweak? {
-  :left        => :slide(-3)
-  :right       => :slide(3)
-  :far_left    => :slide(-20)
-  :far_right   => :slide(20)
-  :narrow      => :widen(-4)
-  :widen       => :widen(4)
-  :turn_left   => :turn(-4)
-  :turn_right  => :turn(4)
-  :trim_top    => :trim_top
-  :trim_bottom => :trim_bottom
-  :untrim      => :untrim
-  else         => none
+  :left         => :slide(-3)
+  :right        => :slide(3)
+  :far_left     => :slide(-20)
+  :far_right    => :slide(20)
+  :narrow       => :widen(-4)
+  :widen        => :widen(4)
+  :turn_left    => :turn(-4)
+  :turn_right   => :turn(4)
+  :trim_top     => :trim_top
+  :trim_bottom  => :trim_bottom
+  :untrim       => :untrim
+  :bit_narrower => :widen(-2)
+  :bit_wider    => :widen(2)
+  :top_up       => :nudge(:top, 0, -1)
+  :top_left     => :nudge(:top, -1, 0)
+  :top_down     => :nudge(:top, 0, 1)
+  :top_right    => :nudge(:top, 1, 0)
+  :bottom_up    => :nudge(:bottom, 0, -1)
+  :bottom_left  => :nudge(:bottom, -1, 0)
+  :bottom_down  => :nudge(:bottom, 0, 1)
+  :bottom_right => :nudge(:bottom, 1, 0)
+  else          => none
 }
 
 // Whether the command would do anything now.

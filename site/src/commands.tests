@@ -1,6 +1,6 @@
 import test_tabs { BrowserTab, open_tab, role }
 import ./menu { Dish }
-import ./player { chapati, drag, point_to, press_times, roll, verdict }
+import ./player { chapati, choose, drag, point_to, press_times, roll, verdict }
 import ./scatter { Scatter }
 import ./strip { Strip, fresh }
 
@@ -29,6 +29,23 @@ test "each tool does what it says, by its button or its key" {
   tab.click("Undo")
   tab.press(key)
   expect chapati(tab) == "A chapati with egg, {lies}"
+}
+
+test "each fine key moves just what it says" {
+  tab = open_tab("/")
+  choose(tab, "Cook's own")
+  for key in ["e", "[", "]"] { tab.press(key) }
+  for (key, code) in [
+    ("-", "e42-110-75-110-145"), ("=", "e46-110-75-110-145"),
+    ("w", "e44-110-74-110-145"), ("s", "e44-110-76-110-145"),
+    ("a", "e44-109-75-110-145"), ("d", "e44-111-75-110-145"),
+    ("i", "e44-110-75-110-144"), ("k", "e44-110-75-110-146"),
+    ("j", "e44-110-75-109-145"), ("l", "e44-110-75-111-145"),
+  ] {
+    tab.press(key)
+    expect tab.value("Link to this order").ends_with("?order={code}")
+    tab.press("ctrl+z")
+  }
 }
 
 test "a tool is dimmed until it would do something" {
