@@ -7,6 +7,7 @@ import widgets/tooltips
 import ./board { Board }
 import ./commands
 import ./help { Help }
+import ./likeness
 import ./menu { Dish }
 import ./menu_board { MenuBoard }
 import ./order { Order }
@@ -19,7 +20,9 @@ import ./ticket { Ticket }
 import ./tray { Tray }
 
 // No part of the page judges a roll for itself, so every verdict that it has comes from a Round.
+// Without a picture, it can't work out a slice's score either.
 claim never uses Order.judge except [Round.roll]
+claim never uses likeness.picture_of except [Round.roll]
 
 // Nor does any part write to the browser's storage, but for these three changes to the notebook.
 claim never uses Storage.set except [stall.save_draft, stall.save_open_job, stall.save_score]

@@ -71,7 +71,7 @@ pub fn Notebook.keep_draft(edit self, job: Job, draft: Layout) {
   claim every name, kept in old @drafts {
     name == job.name()
       or @drafts.get(name) == kept
-      or (earlier.size >= most_off_menu and name == earlier[0])
+      or (job_named(name) is none and earlier.size >= most_off_menu and name == earlier[0])
   }
 
   saved_as = job.name()

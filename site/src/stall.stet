@@ -14,7 +14,9 @@ import ./slice { ThreeSlices, Upright, cut_all }
 
 type StripCount = Int where 0 <= it <= most_strips
 
-live saved = storage.slot("notebook", Notebook(), from_text: notebook_from, on.outside_change: catch_up())
+live saved =
+  storage.slot("notebook", Notebook(), from_text: notebook_from, on.outside_change: catch_up())
+
 pub live notebook = @saved.value
 
 pub var round = round_for(linked_job() else @notebook.job())
