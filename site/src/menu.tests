@@ -83,3 +83,33 @@ test "a smile that comes out turned earns three stars" {
   expect verdict.stars() == 3
   expect verdict.slices.map(slice => slice.turn) == [306, 306, 306]
 }
+
+fn percents(dish: Dish, layout: Layout) -> List<Int> {
+  dish.order().judge(layout).slices.map(slice => Int(slice.percent))
+}
+
+// The dish's own layout, with the strip whose middle is at x made this wide.
+fn resized(dish: Dish, x: Along, width: Width) -> Layout {
+  recipe(dish).map(strip => if strip.top_x == x { strip.with_width(width) } else { strip })
+}
+
+test "a lopsided smile doesn't earn three stars" {
+  layout: Layout = [
+    straight(:cabbage, 76, 159), straight(:tomato, 12, 275), straight(:tomato, 48, 228),
+  ]
+  expect percents(:smile, layout) == [91, 91, 91]
+}
+
+test "an eye may be one and a half times too big or too small, and no more" {
+  (width, percent) = each((36, 98), (38, 91), (16, 98), (14, 91))
+  expect percents(:smile, resized(:smile, 275, width)) == [percent, percent, percent]
+}
+
+test "a fat ray isn't carried by the other seven" {
+  expect percents(:sun, resized(:sun, 386, 40)) == [91, 91, 91]
+}
+
+test "a sun whose strips are all a little wide and late earns three stars" {
+  layout: Layout = recipe(:sun).map(strip => strip.moved(2, 0).with_width(strip.width + 4))
+  expect percents(:sun, layout) == [96, 96, 96]
+}

@@ -1,6 +1,7 @@
+import ./link { order_from }
 import ./menu { Dish }
 import ./passer_by
-import ./strip { Strip, fresh }
+import ./strip { Strip, fitted, fresh }
 
 test "one bad slice decides the stars" {
   whole = fresh(:tomato, 200)
@@ -70,4 +71,12 @@ test "a ray that's clear of its place isn't carried by the other seven" {
   ray = each(1..=8)
   layout[ray] = layout[ray].moved(each(-15, 15), 0)
   expect Dish.sun.order().likeness(layout, :b).percent < 92
+}
+
+test "a slant can make a piece too long, though its strip's width would do" {
+  order = order_from("c60-100-10-100-210_t24-300-80-300-140") else panic("it can't be rolled")
+  (top_x, bottom_x, percent) = each((300, 300, 99), (270, 330, 91))
+  tomato = fitted(:tomato, 28, (top_x, 80), (bottom_x, 140))
+  verdict = order.judge([fresh(:cabbage, 100).with_width(60), tomato])
+  expect verdict.slices.map(slice => slice.percent) == [100, percent, 100]
 }
