@@ -1,6 +1,6 @@
 // The harm that judging must never do, which is to give three stars to a filling in the wrong
-// place. It's stated of the slices themselves, and shares nothing with how they're sampled and
-// scored.
+// place or of the wrong size. It's stated of the slices themselves, and shares nothing with how
+// they're sampled and scored.
 part of likeness
 
 // Once the first band is turned, their middles are within 6.1 steps of each other, both outward and
@@ -23,6 +23,29 @@ spec fn touches(piece: Piece, other: Piece, turn: Int) -> Bool {
 pub spec fn has_nothing_astray(made: Slice, wanted: Slice, turn: Int) -> Bool {
   made.pieces.size == wanted.pieces.size and every piece in made.pieces {
     any ordered in wanted.pieces { touches(piece, ordered, turn) }
+  }
+}
+
+// A piece has a band at each end of every step of bread that it covers.
+spec fn is_at_most_half_again(piece: Piece, other: Piece) -> Bool {
+  2 * (piece.bands.size - 1) <= 3 * (other.bands.size - 1)
+}
+
+spec fn stands_in_for(piece: Piece, ordered: Piece, turn: Int) -> Bool {
+  touches(piece, ordered, turn)
+    and is_at_most_half_again(piece, ordered)
+    and is_at_most_half_again(ordered, piece)
+}
+
+// Each piece is beside an ordered piece of its own, and neither is over one and a half times as
+// long as the other.
+pub spec fn is_true_to_size(made: Slice, wanted: Slice, turn: Int) -> Bool {
+  made.pieces.size == wanted.pieces.size and any partners: List<Int> {
+    partners.size == made.pieces.size and every piece, partner in partners {
+      0 <= partner < wanted.pieces.size
+        and stands_in_for(made.pieces[piece], wanted.pieces[partner], turn)
+        and every earlier in 0..piece { partners[earlier] != partner }
+    }
   }
 }
 

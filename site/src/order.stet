@@ -3,8 +3,8 @@ must not panic
 
 import ./layout { Knife, Layout }
 import ./likeness {
-  Likeness, Percent, compare, has_nothing_astray, is_one_for_one, pairing_leaves_nothing_astray,
-  picture_of,
+  Likeness, Percent, compare, has_nothing_astray, is_one_for_one, is_true_to_size,
+  pairing_leaves_nothing_astray, picture_of,
 }
 import ./slice { Upright, cut }
 
@@ -93,6 +93,13 @@ pub fn Order.judge(self, layout: Layout) -> Verdict {
       cut(@recipe, knife),
       result.of_slice(knife).turn,
     )
+  }
+
+  // Nor with a piece that's much longer or shorter than the one that it stands in for.
+  claim every knife: Knife {
+    if stars_for(result.of_slice(knife).percent) == 3 {
+      is_true_to_size(cut(layout, knife), cut(@recipe, knife), result.of_slice(knife).turn)
+    }
   }
 
   // Every order can be filled perfectly.

@@ -80,3 +80,19 @@ test "a slant can make a piece too long, though its strip's width would do" {
   verdict = order.judge([fresh(:cabbage, 100).with_width(60), tomato])
   expect verdict.slices.map(slice => slice.percent) == [100, percent, 100]
 }
+
+test "no piece passes for one that's twice or half as wide" (source: Source, choice: u8) {
+  usual = source.order().recipe
+  chosen = Int(choice) % usual.size
+  var widened = usual
+  widened[chosen] = usual[chosen].with_width(2 * usual[chosen].width)
+  var halved = usual
+  halved[chosen] = usual[chosen].with_width(widened[chosen].width / 2)
+
+  for (recipe, layout) in [(halved, widened), (widened, halved)] {
+    verdict = Order { recipe }.judge(layout)
+    for knife in Knife.all.filter(knife => knife.crosses(usual[chosen])) {
+      expect verdict.of_slice(knife).percent < 92
+    }
+  }
+}
