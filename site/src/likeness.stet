@@ -35,8 +35,11 @@ type Fault = Int where 0 <= it <= worst_fault
 // which turn of the spiral it's on, because a customer can't tell.
 data Dot { angle: Int, radius: Radius } where 0 <= angle < 3600
 
+// The steps of bread that a piece covers along the knife's line.
+type Length = Int where 0 < it < bread_length
+
 // One piece of filling, as a row of dots along its middle.
-data Mark { filling: Filling, dots: List<Dot> } where 0 < dots.size <= bread_length
+data Mark { filling: Filling, length: Length, dots: List<Dot> } where 0 < dots.size <= bread_length
 
 // All that's judged of a slice. The bread itself isn't.
 pub type Picture { marks: List<Mark> }
@@ -58,9 +61,11 @@ spec fn is_in_band(dot: Dot, band: Band) -> Bool {
     and 20 * dot.radius <= band.inner + band.outer < 20 * (dot.radius + 1)
 }
 
-// The mark has the piece's filling, and a dot for every four steps, evenly spaced from end to end.
+// The mark has the piece's filling and length, and a dot for every four steps, evenly spaced from
+// end to end.
 spec fn traces(mark: Mark, piece: Piece) -> Bool {
   mark.filling == piece.filling
+    and mark.length == piece.bands.size - 1
     and mark.dots.size == (piece.bands.size + 3) / 4
     and every i, dot in mark.dots {
       is_in_band(dot, piece.bands[middle_of_run(i, mark.dots.size, piece.bands.size)])
@@ -90,7 +95,8 @@ fn mark_of(piece: Piece) -> Mark {
     }
   })
 
-  Mark { filling: piece.filling, dots }
+  // There's a band at each end, so a piece has one more band than it has steps.
+  Mark { filling: piece.filling, length: piece.bands.size - 1, dots }
 }
 
 pub fn picture_of(slice: Slice) -> Picture {
@@ -218,7 +224,7 @@ spec fn is_mostly_on(mark: Mark, partner: Mark, other: Picture, turn: Int, slack
     and 2 * dots.count(dot => is_on(dot, partner, other, turn, slack)) > dots.size
 }
 
-// README.md's rule for a pair, in distances alone.
+// README.md's rule for how near a pair must be, in distances alone.
 spec fn are_near_enough(
   mark: Mark,
   partner: Mark,
@@ -267,7 +273,7 @@ fn lies_on(mark: Mark, partner: Mark, other: Picture, turn: Turn) -> Bool {
 }
 
 // Whether a made piece and an ordered one are of the same filling, and in about the same place.
-fn is_pair(mark: Mark, partner: Mark, made: Picture, wanted: Picture, turn: Turn) -> Bool {
+fn shares_place(mark: Mark, partner: Mark, made: Picture, wanted: Picture, turn: Turn) -> Bool {
   claim if result { are_near_enough(mark, partner, made, wanted, turn, rounding) }
   claim if are_near_enough(mark, partner, made, wanted, turn, 0) { result }
   claim if mark == partner and turn == 0 { result }
@@ -284,10 +290,18 @@ spec fn are_partners(partners: [Int], made: Picture, wanted: Picture, turn: Turn
   }
 }
 
-// Every piece has a partner of its own in the order, and none is left over on either side.
+// Neither is more than one and a half times as long as the other.
+fn are_alike_in_size(mark: Mark, partner: Mark) -> Bool {
+  2 * max(mark.length, partner.length) <= 3 * min(mark.length, partner.length)
+}
+
+// Every piece has a partner of its own in the order, of about its size, and none is left over on
+// either side.
 pub spec fn is_one_for_one(made: Picture, wanted: Picture, turn: Turn) -> Bool {
   made.marks.size == wanted.marks.size and any partners: List<Int> {
-    partners.size == made.marks.size and are_partners(partners, made, wanted, turn)
+    partners.size == made.marks.size
+      and are_partners(partners, made, wanted, turn)
+      and every piece, mark in made.marks { are_alike_in_size(mark, wanted.marks[partners[piece]]) }
   }
 }
 
@@ -295,7 +309,28 @@ fn pairs_off(made: Picture, wanted: Picture, turn: Turn) -> Bool {
   claim if result { is_one_for_one(made, wanted, turn) }
   claim if made == wanted and turn == 0 { result }
 
-  if made.marks.size != wanted.marks.size { return false }
+  partners = partners_by_place(made, wanted, turn) else return false
+  for piece, mark in made.marks {
+    if not are_alike_in_size(mark, wanted.marks[partners[piece]]) { return false }
+  }
+
+  true
+}
+
+// Which ordered piece each piece lies on, unless any is left over. Size has no say in that, so it
+// can only ever cost a slice marks.
+fn partners_by_place(made: Picture, wanted: Picture, turn: Turn) -> List<Int>? {
+  claim if result is some(partners) {
+    partners.size == made.marks.size
+      and partners.size == wanted.marks.size
+      and are_partners(partners, made, wanted, turn)
+  }
+
+  claim if made == wanted and turn == 0 {
+    result is some(partners) and every i, partner in partners { partner == i }
+  }
+
+  if made.marks.size != wanted.marks.size { return none }
   var partners = List<Int>()
   for piece, mark in made.marks {
     invariant partners.size == piece and are_partners(partners, made, wanted, turn)
@@ -303,10 +338,10 @@ fn pairs_off(made: Picture, wanted: Picture, turn: Turn) -> Bool {
       every i, partner in partners { partner == i }
     }
 
-    partners.push(free_partner(mark, made, wanted, turn, partners) else return false)
+    partners.push(try free_partner(mark, made, wanted, turn, partners))
   }
 
-  true
+  partners
 }
 
 // Short of a dead heat, a piece can only lie on one other, so the first that suits it will do.
@@ -314,7 +349,7 @@ fn free_partner(mark: Mark, made: Picture, wanted: Picture, turn: Turn, taken: [
   claim if result is some(partner) {
     0 <= partner < wanted.marks.size
       and not taken.has(partner)
-      and is_pair(mark, wanted.marks[partner], made, wanted, turn)
+      and shares_place(mark, wanted.marks[partner], made, wanted, turn)
   }
 
   claim every i, other in wanted.marks {
@@ -322,7 +357,7 @@ fn free_partner(mark: Mark, made: Picture, wanted: Picture, turn: Turn, taken: [
   }
 
   for partner, other in wanted.marks {
-    if not taken.has(partner) and is_pair(mark, other, made, wanted, turn) { return partner }
+    if not taken.has(partner) and shares_place(mark, other, made, wanted, turn) { return partner }
   }
 
   none

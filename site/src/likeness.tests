@@ -10,6 +10,7 @@ import ./strip { fresh }
 fn dotted(dots: [(Filling, Int, Int)]) -> Picture {
   marks = dots.map(((filling, angle, radius)) => Mark {
     filling,
+    length: 12,
     dots: [Dot { angle: angle.floor_mod(360) * 10, radius: radius * 10 }],
   })
 
@@ -126,7 +127,7 @@ test "a piece needs more than half of itself on its partner" {
 // One piece of four dots that are well apart, each at a radius in steps.
 fn arc(radius: fn(Int) -> Int) -> Picture {
   dots = List.filled_by(4, i => Dot { angle: 300 * i, radius: 10 * radius(i) })
-  Picture { marks: [Mark { filling: :egg, dots }] }
+  Picture { marks: [Mark { filling: :egg, length: 12, dots }] }
 }
 
 // Where the piece's middle line is on the plate, in steps across and up.
@@ -157,7 +158,7 @@ test "a ruler agrees about which pieces are near enough" (
   ordered = middle_line(wanted.pieces[0], 0)
   for turn in 0..360 by 9 {
     line = middle_line(made.pieces[0], turn)
-    if pairs_off(picture_of(made), picture_of(wanted), turn) {
+    if partners_by_place(picture_of(made), picture_of(wanted), turn) is not none {
       // The dots are only samples, so what lies between them gets a step's grace.
       expect share_within(7.0, line, ordered) > 0.4 and share_within(7.0, ordered, line) > 0.4
     } else {

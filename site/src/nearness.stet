@@ -87,9 +87,9 @@ proof fn pairs_touch(
   }
 }
 
-pub proof fn pairing_leaves_nothing_astray(made: Slice, wanted: Slice, turn: Turn) {
+pub proof fn pairing_does_no_harm(made: Slice, wanted: Slice, turn: Turn) {
   claim if is_one_for_one(picture_of(made), picture_of(wanted), turn) {
-    has_nothing_astray(made, wanted, turn)
+    has_nothing_astray(made, wanted, turn) and is_true_to_size(made, wanted, turn)
   }
 
   (picture, order) = (picture_of(made), picture_of(wanted))

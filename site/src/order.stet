@@ -4,7 +4,7 @@ must not panic
 import ./layout { Knife, Layout }
 import ./likeness {
   Likeness, Percent, compare, has_nothing_astray, is_one_for_one, is_true_to_size,
-  pairing_leaves_nothing_astray, picture_of,
+  pairing_does_no_harm, picture_of,
 }
 import ./slice { Upright, cut }
 
@@ -88,11 +88,7 @@ pub fn Order.judge(self, layout: Layout) -> Verdict {
       has_nothing_astray(cut(layout, knife), cut(@recipe, knife), result.of_slice(knife).turn)
     }
   } by {
-    pairing_leaves_nothing_astray(
-      cut(layout, knife),
-      cut(@recipe, knife),
-      result.of_slice(knife).turn,
-    )
+    pairing_does_no_harm(cut(layout, knife), cut(@recipe, knife), result.of_slice(knife).turn)
   }
 
   // Nor with a piece that's much longer or shorter than the one that it stands in for.
@@ -100,6 +96,8 @@ pub fn Order.judge(self, layout: Layout) -> Verdict {
     if stars_for(result.of_slice(knife).percent) == 3 {
       is_true_to_size(cut(layout, knife), cut(@recipe, knife), result.of_slice(knife).turn)
     }
+  } by {
+    pairing_does_no_harm(cut(layout, knife), cut(@recipe, knife), result.of_slice(knife).turn)
   }
 
   // Every order can be filled perfectly.
