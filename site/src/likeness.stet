@@ -373,6 +373,12 @@ pub fn percent_at(made: Picture, wanted: Picture, turn: Turn) -> Percent {
   if pairs_off(made, wanted, turn) { overlap } else { min(overlap, most_unpaired_percent) }
 }
 
+// What the slice would score if size didn't count.
+spec fn percent_by_place(made: Picture, wanted: Picture, turn: Turn) -> Int {
+  overlap = overlap_at(made, wanted, turn)
+  if partners_by_place(made, wanted, turn) is none { min(overlap, 91) } else { overlap }
+}
+
 // The turn at which they overlap most, and that overlap.
 fn best_overlap(made: Picture, wanted: Picture) -> Likeness {
   claim 0 <= result.turn < 360 and result.percent == overlap_at(made, wanted, result.turn)
@@ -397,6 +403,12 @@ pub fn compare(made: Picture, wanted: Picture) -> Likeness {
   claim 0 <= result.turn < 360 and result.percent == percent_at(made, wanted, result.turn)
   claim every turn in 0..360 { result.percent >= percent_at(made, wanted, turn) }
   claim if result.percent > most_unpaired_percent { is_one_for_one(made, wanted, result.turn) }
+
+  // Size never adds to a score, and takes nothing from the first 91%.
+  claim result.percent <= percent_by_place(made, wanted, result.turn)
+  claim every turn in 0..360 {
+    result.percent >= min(percent_by_place(made, wanted, turn), 91)
+  }
 
   // The very picture that was ordered is never marked down, and bare bread never passes for one.
   claim if made == wanted { result.percent == 100 }

@@ -93,6 +93,19 @@ test "a slice that pairs off at no turn is still turned to where it looks best" 
   expect compare(three_eyes, face(100)) == Likeness { percent: 91, turn: 100 }
 }
 
+// The same picture, with one piece this long in place of 12.
+fn Picture.with_length(take self, piece: Int, length: Length) -> Picture {
+  @marks[piece].length = length
+  self
+}
+
+test "a turn at which the sizes suit beats a closer one at which they don't" {
+  // The first egg is a little out in both, but the long one is an hour early.
+  (made, wanted) = (clock(0, 53).with_length(4, 20), clock(0, 53).with_length(5, 20))
+  expect best_overlap(made, wanted) == Likeness { percent: 100, turn: 0 }
+  expect compare(made, wanted) == Likeness { percent: 98, turn: 30 }
+}
+
 type Slip = Int where -3 <= it <= 3
 
 test "pairing costs an honest roll nothing, whichever way round it's laid" (
@@ -114,6 +127,17 @@ test "pairing costs an honest roll nothing, whichever way round it's laid" (
   overlap = best_overlap(made, wanted).percent
   percent = compare(made, wanted).percent
   expect if overlap >= 92 { percent >= 92 } else { percent == overlap }
+}
+
+test "no strip is the wrong size for being three steps too wide or too narrow" (
+  scatter: Scatter,
+  wider: Slip,
+) {
+  strip = scatter.strip()
+  for knife in Knife.all.filter(knife => knife.crosses(strip)) {
+    made = picture_of(cut([strip.with_width(strip.width + wider)], knife))
+    expect are_alike_in_size(made.marks[0], picture_of(cut([strip], knife)).marks[0])
+  }
 }
 
 test "a piece needs more than half of itself on its partner" {
