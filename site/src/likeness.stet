@@ -1,7 +1,7 @@
 // How alike two slices look, once one has been turned to suit the other.
 import ./slice { Band, Piece, Slice }
 import ./spiral { Radius, degree }
-import ./strip { Filling, bread_length }
+import ./strip { Along, Filling, bread_length }
 
 part nearness
 
@@ -39,13 +39,18 @@ data Dot { angle: Int, radius: Radius } where 0 <= angle < 3600
 type Length = Int where 0 < it < bread_length
 
 // One piece of filling, as a row of dots along its middle.
-data Mark { filling: Filling, length: Length, dots: List<Dot> } where 0 < dots.size <= bread_length
+data Mark { filling: Filling, from: Along, length: Length, dots: List<Dot> }
+  where 0 < dots.size <= bread_length
 
 // All that's judged of a slice. The bread itself isn't.
 pub type Picture { marks: List<Mark> }
 
-// `turn` is how many degrees clockwise the slice was turned to get this score.
-pub data Likeness { percent: Percent, turn: Turn }
+// A piece that's in its place, but is too big or too small.
+pub data Misfit { filling: Filling, is_too_big: Bool }
+
+// `turn` is how many degrees clockwise the slice was turned to get this score. `misfit` is the
+// piece to mend, if size alone kept the slice from three stars.
+pub data Likeness { percent: Percent, turn: Turn, misfit: Misfit? = none }
 
 // If `size` things are shared into `count` equal runs, this one is in the middle of a run.
 spec fn middle_of_run(run: Int, count: Int, size: Int) -> Int {
@@ -61,10 +66,11 @@ spec fn is_in_band(dot: Dot, band: Band) -> Bool {
     and 20 * dot.radius <= band.inner + band.outer < 20 * (dot.radius + 1)
 }
 
-// The mark has the piece's filling and length, and a dot for every four steps, evenly spaced from
-// end to end.
+// The mark has the piece's filling, start and length, and a dot for every four steps, evenly spaced
+// from end to end.
 spec fn traces(mark: Mark, piece: Piece) -> Bool {
   mark.filling == piece.filling
+    and mark.from == piece.from
     and mark.length == piece.bands.size - 1
     and mark.dots.size == (piece.bands.size + 3) / 4
     and every i, dot in mark.dots {
@@ -96,7 +102,7 @@ fn mark_of(piece: Piece) -> Mark {
   })
 
   // There's a band at each end, so a piece has one more band than it has steps.
-  Mark { filling: piece.filling, length: piece.bands.size - 1, dots }
+  Mark { filling: piece.filling, from: piece.from, length: piece.bands.size - 1, dots }
 }
 
 pub fn picture_of(slice: Slice) -> Picture {
@@ -310,11 +316,39 @@ fn pairs_off(made: Picture, wanted: Picture, turn: Turn) -> Bool {
   claim if made == wanted and turn == 0 { result }
 
   partners = partners_by_place(made, wanted, turn) else return false
-  for piece, mark in made.marks {
-    if not are_alike_in_size(mark, wanted.marks[partners[piece]]) { return false }
+  first_misfit(made, wanted, partners) is none
+}
+
+// It tells of a piece that's the wrong size, and all that start earlier on the bread are right.
+spec fn is_first_misfit(misfit: Misfit, made: Picture, wanted: Picture, partners: [Int]) -> Bool {
+  require partners.size == made.marks.size and partners.all(it => 0 <= it < wanted.marks.size)
+
+  any piece, mark in made.marks {
+    partner = wanted.marks[partners[piece]]
+    not are_alike_in_size(mark, partner)
+      and misfit.filling == mark.filling
+      and misfit.is_too_big == (mark.length > partner.length)
+      and every i, other in made.marks {
+        if other.from < mark.from { are_alike_in_size(other, wanted.marks[partners[i]]) }
+      }
+  }
+}
+
+fn first_misfit(made: Picture, wanted: Picture, partners: [Int]) -> Misfit? {
+  proved require partners.size == made.marks.size
+    and partners.all(it => 0 <= it < wanted.marks.size)
+  claim match result {
+    some(misfit) => is_first_misfit(misfit, made, wanted, partners)
+    none => every i, mark in made.marks { are_alike_in_size(mark, wanted.marks[partners[i]]) }
   }
 
-  true
+  misfits = List.filled_by(partners.size, piece => piece).filter(piece => {
+    not are_alike_in_size(made.marks[piece], wanted.marks[partners[piece]])
+  })
+
+  first = try misfits.min_by(piece => made.marks[piece].from)
+  (mark, partner) = (made.marks[first], wanted.marks[partners[first]])
+  Misfit { filling: mark.filling, is_too_big: mark.length > partner.length }
 }
 
 // Which ordered piece each piece lies on, unless any is left over. Size has no say in that, so it
@@ -379,6 +413,15 @@ spec fn percent_by_place(made: Picture, wanted: Picture, turn: Turn) -> Int {
   if partners_by_place(made, wanted, turn) is none { min(overlap, 91) } else { overlap }
 }
 
+// If size didn't count, the slice would earn three stars at this turn, and score no more at
+// another.
+spec fn would_win_at(made: Picture, wanted: Picture, turn: Turn) -> Bool {
+  percent = percent_by_place(made, wanted, turn)
+  turn >= 0
+    and percent >= 92
+    and every other in 0..360 { percent >= percent_by_place(made, wanted, other) }
+}
+
 // The turn at which they overlap most, and that overlap.
 fn best_overlap(made: Picture, wanted: Picture) -> Likeness {
   claim 0 <= result.turn < 360 and result.percent == overlap_at(made, wanted, result.turn)
@@ -398,6 +441,36 @@ fn best_overlap(made: Picture, wanted: Picture) -> Likeness {
   Likeness { percent: percent_of(least), turn: best_turn }
 }
 
+// The turn at which the slice would score most if size didn't count, unless that's short of three
+// stars too. It needn't be `closest`, where they overlap most.
+fn best_turn_by_place(made: Picture, wanted: Picture, closest: Turn) -> Turn? {
+  proved require 0 <= closest < 360 and overlap_at(made, wanted, closest) > 91
+  proved require every turn in 0..360 {
+    overlap_at(made, wanted, closest) >= overlap_at(made, wanted, turn)
+  }
+
+  claim match result {
+    some(turn) => would_win_at(made, wanted, turn)
+    none => every turn in 0..360 { percent_by_place(made, wanted, turn) <= 91 }
+  }
+
+  if partners_by_place(made, wanted, closest) is not none { return closest }
+  var best_turn: Turn? = none, most = most_unpaired_percent
+  for turn in 0..360 {
+    invariant every earlier in 0..turn { percent_by_place(made, wanted, earlier) <= most }
+    invariant match best_turn {
+      some(best) => best >= 0 and most >= 92 and most == percent_by_place(made, wanted, best)
+      none => most == 91
+    }
+
+    if partners_by_place(made, wanted, turn) is none { continue }
+    overlap = overlap_at(made, wanted, turn)
+    if overlap > most { (best_turn, most) = (turn, overlap) }
+  }
+
+  best_turn
+}
+
 // Tries every whole degree, and gives the best.
 pub fn compare(made: Picture, wanted: Picture) -> Likeness {
   claim 0 <= result.turn < 360 and result.percent == percent_at(made, wanted, result.turn)
@@ -408,6 +481,18 @@ pub fn compare(made: Picture, wanted: Picture) -> Likeness {
   claim result.percent <= percent_by_place(made, wanted, result.turn)
   claim every turn in 0..360 {
     result.percent >= min(percent_by_place(made, wanted, turn), 91)
+  }
+
+  // A misfit is named just when size alone cost the third star, and it's the first along the bread.
+  claim (result.misfit is not none)
+    == (result.percent <= 91 and any turn in 0..360 { percent_by_place(made, wanted, turn) >= 92 })
+
+  claim if result.misfit is some(misfit) {
+    any turn in 0..360 {
+      would_win_at(made, wanted, turn)
+        and partners_by_place(made, wanted, turn) is some(partners)
+        and is_first_misfit(misfit, made, wanted, partners)
+    }
   }
 
   // The very picture that was ordered is never marked down, and bare bread never passes for one.
@@ -425,6 +510,12 @@ pub fn compare(made: Picture, wanted: Picture) -> Likeness {
     if not pairs_off(made, wanted, turn) { continue }
     percent = percent_at(made, wanted, turn)
     if percent > best.percent { best = Likeness { percent, turn } }
+  }
+
+  if best.percent == most_unpaired_percent
+      and best_turn_by_place(made, wanted, closest.turn) is some(turn)
+      and partners_by_place(made, wanted, turn) is some(partners) {
+    best.misfit = first_misfit(made, wanted, partners)
   }
 
   best

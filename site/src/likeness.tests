@@ -10,6 +10,7 @@ import ./strip { fresh }
 fn dotted(dots: [(Filling, Int, Int)]) -> Picture {
   marks = dots.map(((filling, angle, radius)) => Mark {
     filling,
+    from: 100,
     length: 12,
     dots: [Dot { angle: angle.floor_mod(360) * 10, radius: radius * 10 }],
   })
@@ -106,6 +107,26 @@ test "a turn at which the sizes suit beats a closer one at which they don't" {
   expect compare(made, wanted) == Likeness { percent: 98, turn: 30 }
 }
 
+test "a misfit is found even if the pieces are only in place at another turn than the one shown" {
+  (made, wanted) = (clock(-8, 50).with_length(3, 20), clock(0, 50))
+  expect partners_by_place(made, wanted, 1) is none
+  expect compare(made, wanted)
+    == Likeness { percent: 91, turn: 1, misfit: Misfit { filling: :egg, is_too_big: true } }
+}
+
+test "size isn't blamed when a piece is out of place as well" {
+  expect compare(clock(0, 57).with_length(3, 20), clock(0, 50)) == Likeness { percent: 91, turn: 0 }
+}
+
+test "the misfit that starts earliest is named, or in a tie the one that was laid first" {
+  // The long egg is laid before the short one, and its middle is always further along the bread.
+  (from, is_too_big) = each((99, true), (100, true), (101, false))
+  var made = clock(0, 50).with_length(3, 40)
+  made.marks[3].from = from
+  expect compare(made, clock(0, 50).with_length(7, 20)).misfit
+    == Misfit { filling: :egg, is_too_big }
+}
+
 type Slip = Int where -3 <= it <= 3
 
 test "pairing costs an honest roll nothing, whichever way round it's laid" (
@@ -151,7 +172,7 @@ test "a piece needs more than half of itself on its partner" {
 // One piece of four dots that are well apart, each at a radius in steps.
 fn arc(radius: fn(Int) -> Int) -> Picture {
   dots = List.filled_by(4, i => Dot { angle: 300 * i, radius: 10 * radius(i) })
-  Picture { marks: [Mark { filling: :egg, length: 12, dots }] }
+  Picture { marks: [Mark { filling: :egg, from: 100, length: 12, dots }] }
 }
 
 // Where the piece's middle line is on the plate, in steps across and up.

@@ -27,7 +27,8 @@ fn remark(verdict: Verdict) -> Text {
   if verdict.stars() == 3 { return exclamation(3) }
   weakest = verdict.weakest()
   (made, wanted) = (stall.made_slices[Int(weakest)], stall.wanted_slices[Int(weakest)])
-  "{exclamation(verdict.stars())} {advice(weakest.label, made, wanted)}"
+  misfit = verdict.of_slice(weakest).misfit
+  "{exclamation(verdict.stars())} {advice(weakest.label, made, wanted, misfit)}"
 }
 
 pub view Serving() {

@@ -1,11 +1,13 @@
 import json
 import test_tabs { BrowserTab, css, open_tab, role, wait }
+import ./job { Job }
 import ./layout { Layout }
-import ./notebook { with_best }
+import ./link { code_of, order_from }
+import ./notebook { Notebook, with_best }
 import ./player {
   board, chapati, drag, food_on_board, lay_smile, pixel_of, point_to, roll, verdict,
 }
-import ./strip { fresh }
+import ./strip { fitted, fresh }
 
 with test_tabs
 
@@ -48,15 +50,20 @@ test "an eye that's missing from one slice costs that slice a third" {
   ]
 }
 
-test "a paw with no toes is told so, and doesn't take away the stars that were saved" {
-  toeless: Layout = [fresh(:tomato, 150).with_width(60), fresh(:tomato, 258).with_width(110)]
-  var notebook = with_best([(:paw, 99)])
-  notebook.open_at = "paw"
-  notebook.keep_draft(:dish(:paw), toeless)
-  tab = open_tab("/")
+// Opens the stall at this job, with the layout on the bread, and rolls it.
+fn served(job: Job, layout: Layout, take notebook: Notebook) -> BrowserTab {
+  notebook.keep_draft(job, layout)
+  notebook.open_at = job.name()
+  tab = open_tab(if job is :off_menu(order) { "/?order={code_of(order.recipe)}" } else { "/" })
   tab.store(:local, "notebook", json.encode(notebook))
   tab.reload()
   roll(tab)
+  tab
+}
+
+test "a paw with no toes is told so, and doesn't take away the stars that were saved" {
+  toeless: Layout = [fresh(:tomato, 150).with_width(60), fresh(:tomato, 258).with_width(110)]
+  tab = served(:dish(:paw), toeless, with_best([(:paw, 99)]))
   expect tab.texts(css(".scores li")) == ["A 91%", "B 91%", "C 91%"]
   expect tab.count(css(".scores .is-good")) == 0
   expect tab.attribute(css(".verdict .stars"), "aria-label") == "2 of 3 stars"
@@ -65,6 +72,68 @@ test "a paw with no toes is told so, and doesn't take away the stars that were s
 
   tab.click("Menu")
   expect tab.is_visible("Lion's paw, 3 of 3 stars") and tab.texts(css(".record small")) == ["99%"]
+}
+
+test "a lopsided smile is told of the eye that's earlier on the bread, whichever was laid first" {
+  var layout: Layout = [
+    fresh(:cabbage, 159).with_width(76),
+    fresh(:tomato, 275).with_width(12),
+    fresh(:tomato, 228).with_width(48),
+  ]
+  if each(false, true) { layout.reverse() }
+  tab = served(:dish(:smile), layout, Notebook())
+  expect tab.texts(css(".scores li")) == ["A 91%", "B 91%", "C 91%"]
+  expect tab.attribute(css(".verdict .stars"), "aria-label") == "2 of 3 stars"
+  expect verdict(tab)
+    == ["91% match", "So close, nearly there! A piece of tomato in slice A is too big."]
+}
+
+test "an eye is only remarked on when it's over the limit, either way" {
+  (width, said) = each(
+    (36, "Webale nnyo! That's the one."),
+    (38, "So close, nearly there! A piece of tomato in slice A is too big."),
+    (16, "Webale nnyo! That's the one."),
+    (14, "So close, nearly there! A piece of tomato in slice A is too small."),
+  )
+  var layout = Dish.smile.order().recipe
+  layout[2] = layout[2].with_width(width)
+  expect verdict(served(:dish(:smile), layout, Notebook()))[1] == said
+}
+
+test "a sun with a fat ray is told so, and keeps the best score that it once got" {
+  var layout = Dish.sun.order().recipe
+  layout[4] = fresh(:egg, 386).with_width(40)
+  tab = served(:dish(:sun), layout, with_best([(:sun, 96)]))
+  expect tab.attribute(css(".verdict .stars"), "aria-label") == "2 of 3 stars"
+  expect verdict(tab)
+    == ["91% match", "So close, nearly there! A piece of egg in slice A is too big."]
+
+  tab.click("Menu")
+  expect tab.is_visible("Equator sun, 3 of 3 stars") and tab.texts(css(".record small")) == ["96%"]
+}
+
+test "a link's customer names the slice whose piece is too big" {
+  order = order_from("c60-100-10-100-210_t24-300-80-300-140") else panic("it can't be rolled")
+  layout: Layout = [fresh(:cabbage, 100).with_width(60), fitted(:tomato, 28, (270, 80), (330, 140))]
+  tab = served(:off_menu(order), layout, Notebook())
+  expect tab.texts(css(".scores li")) == ["A 100%", "B 91%", "C 100%"]
+  expect verdict(tab)[1] == "So close, nearly there! A piece of tomato in slice B is too big."
+}
+
+test "a smile with one eye is told to count them" {
+  tab = served(:dish(:smile), Dish.smile.order().recipe[..2].list(), Notebook())
+  expect tab.attribute(css(".verdict .stars"), "aria-label") == "1 of 3 stars"
+  expect verdict(tab) == [
+    "66% match",
+    "I can see it, if I squint. Slice A should have 2 pieces of tomato, and has 1.",
+  ]
+}
+
+test "an eye that's too big and far out of place is sent to the dotted lines" {
+  var layout = Dish.smile.order().recipe
+  layout[2] = fresh(:tomato, 400).with_width(48)
+  expect verdict(served(:dish(:smile), layout, Notebook()))[1]
+    == "I can see it, if I squint. Compare slice A with the dotted lines."
 }
 
 test "a bare chapati isn't rolled" {
