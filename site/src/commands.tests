@@ -95,6 +95,13 @@ test "keys leave the chapati alone while the help is open" {
   expect chapati(tab) == "A bare chapati"
 }
 
+test "the help says what three stars need" {
+  tab = open_tab("/")
+  tab.click("How to play")
+  expect tab.screen()
+    .contains("Three stars need every piece in its place and of about the right size.")
+}
+
 test "each hint outlines one more strip, and following them all makes a perfect roll" {
   tab = open_tab("/")
   tab.click("Hint")

@@ -26,7 +26,8 @@ pub view Help(on.close) {
       </li>
       <li>
         <strong>"Roll it."</strong> " The knife cuts at A, B and C. Each slice is turned to its "
-        "best angle and compared with the order, and the weakest one decides your stars."
+        "best angle and compared with the order, and the weakest one decides your stars. "
+        "Three stars need every piece in its place and of about the right size."
       </li>
     </ol>
     <p>"If you're stuck, the light bulb outlines one more strip of a layout that works."</p>
