@@ -298,6 +298,10 @@ spec fn are_partners(partners: [Int], made: Picture, wanted: Picture, turn: Turn
 
 // Neither is more than one and a half times as long as the other.
 fn are_alike_in_size(mark: Mark, partner: Mark) -> Bool {
+  claim result
+    == (mark.length - partner.length <= partner.length / 2
+      and partner.length - mark.length <= mark.length / 2)
+
   2 * max(mark.length, partner.length) <= 3 * min(mark.length, partner.length)
 }
 
