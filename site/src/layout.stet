@@ -3,6 +3,8 @@ import ./strip { Across, Along, Filling, Strip, narrowest }
 
 pub const most_strips = 12
 
+pub type StripCount = Int where 0 <= it <= most_strips
+
 // Strips are in the order that they were laid, so a later one lies on top of an earlier one.
 pub type Layout = List<Strip> where it.size <= most_strips
 

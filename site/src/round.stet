@@ -33,6 +33,7 @@ pub spec fn is_verdict_on(verdict: Verdict?, job: Job, layout: Layout) -> Bool {
     :dish(dish) => verdict == dish.order().judge(layout)
     :off_menu(order) => verdict == order.judge(layout)
     :own => verdict is none
+    :in_day(spot) => verdict == spot.order().judge(layout)
   }
 }
 

@@ -4,15 +4,13 @@ import storage
 import widgets/toasts
 import ./bench { Bench }
 import ./job { Job }
-import ./layout { Layout, most_strips }
+import ./layout { Layout, StripCount }
 import ./link { code_of, order_from }
 import ./notebook { Notebook, notebook_from }
 import ./passer_by
 import ./round { Round }
 import ./serving { total_seconds }
 import ./slice { ThreeSlices, Upright, cut_all }
-
-type StripCount = Int where 0 <= it <= most_strips
 
 live saved =
   storage.slot("notebook", Notebook(), from_text: notebook_from, on.outside_change: catch_up())
