@@ -65,6 +65,23 @@ main {
 
 canvas { display: block; width: 100%; height: auto }
 
+/* The day's number, takings and queue, in the sign. */
+
+.day-bar { display: flex; align-items: center; gap: 12px; margin-right: 12px; white-space: nowrap }
+.day-bar h2 { margin: 0; font-size: 1.1rem; font-weight: 900 }
+.takings { display: grid; margin: 0; font-size: 0.9rem; line-height: 1.1 }
+.takings strong, .pay { color: var(--yolk); font-weight: 800 }
+.takings small { color: inherit; font-size: 0.75rem; opacity: 0.75 }
+
+.queue { display: flex; gap: 3px; width: 129px; margin: 0; padding: 0; list-style: none }
+.queue li { display: flex; margin: 0 }
+.queue .portrait { width: 30px; height: 30px }
+
+.in-day .sign h1 { font-size: clamp(1rem, 1.6vw, 1.3rem) }
+
+/* A refusal would cover the bowls or "Roll it!" in the usual corner. */
+.in-day .toasts { --toasts-inset: 4.5rem 0.75rem auto auto }
+
 /* The order's ticket, and the slate beside it. */
 
 .ticket, .slate {
@@ -270,7 +287,8 @@ dialog button:not(.primary, .plain) { background: #ffffff24 }
 .tiles:empty { display: none }
 
 .specials { display: grid; grid-template-columns: 1fr 1fr; gap: 8px }
-.specials .tile { padding: 12px }
+.specials .tile, .tile.day-tile { padding: 12px }
+.day-tile strong { color: var(--yolk); font-size: 1.1rem }
 
 .tile {
   display: grid;

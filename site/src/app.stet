@@ -6,13 +6,14 @@ import widgets/toasts
 import widgets/tooltips
 import ./board { Board }
 import ./commands
+import ./day_bar { DayBar }
 import ./help { Help }
 import ./likeness
 import ./menu { Dish }
 import ./menu_board { MenuBoard }
 import ./order { Order }
 import ./own_ticket { OwnTicket }
-import ./result { OwnResult, Result, Serving }
+import ./result { DayResult, OwnResult, Result, Serving }
 import ./round { Round }
 import ./slate { Slate }
 import ./stall
@@ -24,16 +25,18 @@ import ./tray { Tray }
 claim never uses Order.judge except [Round.roll]
 claim never uses likeness.picture_of except [Round.roll]
 
-// Nor does any part write to the browser's storage, but for these three changes to the notebook.
-claim never uses Storage.set except [stall.save_draft, stall.save_open_job, stall.save_score]
+// Nor does any part write to the browser's storage, but for three changes to the notebook and one to
+// the day.
+claim never uses Storage.set except [stall.save_draft, stall.save_open_job, stall.save_score, stall.change_day]
 
 view Page() {
   var shows_help = false
   var shows_menu = false
 
-  <div class="stall dark" on.keydown={commands.press(event)}>
+  <div class="stall dark" class.in-day={stall.is_in_day} on.keydown={commands.press(event)}>
     <header class="sign">
       <h1>"Picture in a Rolled Chapati"</h1>
+      if stall.is_in_day { <DayBar/> }
       <p class="total">"★ {stall.notebook.total_stars()} / {3 * Dish.all.size}"</p>
       <button on.click={@shows_menu = true}><Icon name={icons.book_open}/>"Menu"</button>
       <button
@@ -53,7 +56,7 @@ view Page() {
         :laying => <Tray/>
         :serving => <Serving/>
         :served => if stall.verdict is some(verdict) {
-          <Result verdict={verdict}/>
+          if stall.is_in_day { <DayResult verdict={verdict}/> } else { <Result verdict={verdict}/> }
         } else {
           <OwnResult/>
         }

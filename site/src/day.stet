@@ -58,6 +58,24 @@ pub fn Day.spot(self) -> Spot {
 
 pub fn Day.job(self) -> Job { :in_day(@spot()) }
 
+// The round that a tab takes up when it comes to this day. One that's been sold is already served.
+pub fn Day.round(self) -> Round {
+  var round = Round(@job(), @current.layout)
+  if @current.sale is not none {
+    round.roll()
+    round.finish_serving()
+  }
+
+  round
+}
+
+// Whether a tab that has this round is up to date.
+pub fn Day.is_at(self, round: Round) -> Bool {
+  round.job == @job()
+    and round.bench.settled_layout() == @current.layout
+    and (round.phase == :laying) == (@current.sale is none)
+}
+
 // What was paid by those who have left.
 pub fn Day.earlier_takings(self) -> Int { @past.sum(visit => Int(visit.pay())) }
 

@@ -72,6 +72,15 @@ pub view MenuBoard(on.close) {
       <h2>"Today's menu"</h2>
       <button on.click={on.close()}>"Close"</button>
     </header>
+    <button
+      class="plain tile day-tile"
+      aria-current={stall.is_in_day}
+      autofocus={stall.is_in_day}
+      on.click={choose(stall.day.job())}
+    >
+      <strong>"A day at the stall"</strong>
+      <span>"Day {stall.day.number}"</span>
+    </button>
     <div class="tiles">
       for dish in Dish.all { <DishTile dish={dish} on.choose={choose(:dish(dish))}/> }
     </div>

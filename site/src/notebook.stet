@@ -64,6 +64,7 @@ pub fn Notebook.earlier_orders(self) -> List<Order> {
 }
 
 pub fn Notebook.keep_draft(edit self, job: Job, draft: Layout) {
+  proved require job is not :in_day(_)
   claim @draft_for(job) == draft
 
   // No other chapati is changed or lost, unless it's the oldest of a full set off the menu.

@@ -38,21 +38,27 @@ pub view Serving() {
   </div>
 }
 
+view VerdictLines(verdict: Verdict, children: view()) {
+  <div class="verdict" id="verdict">
+    <StarRow stars={verdict.stars()}/>
+    <p>
+      <strong>"{verdict.percent()}% match"</strong>
+      <span>{remark(verdict)}</span>
+      children()
+    </p>
+  </div>
+}
+
 pub view Result(verdict: Verdict) {
   live is_delighted = verdict.stars() == 3
   live has_cleared_menu = stall.notebook.total_stars() == 3 * Dish.all.size
 
   <div class="tray">
-    <div class="verdict" id="verdict">
-      <StarRow stars={verdict.stars()}/>
-      <p>
-        <strong>"{verdict.percent()}% match"</strong>
-        <span>{remark(verdict)}</span>
-        if @has_cleared_menu {
-          <span>"You've mastered the whole menu. All Kampala is queuing!"</span>
-        }
-      </p>
-    </div>
+    <VerdictLines verdict={verdict}>
+      if @has_cleared_menu {
+        <span>"You've mastered the whole menu. All Kampala is queuing!"</span>
+      }
+    </VerdictLines>
     <button
       class.primary={not @is_delighted}
       autofocus={not @is_delighted}
@@ -71,6 +77,25 @@ pub view Result(verdict: Verdict) {
         "Next customer"
       </button>
     }
+  </div>
+}
+
+pub view DayResult(verdict: Verdict) {
+  live visit = stall.day.current
+  live with_tip = if @visit.tip() > 0 { ", including a tip of {@visit.tip().with_commas()}" } else { "" }
+
+  <div class="tray">
+    <VerdictLines verdict={verdict}>
+      <span class="pay">"Paid {@visit.pay().with_commas()} shillings{@with_tip}."</span>
+    </VerdictLines>
+    <button
+      class="primary"
+      autofocus
+      aria-describedby="verdict"
+      on.click={stall.change_day(day => day.call_next())}
+    >
+      "Next customer"
+    </button>
   </div>
 }
 

@@ -3,7 +3,8 @@ import router
 import storage
 import widgets/toasts
 import ./bench { Bench }
-import ./job { Job }
+import ./day { Day }
+import ./job { Job, day_name }
 import ./layout { Layout, StripCount }
 import ./link { code_of, order_from }
 import ./notebook { Notebook, notebook_from }
@@ -17,15 +18,21 @@ live saved =
 
 pub live notebook = @saved.value
 
-pub var round = round_for(linked_job() else @notebook.job())
+// The working day is kept apart from the notebook, so that neither can spoil the other.
+live saved_day = storage.slot("day", Day(1), on.outside_change: follow_day())
+
+pub live day = @saved_day.value
+
+pub var round = round_for(linked_job() else open_job())
 
 // How many strips of the order's recipe are outlined on the bread.
 var hints_given: StripCount = 0
 
-// How far the serving has got.
-pub var seconds = 0.0
+// How far the serving has got. A round that's taken up already served has had its show.
+pub var seconds = total_seconds
 
 pub live job = @round.job
+pub live is_in_day = @job is :in_day(_)
 pub live phase = @round.phase
 pub live verdict = @round.verdict()
 pub live plates = @round.plates()
@@ -38,13 +45,34 @@ pub live has_more_hints = @hints_given < @recipe.size
 pub live layout = @round.bench.layout
 pub live made_slices: ThreeSlices = cut_all(@layout)
 
-fn round_for(chosen: Job) -> Round { Round(chosen, @notebook.draft_for(chosen)) }
+fn open_job() -> Job {
+  is_at_day = router.query(day_name) is not none or @notebook.open_at == day_name
+  if is_at_day { @day.job() } else { @notebook.job() }
+}
+
+fn round_for(chosen: Job) -> Round {
+  if chosen is :in_day(_) { @day.round() } else { Round(chosen, @notebook.draft_for(chosen)) }
+}
 
 // Takes up what another tab has made of this chapati, since saving this copy or undoing a step of
 // it would erase that. A chapati that's rolled waits until it's unrolled.
 fn catch_up() {
-  if @phase != :laying or not @notebook.has_draft_for(@job) { return }
+  if @is_in_day or @phase != :laying or not @notebook.has_draft_for(@job) { return }
   if @notebook.draft_for(@job) != @round.bench.settled_layout() { @round = round_for(@job) }
+}
+
+// Brings the board into line with the saved day, whichever tab changed that.
+fn follow_day() {
+  if not @is_in_day or @day.is_at(@round) { return }
+  (@round, @seconds) = (@day.round(), total_seconds)
+}
+
+// A change is only made to the day that this tab has seen. If another tab has got there first, it
+// could fall on a customer that the player didn't mean.
+pub fn change_day(change: pure fn(edit Day)) {
+  seen = copy @day
+  @saved_day.change(it => if it == seen { change(edit it) })
+  follow_day()
 }
 
 pub fn work(change: fn(edit Bench)) {
@@ -54,7 +82,11 @@ pub fn work(change: fn(edit Bench)) {
 }
 
 fn save_draft(current: Job, draft: Layout) {
-  if @notebook.draft_for(current) != draft { @saved.change(it => it.keep_draft(current, draft)) }
+  if current is :in_day(_) {
+    if @day.current.layout != draft { change_day(it => it.keep_draft(draft)) }
+  } else if @notebook.draft_for(current) != draft {
+    @saved.change(it => it.keep_draft(current, draft))
+  }
 }
 
 fn save_open_job(current: Job) { @saved.change(it => it.open_at = current.name()) }
@@ -68,12 +100,24 @@ task explain_bad_link {
   toasts.show("That link doesn't hold an order that can be rolled.", kind: :warning)
 }
 
+// With the day in its address, a tab is reloaded there whatever another tab has opened since.
+task keep_day_in_address {
+  run while @is_in_day
+
+  router.replace("?day")
+}
+
 pub fn take_job(chosen: Job) {
-  if chosen == @job { unroll() } else { (@round, @hints_given) = (round_for(chosen), 0) }
+  if chosen == @job {
+    unroll()
+  } else {
+    (@round, @hints_given, @seconds) = (round_for(chosen), 0, total_seconds)
+  }
+
   if chosen is :off_menu(wanted) {
     router.replace("?order={code_of(wanted.recipe)}")
   } else {
-    router.replace("?")
+    if not @is_in_day { router.replace("?") }
     save_open_job(chosen)
   }
 }
@@ -86,9 +130,16 @@ pub fn give_hint() { @hints_given = min(@hints_given + 1, @recipe.size) }
 
 pub fn roll() {
   if @phase != :laying or @layout.is_empty() { return }
+  if @is_in_day and @day.shortage(@layout) is some(short) {
+    (needed, left) = (short.needed.with_commas(), short.left.with_commas())
+    refusal = "Not enough {short.filling.name}: this needs {needed} g, and there's {left} g."
+    return toasts.show(refusal, kind: :warning)
+  }
+
   @round.roll()
   @seconds = 0.0
-  save_draft(@job, @layout)
+  rolled = copy @round
+  if @is_in_day { change_day(it => it.sell(rolled)) } else { save_draft(@job, @layout) }
   if Window.matches_media("(prefers-reduced-motion: reduce)") { finish_serving() }
 }
 
@@ -115,6 +166,7 @@ pub fn finish_serving() {
 }
 
 pub fn unroll() {
+  if @is_in_day { return }
   @round.unroll()
   catch_up()
 }

@@ -1,0 +1,39 @@
+// What the tests of a day share.
+import json
+import test_tabs { BrowserTab, css, open_tab }
+import ./day { Day }
+import ./layout { Layout }
+import ./player { choose, roll }
+import ./strip { Filling, Strip, fresh }
+
+pub fn open_day() -> BrowserTab {
+  tab = open_tab("/")
+  choose(tab, "A day at the stall")
+  tab
+}
+
+pub fn straight(filling: Filling, width: Int, x: Int) -> Strip {
+  fresh(filling, x).with_width(width)
+}
+
+pub fn saved_day(tab: BrowserTab) -> Day {
+  json.decode<Day>(tab.stored(:local, "day") else return Day(1))
+}
+
+// Puts a layout on the waiting customer's bread, as another tab would.
+pub fn lay(tab: BrowserTab, layout: Layout) {
+  var day = saved_day(tab)
+  day.keep_draft(layout)
+  tab.store(:local, "day", json.encode(day))
+}
+
+pub fn lay_recipe(tab: BrowserTab) { lay(tab, saved_day(tab).spot().order().recipe) }
+
+pub fn sell_recipe(tab: BrowserTab) {
+  lay_recipe(tab)
+  roll(tab)
+}
+
+pub fn customer(tab: BrowserTab) -> Text { tab.texts(css(".ticket h2")).join("") }
+
+pub fn takings(tab: BrowserTab) -> Text { tab.texts(css(".takings strong")).join("") }
