@@ -203,6 +203,11 @@ canvas { display: block; width: 100%; height: auto }
 
 .bowl small { display: block; color: inherit; font-weight: 400; opacity: 0.75 }
 .bowl:disabled { opacity: 0.4 }
+.sold .bowl { cursor: auto; touch-action: auto }
+
+/* The grams have a fixed width, so that a bowl stays under the finger as they change. */
+.bowl .grams { width: 4.4rem; font-size: 0.8rem; font-weight: 700; opacity: 1 }
+.bowl .is-short { color: #ff9c8f }
 
 .tools { display: flex; border-radius: var(--radius); background: #0b1f1dcc }
 .tools button { border: 0; background: none; box-shadow: none }

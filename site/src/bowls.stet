@@ -5,6 +5,7 @@ import ./art/board_art { point_at }
 import ./art/bread_art
 import ./art/colors { shades_of }
 import ./canvas { Canvas }
+import ./queue { opening_stock }
 import ./stall
 import ./strip { Filling, bread_length, bread_width }
 
@@ -14,12 +15,49 @@ table thickness_word(filling: Filling) -> Str {
   :tomato  => "thick"
 }
 
-fn paint(pen: CanvasRenderingContext2D, filling: Filling) {
+// `level` is how full the bowl is, from 0 to 1.
+fn paint(pen: CanvasRenderingContext2D, filling: Filling, level: F64) {
   pen.scale(3, 3)
   pen.fill_style = shades_of(filling).body
   pen.fill_rect(0, 0, 44, 44)
   pen.translate(16, -6)
   bread_art.draw_texture(pen, filling, 30.0, 50.0)
+
+  pen.translate(-16, 6)
+  pen.fill_style = "#d5dcdf"
+  pen.fill_rect(0, 0, 44, 44.0 * (1.0 - level))
+}
+
+// Outside a day, a bowl is always full.
+pub view BowlContents(filling: Filling) {
+  live grams: Int? = if stall.is_in_day {
+    stall.day.would_leave(stall.layout, filling)
+  } else {
+    none
+  }
+
+  live opening = opening_stock(stall.day.number, filling)
+  live level = match @grams {
+    none => 1.0
+    some(left) => if left > 0 { F64(left) / F64(@opening) } else { 0.0 }
+  }
+
+  <Canvas
+    pixels={(132, 132)}
+    aria-hidden="true"
+    subject={(filling, @level)}
+    on.paint={paint(value, filling, @level)}
+  />
+  <span>
+    {filling.label}
+    if @grams is some(grams) {
+      <small id="bowl-{filling.name}" class="grams" class.is-short={grams < 0}>
+        if grams < 0 { "{grams.abs().with_commas()} g short" } else { "{grams.with_commas()} g" }
+      </small>
+    } else {
+      <small id="bowl-{filling.name}">{thickness_word(filling)}</small>
+    }
+  </span>
 }
 
 pub view Bowl(filling: Filling) {
@@ -56,6 +94,7 @@ pub view Bowl(filling: Filling) {
   <button
     class="plain bowl"
     aria-label="Lay {filling.name}"
+    aria-describedby="bowl-{filling.name}"
     disabled={stall.round.bench.is_full() and not @is_pressed}
     on.pointerdown={(@is_pressed, @has_carried) = (event.button == 0, false)}
     on.pointermove={carry(event)}
@@ -63,12 +102,6 @@ pub view Bowl(filling: Filling) {
     on.pointercancel={let_go(true)}
     on.click={lay(event)}
   >
-    <Canvas
-      pixels={(132, 132)}
-      aria-hidden="true"
-      subject={filling}
-      on.paint={paint(value, filling)}
-    />
-    <span>{filling.label} <small>{thickness_word(filling)}</small></span>
+    <BowlContents filling={filling}/>
   </button>
 }

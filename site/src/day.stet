@@ -85,6 +85,12 @@ pub fn Day.stock(self, filling: Filling) -> Int {
   opening_stock(@number, filling) - grams_used(@past, @current, filling)
 }
 
+// What a bowl would hold once this was rolled, which is negative if it's short. A chapati that's been
+// sold has already come out of the stock.
+pub fn Day.would_leave(self, layout: Layout, filling: Filling) -> Int {
+  @stock(filling) - if @is_waiting() { Int(grams_in(layout, filling)) } else { 0 }
+}
+
 // The first filling that the bowls haven't enough of to roll this.
 pub fn Day.shortage(self, layout: Layout) -> Shortage? {
   filling = try Filling.all.first_where(filling => grams_in(layout, filling) > @stock(filling))

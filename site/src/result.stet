@@ -1,9 +1,11 @@
 // What takes the tray's place once the chapati has been rolled.
+import ./bowls { BowlContents }
 import ./layout { Knife }
 import ./menu { Dish }
 import ./order { Stars, Verdict, percent_for_three_stars }
 import ./remarks { advice, exclamation }
 import ./stall
+import ./strip { Filling }
 
 pub view StarRow(stars: Stars) {
   <span class="stars" role="img" aria-label="{stars} of 3 stars">
@@ -84,7 +86,10 @@ pub view DayResult(verdict: Verdict) {
   live visit = stall.day.current
   live with_tip = if @visit.tip() > 0 { ", including a tip of {@visit.tip().with_commas()}" } else { "" }
 
-  <div class="tray">
+  <div class="tray sold">
+    <div class="bowls">
+      for filling in Filling.all { <div class="bowl"><BowlContents filling={filling}/></div> }
+    </div>
     <VerdictLines verdict={verdict}>
       <span class="pay">"Paid {@visit.pay().with_commas()} shillings{@with_tip}."</span>
     </VerdictLines>

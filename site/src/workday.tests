@@ -37,3 +37,6 @@ pub fn sell_recipe(tab: BrowserTab) {
 pub fn customer(tab: BrowserTab) -> Text { tab.texts(css(".ticket h2")).join("") }
 
 pub fn takings(tab: BrowserTab) -> Text { tab.texts(css(".takings strong")).join("") }
+
+// What the egg, tomato and cabbage bowls say.
+pub fn bowls(tab: BrowserTab) -> Text { tab.texts(css(".grams")).join(", ") }

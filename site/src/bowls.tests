@@ -1,0 +1,85 @@
+import test_tabs { BrowserTab, css, open_tab, wait }
+import ./menu { Dish }
+import ./player { chapati, drag, food_of, point_to, roll, verdict }
+import ./workday { bowls, lay, lay_recipe, open_day, saved_day, straight, takings }
+
+with test_tabs
+
+test "outside a day, the bowls have no stock" {
+  tab = open_tab("/")
+  expect bowls(tab) == "" and tab.texts(css(".bowl small")) == ["thin", "thick", "medium"]
+}
+
+test "case 1: each bowl shows what this chapati would leave" {
+  tab = open_day()
+  expect bowls(tab) == "197 g, 240 g, 517 g"
+  tab.click("Lay tomato")
+  drag(tab, (110, 70), (228, 70))
+  expect chapati(tab) == "A chapati with tomato, 24 wide, crossing A at 228, B at 228, C at 228"
+  expect bowls(tab) == "197 g, 216 g, 517 g"
+  tab.click("Take off")
+  expect bowls(tab) == "197 g, 240 g, 517 g"
+}
+
+// Whether there's tomato near the top, the middle and the bottom of its bowl.
+fn tomato_in_bowl(tab: BrowserTab) -> List<Bool> {
+  bowl = css(".bowl:nth-child(2) canvas")
+  size = tab.bounding_box(bowl).width
+  [0.2, 0.45, 0.8].map(y => {
+    color = tab.color_at(bowl, size * 0.5, size * y)
+    color.r > color.b + 50
+  })
+}
+
+test "a bowl visibly empties" {
+  tab = open_day()
+  expect tomato_in_bowl(tab) == [true, true, true]
+  lay(tab, [straight(:tomato, 80, 100)])
+  expect tomato_in_bowl(tab) == [false, true, true]
+  lay(tab, [straight(:tomato, 160, 100)])
+  expect tomato_in_bowl(tab) == [false, false, true]
+  lay(tab, [straight(:tomato, 160, 100), straight(:tomato, 160, 400)])
+  expect tomato_in_bowl(tab) == [false, false, false]
+}
+
+// The latest toast, without the button that dismisses it.
+fn refusal(tab: BrowserTab) -> Text { (tab.texts(css(".toast")).first() else "").replace(" ×", "") }
+
+test "case 5: a roll that needs too much is refused, and one that needs the last gram isn't" {
+  tab = open_day()
+  lay(tab, [straight(:tomato, 160, 100), straight(:tomato, 82, 400)])
+  expect bowls(tab) == "197 g, 2 g short, 517 g"
+  for key in ["n", "n"] { tab.press(key) }
+  (flat, before) = (chapati(tab), saved_day(tab))
+  if each(true, false) { tab.click("Roll it!") } else { tab.press("r") }
+  expect refusal(tab) == "Not enough tomato: this needs 242 g, and there's 240 g."
+  expect chapati(tab) == flat and saved_day(tab) == before
+
+  // The strip is still picked.
+  tab.press("-")
+  roll(tab)
+  expect verdict(tab)[0] == "12% match" and verdict(tab)[2] == "Paid 0 shillings."
+  expect bowls(tab) == "197 g, 0 g, 517 g" and takings(tab) == "0"
+
+  tab.click("Next customer")
+  lay_recipe(tab)
+  tab.click("Roll it!")
+  expect refusal(tab) == "Not enough tomato: this needs 30 g, and there's 0 g."
+  lay(tab, Dish.lights.order().recipe.filter(strip => strip.filling != :tomato))
+  roll(tab)
+  expect verdict(tab)[0] == "65% match" and verdict(tab)[2] == "Paid 1,000 shillings."
+  expect bowls(tab) == "127 g, 0 g, 487 g" and takings(tab) == "1,000"
+}
+
+test "a roll in the middle of a drag is weighed and sold as it lies" {
+  tab = open_day()
+  tab.click("Lay tomato")
+  point_to(tab, 110, 210)
+  tab.pointer_down()
+  point_to(tab, 110, 110)
+  expect bowls(tab) == "197 g, 228 g, 517 g"
+  tab.press("r")
+  tab.pointer_up()
+  tab.reload()
+  expect bowls(tab) == "197 g, 228 g, 517 g" and tab.is_visible("Next customer")
+}
