@@ -100,7 +100,7 @@ canvas { display: block; width: 100%; height: auto }
 :is(.ticket, .slate) h2 { margin: 0; font-size: 1.05rem; font-weight: 800 }
 :is(.ticket, .slate) p { margin: 0; font-size: 0.85rem; line-height: 1.3 }
 
-.ticket h2 small { color: inherit; font-size: 0.85rem; font-weight: 400 }
+:is(.ticket, .slate) h2 small { color: inherit; font-size: 0.85rem; font-weight: 400 }
 .portrait { flex: none; width: 50px; height: 50px; border-radius: 50% }
 
 .ticket.own { grid-template-rows: none; align-content: center; gap: 10px; padding: 14px 22px }
@@ -211,6 +211,7 @@ canvas { display: block; width: 100%; height: auto }
 
 .tools { display: flex; border-radius: var(--radius); background: #0b1f1dcc }
 .tools button { border: 0; background: none; box-shadow: none }
+.tools .priced { gap: 2px; width: auto; aspect-ratio: auto; padding-inline: 8px; font-size: 0.8rem; font-weight: 700 }
 .tools button:hover { background: #ffffff1f }
 .tools button[aria-disabled=true] { background: none; opacity: 0.3 }
 

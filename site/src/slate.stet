@@ -2,10 +2,18 @@
 import ./art/slice_art { radius_of }
 import ./slice_views { SliceSketch, Slices }
 import ./stall
+import ./visit { Visit, full_tip }
+
+fn tip_note(visit: Visit) -> Text {
+  if visit.hints > 0 { return "No tip from this customer, since you took a hint." }
+  if visit.saw_sketch {
+    return "No tip from this customer, since you saw the sketch."
+  }
+
+  "Roll by feel for a tip of {full_tip.with_commas()}: two or three stars, with no hint and the sketch never shown."
+}
 
 pub view Slate() {
-  var shows_sketch = true
-
   // The sketch is drawn to the order's scale, unless it wouldn't fit.
   live order_radius = if stall.order is none { 60.0 } else { radius_of(stall.wanted_slices) }
   live radius = max(@order_radius, radius_of(stall.made_slices) * 0.92)
@@ -13,12 +21,23 @@ pub view Slate() {
   <section class="slate" aria-label="Your sketch">
     <header>
       <div>
-        <h2>"Your sketch"</h2>
+        <h2>
+          "Your sketch"
+          if stall.is_in_day and not stall.day.current.is_by_feel() { " " <small>"No tip"</small> }
+        </h2>
         <p>{stall.job.tip()}</p>
       </div>
-      <label><input type="checkbox" role="switch" checked={edit @shows_sketch}/>"Show"</label>
+      <label>
+        <input
+          type="checkbox"
+          role="switch"
+          checked={stall.shows_sketch}
+          on.change={stall.show_sketch(checked)}
+        />
+        "Show"
+      </label>
     </header>
-    if @shows_sketch {
+    if stall.shows_sketch {
       <Slices>
         view slice(knife) {
           <SliceSketch
@@ -30,6 +49,8 @@ pub view Slate() {
           />
         }
       </Slices>
+    } else if stall.is_in_day {
+      <p class="by-feel">{tip_note(stall.day.current)}</p>
     } else {
       <p class="by-feel">"Rolling by feel, like a true rolex cook. Only the knife will tell."</p>
     }

@@ -25,8 +25,9 @@ pub live day = @saved_day.value
 
 pub var round = round_for(linked_job() else open_job())
 
-// How many strips of the order's recipe are outlined on the bread.
-var hints_given: StripCount = 0
+// Outside a day, hints and the sketch cost nothing, and aren't saved.
+var free_hints: StripCount = 0
+var shows_free_sketch = true
 
 // How far the serving has got. A round that's taken up already served has had its show.
 pub var seconds = total_seconds
@@ -40,6 +41,10 @@ pub live order = @job.order()
 pub live upright: Upright = @order?.upright else 0
 live recipe: Layout = @order?.recipe else []
 pub live wanted_slices: ThreeSlices = cut_all(@recipe)
+pub live shows_sketch = if @is_in_day { @day.shows_sketch } else { @shows_free_sketch }
+
+// How many strips of the order's recipe are outlined on the bread.
+live hints_given: StripCount = if @is_in_day { @day.current.hints } else { @free_hints }
 pub live hints = @recipe.first_items(@hints_given).list()
 pub live has_more_hints = @hints_given < @recipe.size
 pub live layout = @round.bench.layout
@@ -111,7 +116,7 @@ pub fn take_job(chosen: Job) {
   if chosen == @job {
     unroll()
   } else {
-    (@round, @hints_given, @seconds) = (round_for(chosen), 0, total_seconds)
+    (@round, @free_hints, @seconds) = (round_for(chosen), 0, total_seconds)
   }
 
   if chosen is :off_menu(wanted) {
@@ -126,7 +131,15 @@ pub fn call_passer_by() {
   take_job(:off_menu(passer_by.order(Random.below(1_000_000_000))))
 }
 
-pub fn give_hint() { @hints_given = min(@hints_given + 1, @recipe.size) }
+pub fn give_hint() {
+  if @is_in_day { return change_day(it => it.take_hint()) }
+  @free_hints = min(@free_hints + 1, @recipe.size)
+}
+
+pub fn show_sketch(is_shown: Bool) {
+  if @is_in_day { return change_day(it => it.show_sketch(is_shown)) }
+  @shows_free_sketch = is_shown
+}
 
 pub fn roll() {
   if @phase != :laying or @layout.is_empty() { return }

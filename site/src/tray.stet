@@ -2,18 +2,24 @@
 import icons { Icon }
 import ./bowls { Bowl }
 import ./commands { Command }
+import ./stall
 import ./strip { Filling }
+import ./visit { hint_cost }
 
-view Tool(command: Command, icon: icons.Drawing) {
+view Tool(command: Command, icon: icons.Drawing, cost: Int? = none) {
+  live label: Text = if cost is some(shillings) { "{command.label}, for {shillings} shillings" } else { command.label }
+
   // A disabled button would drop the focus just as it's pressed for the last time.
   <button
     class="icon"
-    aria-label={command.label}
-    data-tip={command.label}
+    class.priced={cost is not none}
+    aria-label={@label}
+    data-tip={@label}
     aria-disabled={not commands.is_useful(command)}
     on.click={if commands.is_useful(command) { commands.run(command) }}
   >
     <Icon name={icon}/>
+    if cost is some(shillings) { "−{shillings}" }
   </button>
 }
 
@@ -38,7 +44,7 @@ pub view Tray() {
       <Tool command={:undo} icon={icons.undo_2}/>
       <Tool command={:redo} icon={icons.redo_2}/>
       <Tool command={:clear} icon={icons.eraser}/>
-      <Tool command={:hint} icon={icons.lightbulb}/>
+      <Tool command={:hint} icon={icons.lightbulb} cost={if stall.is_in_day { hint_cost } else { none }}/>
     </div>
     <button
       id="roll"

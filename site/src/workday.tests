@@ -40,3 +40,12 @@ pub fn takings(tab: BrowserTab) -> Text { tab.texts(css(".takings strong")).join
 
 // What the egg, tomato and cabbage bowls say.
 pub fn bowls(tab: BrowserTab) -> Text { tab.texts(css(".grams")).join(", ") }
+
+pub fn take_hints(tab: BrowserTab, count: Int) {
+  for _ in 0..count { tab.click("Hint, for 500 shillings") }
+}
+
+pub fn peek(tab: BrowserTab) {
+  tab.click("Show")
+  tab.click("Show")
+}
