@@ -2,6 +2,7 @@
 must only panic explicitly
 
 import icons { Icon }
+import widgets/dialog
 import widgets/toasts
 import widgets/tooltips
 import ./board { Board }
@@ -64,6 +65,7 @@ view Page() {
     </main>
     if @shows_menu { <MenuBoard on.close={@shows_menu = false}/> }
     if @shows_help { <Help on.close={@shows_help = false}/> }
+    <dialog.ConfirmDialog/>
     <toasts.ToastList/>
     <tooltips.Tooltips/>
   </div>

@@ -1,9 +1,36 @@
 // What's shown above the order during a day: its number, the takings and the queue.
+import widgets/dialog
 import ./day { rent }
 import ./job { Job }
 import ./portrait { Portrait }
 import ./queue { spots_on }
 import ./stall
+
+view SendAway() {
+  live is_waiting = stall.day.is_waiting()
+
+  // Another tab may deal with this customer meanwhile, and a yes mustn't fall on the next one.
+  task withdraw_question {
+    restart on stall.job, @is_waiting
+
+    ask.stop()
+  }
+
+  action ask() {
+    skip if running
+
+    is_sure = await dialog.confirm(
+      "Send {stall.job.customer().name} away?",
+      detail: "You'll earn nothing from them, and use no stock.",
+      accept: "Yes, send away",
+      decline: "Keep serving",
+      is_destructive: true,
+    )
+    if is_sure { stall.change_day(day => day.send_away()) }
+  }
+
+  <button disabled={not @is_waiting} on.click={ask()}>"Send away"</button>
+}
 
 pub view DayBar() {
   live waiting = spots_on(stall.day.number).filter(spot => spot.place > stall.day.past.size)
@@ -30,5 +57,6 @@ pub view DayBar() {
         </li>
       }
     </ul>
+    <SendAway/>
   </section>
 }

@@ -3,7 +3,9 @@ import test_tabs { css, open_tab, wait }
 import ./menu { Dish }
 import ./notebook { Notebook }
 import ./player { chapati, choose, lay_smile, roll, verdict }
-import ./workday { customer, lay, lay_recipe, open_day, sell_recipe, straight, takings }
+import ./workday {
+  customer, lay, lay_recipe, open_day, bowls, send_away, sell_recipe, straight, takings,
+}
 
 with test_tabs
 
@@ -76,4 +78,48 @@ test "a day goes on when nothing can be saved" {
   roll(tab)
   tab.click("Next customer")
   expect customer(tab) == "Traffic lights for Okello" and takings(tab) == "4,000"
+}
+
+test "Send away asks first, and then earns and uses nothing" {
+  tab = open_day()
+  tab.press("e")
+  laid = chapati(tab)
+  tab.click("Send away")
+  expect tab.is_visible("Send Nakato away?")
+  if each(true, false) { tab.click("Keep serving") } else { tab.press("escape") }
+  expect customer(tab) == "Big smile for Nakato" and chapati(tab) == laid
+
+  send_away(tab)
+  expect customer(tab) == "Traffic lights for Okello" and chapati(tab) == "A bare chapati"
+  expect takings(tab) == "0" and bowls(tab) == "197 g, 240 g, 517 g" and tab.is_disabled("Undo")
+  sell_recipe(tab)
+  expect tab.is_disabled("Send away")
+}
+
+test "the question goes when another tab deals with that customer, and not before" {
+  (one, other) = (open_day(), open_tab("/"))
+  one.click("Send away")
+  other.press("e")
+  expect one.is_visible("Send Nakato away?")
+  if each(true, false) { send_away(other) } else { other.click("Roll it!") }
+  expect not one.is_visible("Yes, send away") and customer(one) == customer(other)
+}
+
+test "case 7: two tabs share one day" {
+  (first, second) = (open_day(), open_tab("/"))
+  second.click("Show")
+  expect first.count(css(".slate canvas")) == 3
+  second.click("Show")
+  sell_recipe(first)
+  expect verdict(first)[2] == "Paid 3,000 shillings."
+  second.press("r")
+  for tab in [first, second] {
+    expect takings(tab) == "3,000" and tab.texts(css(".tray > button")) == ["Next customer"]
+  }
+
+  if each(true, false) { first.click("Next customer") } else { second.click("Next customer") }
+  for tab in [first, second] {
+    expect customer(tab) == "Traffic lights for Okello" and chapati(tab) == "A bare chapati"
+    expect takings(tab) == "3,000" and bowls(tab) == "197 g, 192 g, 441 g"
+  }
 }

@@ -49,3 +49,8 @@ pub fn peek(tab: BrowserTab) {
   tab.click("Show")
   tab.click("Show")
 }
+
+pub fn send_away(tab: BrowserTab) {
+  tab.click("Send away")
+  tab.click("Yes, send away")
+}
