@@ -274,6 +274,30 @@ canvas { display: block; width: 100%; height: auto }
 
 .scores .is-good { background: #2f7420 }
 
+/* The receipt. */
+
+.receipt {
+  grid-column: 1 / -1;
+  justify-self: center;
+  width: min(100%, 44rem);
+  padding: 14px 20px;
+  border-radius: 6px;
+  outline: none;
+  color: var(--ink);
+  background: var(--paper);
+  box-shadow: 0 4px 12px #0006;
+}
+
+.receipt h2 { margin: 0 0 8px; font-weight: 800 }
+.receipt small { display: block; color: inherit }
+.receipt canvas { width: 80px }
+.receipt .stars { color: #4a241030; font-size: 1.2rem }
+.receipt .stars .earned { color: #c77700 }
+.receipt footer { display: flex; flex-wrap: wrap; align-items: center; justify-content: space-between; gap: 10px; margin-top: 12px }
+.receipt footer button { height: 46px; padding-inline: 18px; font-size: 1rem; font-weight: 800 }
+.sum { display: grid; margin: 0 }
+.sum strong { font-size: 1.25rem }
+
 /* Dialogs. */
 
 dialog { border-color: #ffffff26; color: var(--chalk); background: #183a36 }

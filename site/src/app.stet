@@ -14,6 +14,7 @@ import ./menu { Dish }
 import ./menu_board { MenuBoard }
 import ./order { Order }
 import ./own_ticket { OwnTicket }
+import ./receipt { Receipt }
 import ./result { DayResult, OwnResult, Result, Serving }
 import ./round { Round }
 import ./slate { Slate }
@@ -29,6 +30,21 @@ claim never uses likeness.picture_of except [Round.roll]
 // Nor does any part write to the browser's storage, but for three changes to the notebook and one to
 // the day.
 claim never uses Storage.set except [stall.save_draft, stall.save_open_job, stall.save_score, stall.change_day]
+
+view Counter() {
+  if stall.job == :own { <OwnTicket/> } else { <Ticket/> }
+  <Slate/>
+  <Board/>
+  match stall.phase {
+    :laying => <Tray/>
+    :serving => <Serving/>
+    :served => if stall.verdict is some(verdict) {
+      if stall.is_in_day { <DayResult verdict={verdict}/> } else { <Result verdict={verdict}/> }
+    } else {
+      <OwnResult/>
+    }
+  }
+}
 
 view Page() {
   var shows_help = false
@@ -50,18 +66,7 @@ view Page() {
       </button>
     </header>
     <main>
-      if stall.job == :own { <OwnTicket/> } else { <Ticket/> }
-      <Slate/>
-      <Board/>
-      match stall.phase {
-        :laying => <Tray/>
-        :serving => <Serving/>
-        :served => if stall.verdict is some(verdict) {
-          if stall.is_in_day { <DayResult verdict={verdict}/> } else { <Result verdict={verdict}/> }
-        } else {
-          <OwnResult/>
-        }
-      }
+      if stall.is_closed { <Receipt/> } else { <Counter/> }
     </main>
     if @shows_menu { <MenuBoard on.close={@shows_menu = false}/> }
     if @shows_help { <Help on.close={@shows_help = false}/> }

@@ -65,7 +65,7 @@ table tweak_of(command: Command) -> Tweak? {
 
 // Whether the command would do anything now.
 pub fn is_useful(command: Command) -> Bool {
-  if stall.phase != :laying { return false }
+  if stall.phase != :laying or stall.is_closed { return false }
   picked = stall.round.bench.picked_strip()
   if tweak_of(command) is some(tweak) {
     return picked is some(strip) and tweaked(strip, tweak) != strip

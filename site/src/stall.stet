@@ -34,6 +34,7 @@ pub var seconds = total_seconds
 
 pub live job = @round.job
 pub live is_in_day = @job is :in_day(_)
+pub live is_closed = @is_in_day and @day.is_closed()
 pub live phase = @round.phase
 pub live verdict = @round.verdict()
 pub live plates = @round.plates()
