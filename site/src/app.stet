@@ -28,7 +28,7 @@ claim never uses Order.judge except [Round.roll]
 claim never uses likeness.picture_of except [Round.roll]
 
 // Nor does any part write to the browser's storage, but for three changes to the notebook and one to
-// the day.
+// the day and its ledger.
 claim never uses Storage.set except [stall.save_draft, stall.save_open_job, stall.save_score, stall.change_day]
 
 view Counter() {

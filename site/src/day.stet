@@ -8,11 +8,13 @@ import ./queue { DayNumber, Spot, customers_a_day, opening_stock }
 import ./round { Round }
 import ./stock { grams_in }
 import ./strip { Filling }
-import ./visit { Sale, Visit }
+import ./visit { Sale, Visit, most_pay }
 
 pub const rent = 10_000
 
 pub data Shortage { filling: Filling, needed: Int, left: Int }
+
+pub type Takings = Int where 0 <= it <= customers_a_day * most_pay
 
 pub type Visits = List<Visit> where it.size <= customers_a_day
 
@@ -24,8 +26,8 @@ pub type Day {
   pub readonly current: Visit,
   pub readonly shows_sketch: Bool,
 }
-  // No bowl is ever below zero.
-  claim every filling: Filling {
+  // No bowl is ever below zero. It goes over a list, since only then is a saved day tested against it.
+  claim every filling in Filling.all {
     grams_used(@past, @current, filling) <= opening_stock(@number, filling)
   }
   // There's no sixth customer, and bare bread is never sold.
@@ -79,7 +81,7 @@ pub fn Day.is_at(self, round: Round) -> Bool {
 // What was paid by those who have left.
 pub fn Day.earlier_takings(self) -> Int { @past.sum(visit => Int(visit.pay())) }
 
-pub fn Day.takings(self) -> Int { @earlier_takings() + @current.pay() }
+pub fn Day.takings(self) -> Takings { @earlier_takings() + @current.pay() }
 
 pub fn Day.stock(self, filling: Filling) -> Int {
   opening_stock(@number, filling) - grams_used(@past, @current, filling)

@@ -79,7 +79,10 @@ pub view MenuBoard(on.close) {
       on.click={choose(stall.day.job())}
     >
       <strong>"A day at the stall"</strong>
-      <span>"Day {stall.day.number}"</span>
+      <span>
+        "Day {stall.day.number} · "
+        if stall.ledger.best is some(best) { "Best takings {best.with_commas()}" } else { "No day finished yet" }
+      </span>
     </button>
     <div class="tiles">
       for dish in Dish.all { <DishTile dish={dish} on.choose={choose(:dish(dish))}/> }

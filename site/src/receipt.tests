@@ -1,8 +1,8 @@
 import test_tabs { BrowserTab, css, open_tab }
 import ./player { chapati, choose, food_of, roll, verdict }
 import ./workday {
-  bowls, customer, lay, open_day, peek, saved_day, sell_recipe, send_away, straight, take_hints,
-  takings,
+  bowls, customer, day_tile, lay, open_day, peek, saved_day, sell_recipe, send_away, straight,
+  take_hints, takings,
 }
 
 with test_tabs
@@ -57,6 +57,7 @@ test "case 2: just making the rent offers day 2" {
   expect cells(tab, 5) == ["1,000", "0", "", "0", "0"]
   expect cells(tab, 6) == ["4,000", "2,000", "", "2,000", "2,000"]
   expect sum(tab) == ["Total 10,000 shillings", "That pays the rent of 10,000."]
+  expect day_tile(tab) == "Day 1 · Best takings 10,000"
 
   tab.click("Start day 2")
   expect tab.texts(css(".day-bar h2")) == ["Day 2"] and takings(tab) == "0"
@@ -70,11 +71,13 @@ test "case 3: just missing the rent offers day 1 again" {
   expect verdict(tab)[2] == "Paid 1,500 shillings."
   tab.click("Next customer")
   expect sum(tab) == ["Total 9,500 shillings", "That's 500 short of the rent of 10,000."]
+  expect day_tile(tab) == "Day 1 · Best takings 9,500"
 
   tab.click("Try day 1 again")
   expect bowls(tab) == "197 g, 240 g, 517 g" and takings(tab) == "0"
   for _ in 0..5 { send_away(tab) }
   expect sum(tab)[0] == "Total 0 shillings" and cells(tab, 2) == List.filled(5, Text("Sent away"))
+  expect day_tile(tab) == "Day 1 · Best takings 9,500"
 }
 
 test "the receipt has the slice that was served, turned as it was on its plate" {

@@ -6,6 +6,7 @@ import ./bench { Bench }
 import ./day { Day }
 import ./job { Job, day_name }
 import ./layout { Layout, StripCount }
+import ./ledger { Ledger, ledger_from }
 import ./link { code_of, order_from }
 import ./notebook { Notebook, notebook_from }
 import ./passer_by
@@ -18,8 +19,12 @@ live saved =
 
 pub live notebook = @saved.value
 
+live saved_ledger = storage.slot("ledger", Ledger(), from_text: ledger_from)
+
+pub live ledger = @saved_ledger.value
+
 // The working day is kept apart from the notebook, so that neither can spoil the other.
-live saved_day = storage.slot("day", Day(1), on.outside_change: follow_day())
+live saved_day = storage.slot("day", Day(@ledger.day_reached), on.outside_change: follow_day())
 
 pub live day = @saved_day.value
 
@@ -78,6 +83,8 @@ fn follow_day() {
 pub fn change_day(change: pure fn(edit Day)) {
   seen = copy @day
   @saved_day.change(it => if it == seen { change(edit it) })
+  now = copy @day
+  if now.is_closed() { @saved_ledger.change(it => it.record(now)) }
   follow_day()
 }
 

@@ -13,7 +13,9 @@ pub const star_price = 1000
 pub const hint_cost = 500
 pub const full_tip = 1000
 
-pub type Pay = Int where 0 <= it <= 3 * star_price + full_tip
+pub const most_pay = 3 * star_price + full_tip
+
+pub type Pay = Int where 0 <= it <= most_pay
 
 // `turn` is how slice B lay on its plate.
 pub data Sale { stars: Stars, turn: Turn }

@@ -54,3 +54,11 @@ pub fn send_away(tab: BrowserTab) {
   tab.click("Send away")
   tab.click("Yes, send away")
 }
+
+// What the menu says about the day.
+pub fn day_tile(tab: BrowserTab) -> Text {
+  tab.click("Menu")
+  said = tab.texts(css(".day-tile span")).join("")
+  tab.click("Close")
+  said
+}
