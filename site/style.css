@@ -79,9 +79,6 @@ canvas { display: block; width: 100%; height: auto }
 
 .in-day .sign h1 { font-size: clamp(1rem, 1.6vw, 1.3rem) }
 
-/* A refusal would cover the bowls or "Roll it!" in the usual corner. */
-.in-day .toasts { --toasts-inset: 4.5rem 0.75rem auto auto }
-
 /* The order's ticket, and the slate beside it. */
 
 .ticket, .slate {
@@ -149,7 +146,7 @@ canvas { display: block; width: 100%; height: auto }
 
 .invitation strong { font-size: 1.4em }
 
-.full {
+.full, .refusal {
   position: absolute;
   right: 3%;
   bottom: -6px;
@@ -160,6 +157,8 @@ canvas { display: block; width: 100%; height: auto }
   font-size: 0.8rem;
   pointer-events: none;
 }
+
+.refusal { right: 0; padding-block: 0.2em; background: #a82a1e; font-size: clamp(0.7rem, 1.6vw, 1rem) }
 
 .over-body { cursor: grab }
 .over-body:active { cursor: grabbing }

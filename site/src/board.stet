@@ -133,7 +133,12 @@ pub view Board() {
         <span>"The bread is rolled from left to right, and then cut along A, B and C."</span>
       </p>
     }
-    if stall.phase == :laying and stall.round.bench.is_full() {
+    if stall.phase == :laying and stall.refusal is some(short) {
+      <p class="refusal" role="alert">
+        "Not enough {short.filling.name}: this needs {short.needed.with_commas()} g, "
+        "and there's {short.left.with_commas()} g."
+      </p>
+    } else if stall.phase == :laying and stall.round.bench.is_full() {
       <p class="full">"That's all a chapati will hold."</p>
     }
     if stall.verdict is some(verdict) { <Scores verdict={verdict}/> }

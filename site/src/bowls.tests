@@ -42,13 +42,12 @@ test "a bowl visibly empties" {
   expect tomato_in_bowl(tab) == [false, false, false]
 }
 
-// The latest toast, without the button that dismisses it.
-fn refusal(tab: BrowserTab) -> Text { (tab.texts(css(".toast")).first() else "").replace(" ×", "") }
+fn refusal(tab: BrowserTab) -> Text { tab.texts(css(".refusal")).join("") }
 
 test "case 5: a roll that needs too much is refused, and one that needs the last gram isn't" {
   tab = open_day()
   lay(tab, [straight(:tomato, 160, 100), straight(:tomato, 82, 400)])
-  expect bowls(tab) == "197 g, 2 g short, 517 g"
+  expect bowls(tab) == "197 g, 2 g short, 517 g" and refusal(tab) == ""
   for key in ["n", "n"] { tab.press(key) }
   (flat, before) = (chapati(tab), saved_day(tab))
   if each(true, false) { tab.click("Roll it!") } else { tab.press("r") }
@@ -57,6 +56,7 @@ test "case 5: a roll that needs too much is refused, and one that needs the last
 
   // The strip is still picked.
   tab.press("-")
+  expect refusal(tab) == ""
   roll(tab)
   expect verdict(tab)[0] == "12% match" and verdict(tab)[2] == "Paid 0 shillings."
   expect bowls(tab) == "197 g, 0 g, 517 g" and takings(tab) == "0"

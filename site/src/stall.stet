@@ -34,6 +34,9 @@ pub var round = round_for(linked_job() else open_job())
 var free_hints: StripCount = 0
 var shows_free_sketch = true
 
+// The last roll that the bowls hadn't enough for.
+var refused: (Job, Layout)? = none
+
 // How far the serving has got. A round that's taken up already served has had its show.
 pub var seconds = total_seconds
 
@@ -54,6 +57,7 @@ live hints_given: StripCount = if @is_in_day { @day.current.hints } else { @free
 pub live hints = @recipe.first_items(@hints_given).list()
 pub live has_more_hints = @hints_given < @recipe.size
 pub live layout = @round.bench.layout
+pub live refusal = if @refused == (@job, @layout) { @day.shortage(@layout) } else { none }
 pub live made_slices: ThreeSlices = cut_all(@layout)
 
 fn open_job() -> Job {
@@ -151,10 +155,9 @@ pub fn show_sketch(is_shown: Bool) {
 
 pub fn roll() {
   if @phase != :laying or @layout.is_empty() { return }
-  if @is_in_day and @day.shortage(@layout) is some(short) {
-    (needed, left) = (short.needed.with_commas(), short.left.with_commas())
-    refusal = "Not enough {short.filling.name}: this needs {needed} g, and there's {left} g."
-    return toasts.show(refusal, kind: :warning)
+  if @is_in_day and @day.shortage(@layout) is not none {
+    @refused = (@job, @layout)
+    return
   }
 
   @round.roll()
