@@ -205,7 +205,7 @@ canvas { display: block; width: 100%; height: auto }
 .sold .bowl { cursor: auto; touch-action: auto }
 
 /* The grams have a fixed width, so that a bowl stays under the finger as they change. */
-.bowl .grams { width: 4.4rem; font-size: 0.8rem; font-weight: 700; opacity: 1 }
+.bowl .grams { width: 3.4rem; font-size: 0.8rem; font-weight: 700; opacity: 1 }
 .bowl .is-short { color: #ff9c8f }
 
 .tools { display: flex; border-radius: var(--radius); background: #0b1f1dcc }
@@ -317,6 +317,7 @@ dialog button:not(.primary, .plain) { background: #ffffff24 }
 
 .specials { display: grid; grid-template-columns: 1fr 1fr; gap: 8px }
 .specials .tile, .tile.day-tile { padding: 12px }
+.tile.day-tile { width: 100% }
 .day-tile strong { color: var(--yolk); font-size: 1.1rem }
 
 .tile {
@@ -362,4 +363,79 @@ dialog button:not(.primary, .plain) { background: #ffffff24 }
   .verdict { flex-basis: 100% }
   .verdict .stars { font-size: 1.7rem }
   .tile { font-size: 0.8rem }
+
+  .day-bar { flex: 1 0 100%; order: 1; justify-content: space-between; gap: 6px; margin: 0 }
+  .in-day .sign { flex-wrap: wrap }
+  .in-day .sign h1 { flex: 1 }
+  .day-bar button { padding-inline: 8px }
+  .queue { width: 105px }
+  .queue .portrait { width: 24px; height: 24px }
+  .tools .priced { flex: none }
+  .sold { gap: 4px; padding-top: 8px }
+  .sold .bowl canvas { width: 32px }
+  .sold .verdict { font-size: 0.85rem }
+  .sold .verdict strong { font-size: 1rem }
+
+  .receipt { padding: 10px 6px; font-size: 0.8rem }
+  .receipt canvas { width: 60px }
+  .receipt .stars { font-size: 0.9rem }
+  .receipt :is(th, td) { padding-inline: 4px }
+}
+
+/* On a phone held sideways, the ticket and the slate go beside the board and the tray. */
+
+@media (height < 500px) and (orientation: landscape) {
+  .stall::before { height: 8px }
+  .sign, main { width: calc(100% - 12px) }
+  .sign, .in-day .sign { flex-wrap: nowrap; gap: 4px; padding-block: 3px }
+  .sign h1, .in-day .sign h1 { font-size: 0.85rem }
+  .sign button { height: 34px; min-height: 0 }
+  .day-bar { flex: none; order: 0; gap: 8px; margin-right: 6px }
+
+  main {
+    grid-template-columns: minmax(0, 1fr) minmax(0, 2fr);
+    grid-template-rows: auto auto 1fr;
+    gap: 6px 8px;
+    padding-bottom: 4px;
+  }
+
+  .ticket, .slate { grid-column: 1; padding: 6px 8px 2px }
+  .ticket { grid-row: 1 }
+  .slate { grid-row: 2 / 4 }
+  .board { grid-area: 1 / 2 / 3; align-self: start; width: min(100%, (100dvh - 165px) * 2.857); border-radius: 10px }
+  .tray { grid-area: 3 / 2; align-content: start; gap: 6px }
+
+  :is(.ticket, .slate) header { gap: 6px }
+  :is(.ticket, .slate) h2 { font-size: 0.9rem; line-height: 1.2 }
+  :is(.ticket, .slate) :is(p, h2 small), .ticket.own p { font-size: 0.72rem; line-height: 1.2 }
+  .slate h2 { line-height: 24px }
+  .ticket.own { gap: 6px; padding: 6px 8px }
+  .portrait { width: 36px; height: 36px }
+  .slices, .by-feel { width: 100% }
+  .invitation { font-size: 0.7rem }
+
+  .bowls { flex: 1 1 60%; justify-content: start }
+  .bowl { gap: 6px; padding-right: 3px; font-size: 0.9rem }
+  .bowl canvas { width: 42px }
+  .tray > button { flex: none; height: 42px }
+  .tools { flex: 4 1 0; order: 1 }
+  .tools.shaping { flex: 10 1 60% }
+  .tools button { flex: 1; min-width: 0; height: 42px; padding: 0 }
+  .tools .priced { flex: none; padding-inline: 6px }
+  .in-day .tools:not(.shaping) { flex-grow: 18 }
+
+  .verdict { flex-basis: 50%; gap: 8px; font-size: 0.8rem }
+  .verdict strong { font-size: 1rem }
+  .verdict .stars { font-size: 1.5rem }
+  .sold { gap: 2px 6px }
+  .sold .bowl { font-size: 0.8rem }
+  .sold .bowl canvas { width: 32px }
+  .sold .verdict { flex-basis: 100%; order: 1 }
+
+  .receipt { padding: 6px 12px; font-size: 0.85rem }
+  .receipt h2 { margin: 0; font-size: 1.05rem }
+  .receipt canvas { width: 42px }
+  .receipt small { display: inline }
+  .receipt :is(th, td) { height: auto; padding-block: 0 }
+  .receipt footer { margin-top: 4px }
 }

@@ -15,11 +15,17 @@ import ./strip { Strip }
 type Cursor = plain | body | end | side
 type Sharpness = Int where 1 <= it <= 3
 
-var window_width = Window.size().0
+var room = room_for_board()
 var pixels_per_step: Sharpness = sharpness()
 
 // A handle's radius in steps, which has to be more on a small board to be big enough to touch.
-live handle_size: HandleSize = (7200 / max(@window_width, 1)).clamp(6, 14)
+live handle_size: HandleSize = (7200 / max(@room, 1)).clamp(6, 14)
+
+// The board has the window's width, but for a phone held sideways, where the order is beside it.
+fn room_for_board() -> Int {
+  (width, height) = Window.size()
+  if height < 500 and width > height { width / 3 * 2 } else { width }
+}
 
 // Enough pixels to each step for the board to be sharp on this screen.
 fn sharpness() -> Sharpness {
@@ -30,7 +36,7 @@ fn sharpness() -> Sharpness {
 task follow_window {
   loop {
     await Window.wait_for(["resize"])
-    @window_width = Window.size().0
+    @room = room_for_board()
     @pixels_per_step = sharpness()
   }
 }
