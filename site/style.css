@@ -67,7 +67,7 @@ canvas { display: block; width: 100%; height: auto }
 
 /* The day's number, takings and queue, in the sign. */
 
-.day-bar { display: flex; align-items: center; gap: 12px; margin-right: 12px; white-space: nowrap }
+.day-bar { display: flex; flex: none; align-items: center; gap: 12px; margin-right: 12px }
 .day-bar h2 { margin: 0; font-size: 1.1rem; font-weight: 900 }
 .takings { display: grid; margin: 0; font-size: 0.9rem; line-height: 1.1 }
 .takings strong, .pay { color: var(--yolk); font-weight: 800 }
@@ -301,7 +301,8 @@ canvas { display: block; width: 100%; height: auto }
 
 dialog { border-color: #ffffff26; color: var(--chalk); background: #183a36 }
 dialog.help { width: min(38rem, 100% - 24px) }
-.help ol { display: grid; gap: 8px }
+.help :is(ol, ul) { display: grid; gap: 8px }
+.help h2 { outline: none }
 .help strong { color: var(--yolk) }
 .help p, .help kbd { color: inherit }
 .help kbd { font-size: 0.9rem; font-weight: 700 }

@@ -123,3 +123,17 @@ test "case 7: two tabs share one day" {
     expect takings(tab) == "3,000" and bowls(tab) == "197 g, 192 g, 441 g"
   }
 }
+
+test "How to play explains the day, and still opens at its top on a phone" {
+  tab = open_tab("/")
+  tab.resize(390, 800)
+  tab.click("How to play")
+  expect tab.bounding_box(css(".help h2")).y > 0.0
+  expect tab.texts(css(".help h3")) == ["A day at the stall"]
+  expect tab.texts(css(".help ul strong")) == [
+    "The bowls run out.",
+    "Each star pays 1,000 shillings,",
+    "You get one roll each,",
+    "Rent is 10,000.",
+  ]
+}

@@ -4,7 +4,8 @@ import ./commands { Command, shortcut_of }
 
 pub view Help(on.close) {
   <dialog.Dialog class="help" aria-label="How to play" on.close={on.close()}>
-    <h2>"How to play"</h2>
+    // The focus starts here so that a small screen opens at the top.
+    <h2 tabindex="-1" autofocus>"How to play"</h2>
     <p>
       "In Kampala, eggs rolled in a chapati are a "
       <em>"rolex"</em>
@@ -31,12 +32,32 @@ pub view Help(on.close) {
       </li>
     </ol>
     <p>"If you're stuck, the light bulb outlines one more strip of a layout that works."</p>
+    <h3>"A day at the stall"</h3>
+    <p>"Choose it from the menu. Five customers come in turn, and there's no clock."</p>
+    <ul>
+      <li>
+        <strong>"The bowls run out."</strong> " They hold what the five orders need, and a tenth "
+        "more. Each shows what this chapati would leave, and only rolling spends it."
+      </li>
+      <li>
+        <strong>"Each star pays 1,000 shillings,"</strong> " and each hint takes 500 off. Two or "
+        "three stars, with no hint and the sketch never shown, earn a tip of 1,000."
+      </li>
+      <li>
+        <strong>"You get one roll each,"</strong> " and can't unroll it. Send away skips a "
+        "customer, earning and using nothing."
+      </li>
+      <li>
+        <strong>"Rent is 10,000."</strong> " Take that much to go on to the next day, or else try "
+        "the same one again. You can leave and come back, and the menu's stars don't change."
+      </li>
+    </ul>
     <details>
       <summary>"Keys"</summary>
       <shortcuts.Sheet commands={Command.all.map(shortcut_of)}/>
     </details>
     <footer>
-      <button class="primary" autofocus on.click={on.close()}>"Back to the stall"</button>
+      <button class="primary" on.click={on.close()}>"Back to the stall"</button>
     </footer>
   </dialog.Dialog>
 }
