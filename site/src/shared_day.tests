@@ -1,0 +1,96 @@
+// Plays a day in two tabs at once, which come and go, beside one Day that takes every step itself.
+import random
+import test_tabs { BrowserTab, css, open_tab }
+import ./bench { Bench }
+import ./day { Day }
+import ./player { choose }
+import ./round { Round }
+import ./strip { Filling }
+import ./workday { bowls, customer, lay_recipe, open_day, saved_day, send_away, takings }
+
+with test_tabs
+
+type Step = lay_egg | lay_recipe | hint | switch | roll | go_on | send_away | reload | leave
+
+fn perform(tab: BrowserTab, step: Step, edit day: Day) {
+  match step {
+    :lay_egg => {
+      tab.press("e")
+      var bench = Bench(day.current.layout)
+      bench.lay(:egg)
+      day.keep_draft(bench.layout)
+    }
+    :lay_recipe => {
+      lay_recipe(tab)
+      day.keep_draft(day.spot().order().recipe)
+    }
+    :hint => {
+      tab.press("h")
+      day.take_hint()
+    }
+    :switch => if not day.is_closed() {
+      tab.click("Show")
+      day.show_sketch(not day.shows_sketch)
+    }
+    :roll => {
+      tab.press("r")
+      var round = Round(day.job(), day.current.layout)
+      round.roll()
+      day.sell(round)
+    }
+    :go_on => if tab.is_visible("Skip") {
+      tab.click("Skip")
+    } else if day.is_closed() {
+      tab.click(css(".receipt footer button"))
+      day.reopen()
+    } else if not day.is_waiting() {
+      tab.click("Next customer")
+      day.call_next()
+    }
+    :send_away => if day.is_waiting() {
+      send_away(tab)
+      day.send_away()
+    }
+    :reload => tab.reload()
+    :leave => for title in ["Big smile", "A day at the stall"] { choose(tab, title) }
+  }
+}
+
+fn expect_shown(tab: BrowserTab, day: Day) {
+  expect tab.texts(css(".day-bar h2")) == ["Day {day.number}"]
+  expect tab.count(css(".receipt")) == if day.is_closed() { 1 } else { 0 }
+  is_rolling = tab.is_visible("Skip")
+  expect takings(tab)
+    == (day.takings() - if is_rolling { day.current.pay() } else { 0 }).with_commas()
+  if day.is_closed() { return }
+  expect customer(tab).starts_with(day.job().title()) and tab.is_checked("Show") == day.shows_sketch
+  expect tab.is_visible("Roll it!") == day.is_waiting() and not tab.is_visible("Unroll")
+  if is_rolling { return }
+  left = Filling.all.map(filling => day.would_leave(day.current.layout, filling))
+  expect bowls(tab) == left.map(it => if it < 0 { "{-it} g short" } else { "{it} g" }).join(", ")
+}
+
+test "whichever tab takes each step, both show the one day, and the notebook gains nothing" {
+  set_time_limit(180s)
+  var rng = random.new(each(1, 2))
+  steps = Step.all.list() + [:lay_recipe, :lay_recipe, :roll, :roll, :go_on, :go_on, :go_on]
+  tabs = [open_day(), open_tab("/")]
+  for tab in tabs { tab.set_frame_rate(2) }
+  var day = Day(1), closings = 0
+  for _ in 0..150 {
+    perform(tabs[rng.below(2)], steps[rng.below(steps.size)], edit day)
+    expect saved_day(tabs[0]) == day
+    for tab in tabs { expect_shown(tab, day) }
+    if day.is_closed() { closings += 1 }
+  }
+
+  expect closings > 0
+  expect tabs[0].stored(:local, "notebook") == `{"open_at":"day","best":{},"drafts":{}}`
+}
+
+test "clicking and typing at random in a day breaks nothing" {
+  set_time_limit(180s)
+  tab = open_day()
+  tab.set_frame_rate(2)
+  tab.run_random_steps(60)
+}
