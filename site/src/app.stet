@@ -7,6 +7,7 @@ import widgets/toasts
 import widgets/tooltips
 import ./board { Board }
 import ./commands
+import ./day { Day }
 import ./day_bar { DayBar }
 import ./help { Help }
 import ./likeness
@@ -27,9 +28,17 @@ import ./tray { Tray }
 claim never uses Order.judge except [Round.roll]
 claim never uses likeness.picture_of except [Round.roll]
 
-// Nor does any part write to the browser's storage, but for three changes to the notebook and one to
-// the day and its ledger.
-claim never uses Storage.set except [stall.save_draft, stall.save_open_job, stall.save_score, stall.change_day]
+// Nor does any part write to the browser's storage, but for three changes to the notebook and one
+// to the day and its ledger.
+claim never uses Storage.set except [
+  stall.save_draft,
+  stall.save_open_job,
+  stall.save_score,
+  stall.change_day,
+]
+
+// Nobody is sent away unless the cook has said yes.
+claim before Day.send_away() { dialog.confirm returned true }
 
 view Counter() {
   if stall.job == :own { <OwnTicket/> } else { <Ticket/> }

@@ -1,6 +1,7 @@
 import test_tabs { BrowserTab, open_tab, role }
 import ./menu { Dish }
 import ./player { chapati, choose, drag, point_to, press_times, roll, verdict }
+import ./queue { DayNumber, spots_on }
 import ./scatter { Scatter }
 import ./strip { Strip, fresh }
 
@@ -171,6 +172,11 @@ fn laid_by_keys(wanted: Strip) -> Strip {
 
 test "the keys can lay every recipe on the menu exactly" (dish: Dish) {
   expect dish.order().recipe.map(laid_by_keys) == dish.order().recipe
+}
+
+test "the keys can lay each day's passer-by's recipe exactly" (day: DayNumber) {
+  recipe = spots_on(day)[4].order().recipe
+  expect recipe.map(laid_by_keys) == recipe
 }
 
 test "the keys can lay any strip that the pointer can" (scatter: Scatter) {

@@ -4,6 +4,7 @@ must not panic
 import json { Json }
 import ./job { Job }
 import ./layout { Knife, Layout }
+import ./perfect_day { played_perfectly }
 import ./queue { DayNumber, Spot, customers_a_day, opening_stock }
 import ./round { Round }
 import ./stock { grams_in }
@@ -26,7 +27,8 @@ pub type Day {
   pub readonly current: Visit,
   pub readonly shows_sketch: Bool,
 }
-  // No bowl is ever below zero. It goes over a list, since only then is a saved day tested against it.
+  // No bowl is ever below zero. It goes over a list, since only then is a saved day tested against
+  // it.
   claim every filling in Filling.all {
     grams_used(@past, @current, filling) <= opening_stock(@number, filling)
   }
@@ -37,14 +39,45 @@ pub type Day {
   claim every visit in @past { visit.sale is not none or visit == Visit() }
   // The sketch can't be seen before the sale without losing the tip.
   claim if @shows_sketch and @current.sale is none { @current.saw_sketch }
+  // A sale is final, so nobody pays twice, and nothing changes what a customer got or paid.
+  claim every method except [reopen] {
+    @number == old @number
+      and @past.size >= old @past.size
+      and every place, visit in old @past { @past[place] == visit }
+  }
+  claim every method except [reopen] {
+    if old @current.sale is not none { (@past.get(old @past.size) else @current) == old @current }
+  }
+  // Only a sale changes the takings or the bowls.
+  claim every method except [sell, reopen] {
+    @takings() == old @takings()
+      and every filling: Filling { @stock(filling) == old @stock(filling) }
+  }
+  // While a customer is at the stall, nothing buys back a hint or a look at the sketch.
+  claim every method except [reopen] {
+    if @past.size == old @past.size {
+      @current.hints >= old @current.hints and (@current.saw_sketch or not old @current.saw_sketch)
+    }
+  }
 
 pub Day is Json
+
+// Every day can be finished from its opening stock, with three stars for all five customers.
+pub proof fn can_be_finished(number: DayNumber) {
+  claim if played_perfectly(number) returns day {
+    day.number == number and day.is_closed() and every visit in day.past { visit.sale?.stars == 3 }
+  }
+}
 
 fn grams_used(past: Visits, current: Visit, filling: Filling) -> Int {
   past.sum(visit => Int(visit.grams_used(filling))) + current.grams_used(filling)
 }
 
 pub fn Day.new(number: DayNumber) -> Day {
+  claim result.number == number and result.past.is_empty() and result.current == Visit()
+  claim result.takings() == 0 and not result.shows_sketch
+  claim every filling: Filling { result.stock(filling) == opening_stock(number, filling) }
+
   Day { number, past: [], current: Visit(), shows_sketch: false }
 }
 
@@ -62,6 +95,8 @@ pub fn Day.job(self) -> Job { :in_day(@spot()) }
 
 // The round that a tab takes up when it comes to this day. One that's been sold is already served.
 pub fn Day.round(self) -> Round {
+  claim @is_at(result) and result.phase != :serving
+
   var round = Round(@job(), @current.layout)
   if @current.sale is not none {
     round.roll()
@@ -81,20 +116,39 @@ pub fn Day.is_at(self, round: Round) -> Bool {
 // What was paid by those who have left.
 pub fn Day.earlier_takings(self) -> Int { @past.sum(visit => Int(visit.pay())) }
 
-pub fn Day.takings(self) -> Takings { @earlier_takings() + @current.pay() }
+pub fn Day.takings(self) -> Takings {
+  claim result == (@past + [@current]).sum(visit => visit.pay())
+
+  @earlier_takings() + @current.pay()
+}
 
 pub fn Day.stock(self, filling: Filling) -> Int {
+  spec sold = (@past + [@current]).filter(visit => visit.sale is not none)
+  claim result
+    == opening_stock(@number, filling) - sold.sum(visit => grams_in(visit.layout, filling))
+  claim 0 <= result <= opening_stock(@number, filling)
+
   opening_stock(@number, filling) - grams_used(@past, @current, filling)
 }
 
-// What a bowl would hold once this was rolled, which is negative if it's short. A chapati that's been
-// sold has already come out of the stock.
+// What a bowl would hold once this was rolled, which is negative if it's short. A chapati that's
+// been sold has already come out of the stock.
 pub fn Day.would_leave(self, layout: Layout, filling: Filling) -> Int {
   @stock(filling) - if @is_waiting() { Int(grams_in(layout, filling)) } else { 0 }
 }
 
 // The first filling that the bowls haven't enough of to roll this.
 pub fn Day.shortage(self, layout: Layout) -> Shortage? {
+  claim (result is none) == every kind: Filling { grams_in(layout, kind) <= @stock(kind) }
+  claim if result is some(short) {
+    short.needed == grams_in(layout, short.filling)
+      and short.left == @stock(short.filling)
+      and short.needed > short.left
+      and every kind: Filling {
+        if Int(kind) < Int(short.filling) { grams_in(layout, kind) <= @stock(kind) }
+      }
+  }
+
   filling = try Filling.all.first_where(filling => grams_in(layout, filling) > @stock(filling))
   Shortage { filling, needed: grams_in(layout, filling), left: @stock(filling) }
 }
@@ -115,24 +169,59 @@ pub fn Day.show_sketch(edit self, is_shown: Bool) {
 
 // Sells a chapati that has just been rolled, if it's for the waiting customer and there's the
 // stock.
-pub fn Day.sell(edit self, take round: Round) {
-  layout = copy round.bench.layout
+pub fn Day.sell(edit self, round: Round) {
+  spec rolled = round.bench.layout
+  spec is_accepted = old @is_waiting()
+    and round.job == old @job()
+    and round.phase != :laying
+    and not rolled.is_empty()
+    and every filling: Filling { grams_in(rolled, filling) <= old @stock(filling) }
+  claim if not is_accepted { identical(self, old self) }
+
+  // The customer pays for the roll that they got, as they judge it, and it comes out of the bowls.
+  claim if is_accepted {
+    @current == Visit { ..old @current, layout: rolled, sale: @current.sale }
+      and @current.sale?.stars == (old @spot()).order().judge(rolled).stars()
+      and @past == old @past
+  }
+
+  claim if is_accepted { @takings() == old @takings() + @current.pay() }
+  claim if is_accepted {
+    every filling: Filling {
+      @stock(filling) == old @stock(filling) - grams_in(rolled, filling)
+    }
+  }
+
+  layout = round.bench.layout
   if not @is_waiting() or round.job != @job() { return }
   if layout.is_empty() or @shortage(layout) is not none { return }
 
   // The books don't wait for the show to end.
-  round.finish_serving()
-  verdict = round.verdict() else return
+  var served = copy round
+  served.finish_serving()
+  verdict = served.verdict() else return
   sale = Sale { stars: verdict.stars(), turn: verdict.of_slice(Knife.b).turn }
   @current = Visit { ..@current, layout, sale }
 }
 
 pub fn Day.call_next(edit self) {
+  claim if old @current.sale is none {
+    identical(self, old self)
+  } else {
+    @past.size == old @past.size + 1 and identical(@current, Visit()) and not @shows_sketch
+  }
+
   if @current.sale is none { return }
   (@past, @current, @shows_sketch) = (@past + [@current], Visit(), false)
 }
 
 pub fn Day.send_away(edit self) {
+  claim if old @is_waiting() {
+    @past.size == old @past.size + 1 and identical(@current, Visit()) and not @shows_sketch
+  } else {
+    identical(self, old self)
+  }
+
   if not @is_waiting() { return }
   (@past, @current, @shows_sketch) = (@past + [Visit()], Visit(), false)
 }
@@ -145,5 +234,10 @@ pub fn Day.on_offer(self) -> DayNumber {
 }
 
 pub fn Day.reopen(edit self) {
+  claim if old @past.size < 5 { identical(self, old self) } else { self == Day(@number) }
+  claim if old @past.size == 5 and old @number < Int.max_value() {
+    @number == old @number + if old @takings() >= 10_000 { 1 } else { 0 }
+  }
+
   if @is_closed() { self = Day(@on_offer()) }
 }

@@ -1,7 +1,4 @@
-import json
 import test_tabs { css, open_tab, wait }
-import ./menu { Dish }
-import ./notebook { Notebook }
 import ./player { chapati, choose, lay_smile, roll, verdict }
 import ./workday {
   customer, lay, lay_recipe, open_day, bowls, send_away, sell_recipe, straight, takings,

@@ -6,7 +6,8 @@ import ./order { Order }
 import ./queue { Spot }
 
 // An order that's off the menu comes from a link or a passer-by. The cook's own roll has no order.
-// A day's customer is a job apart, even for a dish, so that the notebook can't take one for the other.
+// A day's customer is a job apart, even for a dish, so that the notebook can't take one for the
+// other.
 pub type Job = dish(Dish) | off_menu(Order) | own | in_day(Spot)
 
 pub fn Job.order(self) -> Order? {
@@ -54,6 +55,9 @@ pub fn Job.customer(self) -> Customer {
 
 pub fn Job.tip(self) -> Str {
   if @ordered_dish() is some(dish) { return tip_for(dish) }
-  if self == :own { return "Strips can lie on one another, and the one on top ends up further in." }
+  if self == :own {
+    return "Strips can lie on one another, and the one on top ends up further in."
+  }
+
   "Follow the spiral outward, and lay each filling as you meet it."
 }

@@ -22,6 +22,9 @@ pub fn ledger_from(text: Str) -> Ledger? {
 }
 
 pub fn Ledger.record(edit self, day: Day) {
+  claim @best
+    == if day.is_closed() { some(max(day.takings(), old @best else 0)) } else { old @best }
+
   if day.is_closed() {
     (@day_reached, @best) = (day.on_offer(), max(day.takings(), @best else 0))
   }

@@ -81,7 +81,11 @@ pub view MenuBoard(on.close) {
       <strong>"A day at the stall"</strong>
       <span>
         "Day {stall.day.number} · "
-        if stall.ledger.best is some(best) { "Best takings {best.with_commas()}" } else { "No day finished yet" }
+        if stall.ledger.best is some(best) {
+          "Best takings {best.with_commas()}"
+        } else {
+          "No day finished yet"
+        }
       </span>
     </button>
     <div class="tiles">

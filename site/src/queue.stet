@@ -5,7 +5,7 @@ import random
 import ./menu { Dish }
 import ./order { Order }
 import ./passer_by
-import ./stock { grams_in, with_a_tenth }
+import ./stock { RollGrams, grams_in, with_a_tenth }
 import ./strip { Filling }
 
 pub const customers_a_day = 5
@@ -40,6 +40,18 @@ pub fn spots_on(day: DayNumber) -> List<Spot> {
   List.filled_by(customers_a_day, place => Spot { day, place })
 }
 
+// What each of a day's recipes needs, in the order of the queue.
+pub fn needs_on(day: DayNumber, filling: Filling) -> List<RollGrams> {
+  claim result.size == 5
+  claim every place in 0..5 {
+    result[place] == grams_in(Spot { day, place }.order().recipe, filling)
+  }
+
+  List.filled_by(customers_a_day, place => grams_in(Spot { day, place }.order().recipe, filling))
+}
+
 pub fn opening_stock(day: DayNumber, filling: Filling) -> Int {
-  with_a_tenth(u16(spots_on(day).sum(spot => Int(grams_in(spot.order().recipe, filling)))))
+  claim 10 * (result - 1) < 11 * needs_on(day, filling).sum() <= 10 * result
+
+  with_a_tenth(u16(needs_on(day, filling).sum()))
 }

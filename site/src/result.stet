@@ -84,7 +84,11 @@ pub view Result(verdict: Verdict) {
 
 pub view DayResult(verdict: Verdict) {
   live visit = stall.day.current
-  live with_tip = if @visit.tip() > 0 { ", including a tip of {@visit.tip().with_commas()}" } else { "" }
+  live with_tip = if @visit.tip() > 0 {
+    ", including a tip of {@visit.tip().with_commas()}"
+  } else {
+    ""
+  }
 
   <div class="tray sold">
     <div class="bowls">

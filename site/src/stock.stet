@@ -18,6 +18,9 @@ pub fn weight_of(strip: Strip) -> StripGrams {
 
 // How much of one filling is on a chapati. Each strip is rounded up by itself.
 pub fn grams_in(layout: Layout, filling: Filling) -> RollGrams {
+  claim result
+    == layout.filter(strip => strip.filling == filling).sum(strip => Int(weight_of(strip)))
+
   layout.sum(strip => if strip.filling == filling { Int(weight_of(strip)) } else { 0 })
 }
 

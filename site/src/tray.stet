@@ -7,7 +7,11 @@ import ./strip { Filling }
 import ./visit { hint_cost }
 
 view Tool(command: Command, icon: icons.Drawing, cost: Int? = none) {
-  live label: Text = if cost is some(shillings) { "{command.label}, for {shillings} shillings" } else { command.label }
+  live label: Text = if cost is some(shillings) {
+    "{command.label}, for {shillings} shillings"
+  } else {
+    command.label
+  }
 
   // A disabled button would drop the focus just as it's pressed for the last time.
   <button
@@ -44,7 +48,11 @@ pub view Tray() {
       <Tool command={:undo} icon={icons.undo_2}/>
       <Tool command={:redo} icon={icons.redo_2}/>
       <Tool command={:clear} icon={icons.eraser}/>
-      <Tool command={:hint} icon={icons.lightbulb} cost={if stall.is_in_day { hint_cost } else { none }}/>
+      <Tool
+        command={:hint}
+        icon={icons.lightbulb}
+        cost={if stall.is_in_day { hint_cost } else { none }}
+      />
     </div>
     <button
       id="roll"

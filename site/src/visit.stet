@@ -34,11 +34,21 @@ pub fn Visit.new() -> Visit {
 pub fn Visit.is_by_feel(self) -> Bool { @hints == 0 and not @saw_sketch }
 
 pub fn Visit.tip(self) -> Pay {
+  claim result
+    == if @sale?.stars is some(2 | 3) and @hints == 0 and not @saw_sketch { 1000 } else { 0 }
+
   if @sale is some(sale) and sale.stars >= 2 and @is_by_feel() { full_tip } else { 0 }
 }
 
 // The price and the tip together.
 pub fn Visit.pay(self) -> Pay {
+  spec stars = @sale?.stars else 0
+  claim result == max(1000 * stars - 500 * @hints, 0) + @tip()
+
+  // Nobody pays for no roll, and no help ever earns more than the stars' own price.
+  claim if @sale is none { result == 0 }
+  claim if @hints > 0 or @saw_sketch { result <= 1000 * stars }
+
   sale = @sale else return 0
   max(star_price * sale.stars - hint_cost * @hints, 0) + @tip()
 }
