@@ -27,8 +27,8 @@ pub type Day {
   pub readonly current: Visit,
   pub readonly shows_sketch: Bool,
 }
-  // No bowl is ever below zero. It goes over a list, since only then is a saved day tested against
-  // it.
+  // No bowl is ever below zero. With `filling: Filling`, a saved day wouldn't be tested against
+  // this.
   claim every filling in Filling.all {
     grams_used(@past, @current, filling) <= opening_stock(@number, filling)
   }

@@ -32,7 +32,6 @@ fn serve_recipe(edit day: Day) {
 
   spot = day.spot()
   order = spot.order()
-  prove not order.recipe.is_empty()
   prove every filling: Filling {
     needed_by_first(spot.place + 1, spot.day, filling)
       == needed_by_first(spot.place, spot.day, filling) + grams_in(order.recipe, filling)
@@ -42,7 +41,6 @@ fn serve_recipe(edit day: Day) {
   var round = Round(day.job(), order.recipe)
   round.roll()
   day.sell(round)
-  prove day.current.sale?.stars == 3
   day.call_next()
 }
 
@@ -55,6 +53,8 @@ pub fn played_perfectly(number: DayNumber) -> Day {
   for served in 0..customers_a_day {
     invariant day.number == number and day.past.size == served and day.current == Visit()
     invariant day.takings() == 4000 * served and every visit in day.past { visit.sale?.stars == 3 }
+
+    // Only the recipes so far have come out of the bowls, which leaves enough for the rest.
     invariant every filling: Filling {
       day.stock(filling)
         == opening_stock(number, filling) - needed_by_first(served, number, filling)
