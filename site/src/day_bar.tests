@@ -68,8 +68,19 @@ test "a link opens its own order, and the stall's own address opens the day wher
   expect customer(tab) == "Watermelon for Auntie Rose" and tab.count(css(".day-bar")) == 0
 }
 
+test "a bad link is explained, and leaves the day open" {
+  tab = open_day()
+  tab.visit("/?order=beans")
+  expect tab.is_visible("That link doesn't hold an order that can be rolled.")
+  expect takings(tab) == "0"
+}
+
 test "a day goes on when nothing can be saved" {
   tab = open_day()
+  if each(true, false) {
+    for key in ["e", "delete"] { tab.press(key) }
+  }
+
   tab.set_storage_full(true)
   lay_smile(tab)
   roll(tab)

@@ -1,5 +1,6 @@
 import test_tabs { BrowserTab, css, open_tab }
 import ./player { chapati, choose, food_of, roll, verdict }
+import ./strip { Filling, fitted }
 import ./workday {
   bowls, customer, day_tile, lay, open_day, peek, saved_day, sell_recipe, send_away, straight,
   take_hints, takings,
@@ -103,4 +104,22 @@ test "no key does anything at the receipt, and it's still there after another or
   expect sum(tab).is_empty()
   choose(tab, "A day at the stall")
   expect sum(tab)[0] == "Total 0 shillings" and saved_day(tab) == closed
+}
+
+test "the heaviest roll that the bowls allow is sold, resumed and put on the receipt" {
+  set_time_limit(120s)
+  tab = open_day()
+
+  // Twelve of the widest, each just long enough to cross two knives, use nearly all of the cabbage.
+  fillings: List<Filling> = List.filled(9, Filling.cabbage) + [:tomato, :tomato, :egg]
+  lay(
+    tab,
+    List.filled_by(12, i => fitted(fillings[i], 160, (120 + i * 30, 40), (120 + i * 30, 110))),
+  )
+  tab.click("Roll it!")
+  tab.reload()
+  expect bowls(tab) == "141 g, 128 g, 13 g"
+  tab.click("Next customer")
+  for _ in 0..4 { send_away(tab) }
+  expect tab.count(css(".receipt canvas")) == 1
 }
