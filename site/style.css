@@ -410,7 +410,7 @@ dialog button:not(.primary, .plain) { background: #ffffff24 }
   :is(.ticket, .slate) h2 { font-size: 0.9rem; line-height: 1.2 }
   :is(.ticket, .slate) :is(p, h2 small), .ticket.own p { font-size: 0.72rem; line-height: 1.2 }
   .slate h2 { line-height: 24px }
-  .ticket.own { gap: 6px; padding: 6px 8px }
+  .ticket.own { grid-template-columns: minmax(0, 1fr); gap: 6px; padding: 6px 8px }
   .portrait { width: 36px; height: 36px }
   .slices, .by-feel { width: 100% }
   .invitation { font-size: 0.7rem }

@@ -26,7 +26,9 @@ fn expect_in_view(tab: BrowserTab, screen: (Int, Int), parts: [Text]) {
     }
   }
 
-  expect not tab.overflows_horizontally(css("html"))
+  for part in ["html", ".ticket"] {
+    if tab.count(css(part)) > 0 { expect not tab.overflows_horizontally(css(part)) }
+  }
 }
 
 test "outside a day, the order, the bread, the bowls and Roll it! show together" {
