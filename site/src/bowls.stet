@@ -5,7 +5,6 @@ import ./art/board_art { point_at }
 import ./art/bread_art
 import ./art/colors { shades_of }
 import ./canvas { Canvas }
-import ./queue { opening_stock }
 import ./stall
 import ./strip { Filling, bread_length, bread_width }
 
@@ -36,7 +35,7 @@ pub view BowlContents(filling: Filling) {
     none
   }
 
-  live opening = opening_stock(stall.day.number, filling)
+  live opening = stall.day.opened_with(filling)
   live level = match @grams {
     none => 1.0
     some(left) => if left > 0 { F64(left) / F64(@opening) } else { 0.0 }

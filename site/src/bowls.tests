@@ -1,7 +1,7 @@
 import test_tabs { BrowserTab, css, open_tab, wait }
 import ./menu { Dish }
 import ./player { chapati, drag, food_of, point_to, roll, verdict }
-import ./workday { bowls, lay, lay_recipe, open_day, saved_day, straight, takings }
+import ./workday { bowls, lay, lay_recipe, open_day, open_day_at, saved_day, straight, takings }
 
 with test_tabs
 
@@ -69,6 +69,17 @@ test "case 5: a roll that needs too much is refused, and one that needs the last
   roll(tab)
   expect verdict(tab)[0] == "65% match" and verdict(tab)[2] == "Paid 1,000 shillings."
   expect bowls(tab) == "127 g, 0 g, 487 g" and takings(tab) == "1,000"
+}
+
+test "leaner bowls, case 3: day 2 runs out 3 g sooner" {
+  tab = open_day_at(2)
+  lay(tab, [straight(:tomato, 160, 100), straight(:tomato, 152, 400)])
+  expect bowls(tab) == "289 g, 2 g short, 270 g"
+  tab.click("Roll it!")
+  expect refusal(tab) == "Not enough tomato: this needs 312 g, and there's 310 g."
+  for key in ["n", "n", "-"] { tab.press(key) }
+  roll(tab)
+  expect bowls(tab) == "289 g, 0 g, 270 g" and tab.is_visible("Next customer")
 }
 
 test "a roll in the middle of a drag is weighed and sold as it lies" {

@@ -5,7 +5,7 @@ import json { Json }
 import ./job { Job }
 import ./layout { Knife, Layout }
 import ./perfect_day { played_perfectly }
-import ./queue { DayNumber, Spot, customers_a_day, opening_stock }
+import ./queue { DayNumber, Spot, customers_a_day, full_stock, opening_stock }
 import ./round { Round }
 import ./stock { grams_in }
 import ./strip { Filling }
@@ -26,11 +26,13 @@ pub type Day {
   pub readonly past: Visits,
   pub readonly current: Visit,
   pub readonly shows_sketch: Bool,
+  // A day that was saved before the bowls got leaner lacks this, and so keeps its full bowls.
+  pub readonly is_lean: Bool = false,
 }
   // No bowl is ever below zero. With `filling: Filling`, a saved day wouldn't be tested against
   // this.
   claim every filling in Filling.all {
-    grams_used(@past, @current, filling) <= opening_stock(@number, filling)
+    grams_used(@past, @current, filling) <= grams_supplied(@number, @is_lean, filling)
   }
   // There's no sixth customer, and bare bread is never sold.
   claim if @past.size == customers_a_day { @current == Visit() }
@@ -48,6 +50,8 @@ pub type Day {
   claim every method except [reopen] {
     if old @current.sale is not none { (@past.get(old @past.size) else @current) == old @current }
   }
+  // A day that's under way keeps the bowls that it opened with.
+  claim every method except [reopen] { @is_lean == old @is_lean }
   // Only a sale changes the takings or the bowls.
   claim every method except [sell, reopen] {
     @takings() == old @takings()
@@ -69,16 +73,20 @@ pub proof fn can_be_finished(number: DayNumber) {
   }
 }
 
+fn grams_supplied(number: DayNumber, is_lean: Bool, filling: Filling) -> Int {
+  if is_lean { opening_stock(number, filling) } else { full_stock(number, filling) }
+}
+
 fn grams_used(past: Visits, current: Visit, filling: Filling) -> Int {
   past.sum(visit => Int(visit.grams_used(filling))) + current.grams_used(filling)
 }
 
 pub fn Day.new(number: DayNumber) -> Day {
   claim result.number == number and result.past.is_empty() and result.current == Visit()
-  claim result.takings() == 0 and not result.shows_sketch
+  claim result.takings() == 0 and not result.shows_sketch and result.is_lean
   claim every filling: Filling { result.stock(filling) == opening_stock(number, filling) }
 
-  Day { number, past: [], current: Visit(), shows_sketch: false }
+  Day { number, past: [], current: Visit(), shows_sketch: false, is_lean: true }
 }
 
 pub fn Day.is_closed(self) -> Bool { @past.size == customers_a_day }
@@ -122,13 +130,20 @@ pub fn Day.takings(self) -> Takings {
   @earlier_takings() + @current.pay()
 }
 
+// What a bowl held before the first sale.
+pub fn Day.opened_with(self, filling: Filling) -> Int {
+  claim result
+    == if @is_lean { opening_stock(@number, filling) } else { full_stock(@number, filling) }
+
+  grams_supplied(@number, @is_lean, filling)
+}
+
 pub fn Day.stock(self, filling: Filling) -> Int {
   spec sold = (@past + [@current]).filter(visit => visit.sale is not none)
-  claim result
-    == opening_stock(@number, filling) - sold.sum(visit => grams_in(visit.layout, filling))
-  claim 0 <= result <= opening_stock(@number, filling)
+  claim result == @opened_with(filling) - sold.sum(visit => grams_in(visit.layout, filling))
+  claim 0 <= result <= @opened_with(filling)
 
-  opening_stock(@number, filling) - grams_used(@past, @current, filling)
+  @opened_with(filling) - grams_used(@past, @current, filling)
 }
 
 // What a bowl would hold once this was rolled, which is negative if it's short. A chapati that's

@@ -12,7 +12,7 @@ fn Day.roll(edit self, layout: Layout) {
 fn Day.bowls(self) -> List<Int> { Filling.all.map(filling => @stock(filling)) }
 
 test "every day can be finished from its opening stock, with three stars for all five" {
-  number: DayNumber = each(1, 2, 3, 4, 5, 1000, Int.max_value() - 1)
+  number: DayNumber = each(1, 2, 3, 4, 5, 8, 32, 1000, Int.max_value() - 1)
   var day = Day(number)
   for spot in spots_on(number) {
     day.roll(spot.order().recipe)
@@ -76,7 +76,12 @@ fn weigh(layout: [Strip], filling: Filling) -> Int {
 
 fn open_till(number: DayNumber) -> Till {
   strips = spots_on(number).flat_map(spot => spot.order().recipe)
-  Till { number, bowls: Filling.all.map(filling => (weigh(strips, filling) * 11 + 9) / 10) }
+  var bowls = Filling.all.map(filling => (weigh(strips, filling) * 11 + 9) / 10)
+  for _ in 1..number {
+    bowls = Filling.all.map(filling => max(bowls[Int(filling)] - 3, weigh(strips, filling)))
+  }
+
+  Till { number, bowls }
 }
 
 fn layout_for(step: Step, recipe: Layout) -> Layout {
@@ -116,13 +121,14 @@ fn Till.follow(edit self, step: Step) {
 
 test "the books agree with a till, and read back, whatever is done" {
   set_time_limit(120s)
-  var rng = random.new(each(1, 2, 3))
+  (seed, first_day) = each((1, 1), (2, 1), (3, 1), (4, 8), (5, 32))
+  var rng = random.new(seed)
   steps: List<Step> = [
     :hint, :show, :hide, :lay, :roll_part, :roll_heap(:egg), :roll_heap(:tomato), :reopen,
     :send_away, :roll_recipe, :roll_recipe, :roll_recipe, :roll_recipe, :roll_recipe, :next, :next,
     :next,
   ]
-  var day = Day(1), till = open_till(1)
+  var day = Day(first_day), till = open_till(first_day)
   for _ in 0..300 {
     step = steps[rng.below(steps.size)]
     layout = layout_for(step, day.spot().order().recipe)
@@ -142,5 +148,5 @@ test "the books agree with a till, and read back, whatever is done" {
     expect json.try_decode<Day>(json.encode(day)) == day
   }
 
-  expect day.number > 1
+  expect day.number > first_day
 }

@@ -140,8 +140,13 @@ test "How to play explains the day, and still opens at its top on a phone" {
   expect tab.texts(css(".help h3")) == ["A day at the stall"]
   expect tab.texts(css(".help ul strong")) == [
     "The bowls run out.",
+    "The supplier gets meaner.",
     "Each star pays 1,000 shillings,",
     "You get one roll each,",
     "Rent is 10,000.",
   ]
+  expect tab.has_text(
+    css(".help ul"),
+    "Each bowl opens with 3 g less for every day after the first",
+  )
 }

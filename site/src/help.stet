@@ -40,6 +40,11 @@ pub view Help(on.close) {
         "more. Each shows what this chapati would leave, and only rolling spends it."
       </li>
       <li>
+        <strong>"The supplier gets meaner."</strong> " Each bowl opens with 3 g less for every day "
+        "after the first, but never with less than the orders need. Trying a day again cuts "
+        "nothing more."
+      </li>
+      <li>
         <strong>"Each star pays 1,000 shillings,"</strong> " and each hint takes 500 off. Two or "
         "three stars, with no hint and the sketch never shown, earn a tip of 1,000."
       </li>

@@ -62,6 +62,7 @@ test "a damaged day starts afresh, and loses nothing else" {
     good.replace(`"stars":3`, `"stars":4`),
     good.replace("cabbage", "beans"),
     good.replace(`"layout":[`, `"layout":[` + wide + wide),  // That's more than the bowl held.
+    good.replace(`"width":24`, `"width":156`),  // A full bowl would hold that, but not this one.
     // It's a sixth sale.
     good.replace(`"past":[]`, `"past":[` + List.filled(5, bare).join(",") + "]"),
   ]
@@ -72,7 +73,7 @@ test "a damaged day starts afresh, and loses nothing else" {
     tab.reload()
     expect takings(tab) == "0" and chapati(tab) == "A bare chapati"
     tab.press("t")
-    expect bowls(tab) == "292 g, 289 g, 273 g" and day_tile(tab) == "Day 2 · Best takings 12,000"
+    expect bowls(tab) == "289 g, 286 g, 270 g" and day_tile(tab) == "Day 2 · Best takings 12,000"
     expect tab.stored(:local, "notebook") == notebook and tab.texts(css(".total")) == ["★ 3 / 36"]
   }
 }
@@ -87,7 +88,7 @@ test "an open tab mends a damaged day from its own copy, and starts a wiped one 
   expect saved_day(tab).takings() == 4000 and customer(tab) == "The wink for Brian"
 
   tab.store(:local, "day", none)
-  expect customer(tab) == "Big smile for Nakato" and bowls(tab) == "292 g, 313 g, 273 g"
+  expect customer(tab) == "Big smile for Nakato" and bowls(tab) == "289 g, 310 g, 270 g"
 }
 
 test "damage to the notebook or the ledger doesn't cost the day" {

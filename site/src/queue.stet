@@ -16,6 +16,9 @@ const first_day: List<Dish> = [:smile, :lights, :melon, :wink, :sunrise]
 const days_a_deal = 3
 const dishes_a_day = 4
 
+// How many grams less the supplier brings of each filling, for every day after the first.
+const daily_cut = 3
+
 pub type DayNumber = Int where it >= 1
 pub type Place = Int where 0 <= it < customers_a_day
 
@@ -50,8 +53,17 @@ pub fn needs_on(day: DayNumber, filling: Filling) -> List<RollGrams> {
   List.filled_by(customers_a_day, place => grams_in(Spot { day, place }.order().recipe, filling))
 }
 
-pub fn opening_stock(day: DayNumber, filling: Filling) -> Int {
+// What a bowl would open with if the supplier cut nothing.
+pub fn full_stock(day: DayNumber, filling: Filling) -> Int {
   claim 10 * (result - 1) < 11 * needs_on(day, filling).sum() <= 10 * result
 
   with_a_tenth(u16(needs_on(day, filling).sum()))
+}
+
+// The cut stops at what the recipes need, so that every day can still be finished.
+pub fn opening_stock(day: DayNumber, filling: Filling) -> Int {
+  claim result == max(full_stock(day, filling) - 3 * (day - 1), needs_on(day, filling).sum())
+
+  cut = (day - 1).saturating_mul(daily_cut)
+  max(full_stock(day, filling) - cut, needs_on(day, filling).sum())
 }

@@ -62,7 +62,7 @@ test "case 2: just making the rent offers day 2" {
 
   tab.click("Start day 2")
   expect tab.texts(css(".day-bar h2")) == ["Day 2"] and takings(tab) == "0"
-  expect bowls(tab) == "292 g, 313 g, 273 g" and customer(tab) == "Big smile for Nakato"
+  expect bowls(tab) == "289 g, 310 g, 270 g" and customer(tab) == "Big smile for Nakato"
   expect tab.texts(css(".queue li")) == ["Brian", "Dr. Namubiru", "Sanyu", "a passer-by"]
 }
 

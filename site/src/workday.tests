@@ -4,11 +4,19 @@ import test_tabs { BrowserTab, css, open_tab }
 import ./day { Day }
 import ./layout { Layout }
 import ./player { choose, roll }
+import ./queue { DayNumber }
 import ./strip { Filling, Strip, fresh }
 
 pub fn open_day() -> BrowserTab {
   tab = open_tab("/")
   choose(tab, "A day at the stall")
+  tab
+}
+
+// Opens a fresh day, as if those before it had been played.
+pub fn open_day_at(number: DayNumber) -> BrowserTab {
+  tab = open_day()
+  tab.store(:local, "day", json.encode(Day(number)))
   tab
 }
 
