@@ -248,10 +248,19 @@ pub fn Day.on_offer(self) -> DayNumber {
   if @has_made_rent() { @number.saturating_add(1) } else { @number }
 }
 
+// What the receipt says that a bowl will open with.
+pub fn Day.stock_on_offer(self, filling: Filling) -> Int { opening_stock(@on_offer(), filling) }
+
 pub fn Day.reopen(edit self) {
   claim if old @past.size < 5 { identical(self, old self) } else { self == Day(@number) }
   claim if old @past.size == 5 and old @number < Int.max_value() {
     @number == old @number + if old @takings() >= 10_000 { 1 } else { 0 }
+  }
+
+  // The day opens with just the bowls that the receipt said it would.
+  claim if old @is_closed() {
+    @number == old @on_offer()
+      and every filling: Filling { @stock(filling) == old @stock_on_offer(filling) }
   }
 
   if @is_closed() { self = Day(@on_offer()) }

@@ -1,7 +1,7 @@
 // Days that were saved before the bowls got leaner.
 import test_tabs { BrowserTab, open_tab }
 import ./player { roll }
-import ./workday { bowls, customer, day_tile, lay, send_away, straight, takings }
+import ./workday { bowls, customer, day_tile, lay, offer, send_away, straight, takings }
 
 with test_tabs
 
@@ -35,8 +35,18 @@ test "leaner bowls, case 6: an old day keeps its bowls until it's opened again" 
   }
 
   for _ in 0..4 { send_away(tab) }
+  expect offer(tab) == "Day 2 opens with 289 g of egg, 310 g of tomato and 270 g of cabbage."
   tab.click("Try day 2 again")
   expect takings(tab) == "0" and bowls(tab) == "289 g, 310 g, 270 g"
+}
+
+test "an old day that was left at its receipt keeps its takings, and offers the leaner bowls" {
+  nobody = `,{"layout":[],"hints":0,"saw_sketch":false}`
+  tab = resume(after_smile.replace(`],"current"`, nobody.repeat(4) + `],"current"`))
+  expect takings(tab) == "4,000"
+  expect offer(tab) == "Day 2 opens with 289 g of egg, 310 g of tomato and 270 g of cabbage."
+  tab.click("Try day 2 again")
+  expect bowls(tab) == "289 g, 310 g, 270 g"
 }
 
 test "an old day that has used more than a leaner bowl holds isn't taken for a damaged one" {

@@ -2,13 +2,14 @@
 import fields
 import extra/data_table
 import ./art/slice_art { radius_of }
-import ./day { rent }
+import ./day { Day, rent }
 import ./job { Job }
 import ./queue { Spot, spots_on }
 import ./result { StarRow }
 import ./slice { cut }
 import ./slice_views { SlicePicture }
 import ./stall
+import ./strip { Filling }
 import ./visit { Sale, Visit }
 
 data Line { spot: Spot, visit: Visit }
@@ -17,6 +18,10 @@ Line is fields.Fields
 
 fn column(field: Str, label: Str, numeric: Bool = false) -> data_table.Column {
   data_table.column(field, label, sortable: false, numeric: numeric, has_data: false)
+}
+
+fn offered(day: Day, filling: Filling) -> Text {
+  "{day.stock_on_offer(filling).with_commas()} g of {filling.name}"
 }
 
 view ServedSlice(line: Line, sale: Sale) {
@@ -75,6 +80,10 @@ pub view Receipt() {
           } else {
             "That's {(rent - @takings).with_commas()} short of the rent of {rent.with_commas()}."
           }
+        </span>
+        <span>
+          "Day {stall.day.on_offer()} opens with {offered(stall.day, :egg)}, "
+          "{offered(stall.day, :tomato)} and {offered(stall.day, :cabbage)}."
         </span>
       </p>
       <button class="primary" on.click={stall.change_day(day => day.reopen())}>

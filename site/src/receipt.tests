@@ -2,11 +2,14 @@ import test_tabs { BrowserTab, css, open_tab }
 import ./player { chapati, choose, food_of, roll, verdict }
 import ./strip { Filling, fitted }
 import ./workday {
-  bowls, customer, day_tile, lay, open_day, peek, saved_day, sell_recipe, send_away, straight,
-  take_hints, takings,
+  bowls, customer, day_tile, lay, offer, open_day, open_day_at, peek, saved_day, sell_recipe,
+  send_away, straight, take_hints, takings,
 }
 
 with test_tabs
+
+const day_2_opens = "Day 2 opens with 289 g of egg, 310 g of tomato and 270 g of cabbage."
+const day_3_opens = "Day 3 opens with 296 g of egg, 278 g of tomato and 335 g of cabbage."
 
 // Plays the ticket's case 2 as far as Dawn to dusk's verdict, with this many hints for it.
 fn played(last_hints: Int) -> BrowserTab {
@@ -57,7 +60,7 @@ test "case 2: just making the rent offers day 2" {
   expect cells(tab, 4) == ["0", "0", "", "2", "2"]
   expect cells(tab, 5) == ["1,000", "0", "", "0", "0"]
   expect cells(tab, 6) == ["4,000", "2,000", "", "2,000", "2,000"]
-  expect sum(tab) == ["Total 10,000 shillings", "That pays the rent of 10,000."]
+  expect sum(tab) == ["Total 10,000 shillings", "That pays the rent of 10,000.", day_2_opens]
   expect day_tile(tab) == "Day 1 · Best takings 10,000"
 
   tab.click("Start day 2")
@@ -71,7 +74,11 @@ test "case 3: just missing the rent offers day 1 again" {
   tab = played(3)
   expect verdict(tab)[2] == "Paid 1,500 shillings."
   tab.click("Next customer")
-  expect sum(tab) == ["Total 9,500 shillings", "That's 500 short of the rent of 10,000."]
+  expect sum(tab) == [
+    "Total 9,500 shillings",
+    "That's 500 short of the rent of 10,000.",
+    "Day 1 opens with 197 g of egg, 240 g of tomato and 517 g of cabbage.",
+  ]
   expect day_tile(tab) == "Day 1 · Best takings 9,500"
 
   tab.click("Try day 1 again")
@@ -122,4 +129,62 @@ test "the heaviest roll that the bowls allow is sold, resumed and put on the rec
   tab.click("Next customer")
   for _ in 0..4 { send_away(tab) }
   expect tab.count(css(".receipt canvas")) == 1
+}
+
+// Sells all five their own layouts by feel, and returns what that leaves in the bowls.
+fn sell_all(tab: BrowserTab) -> Text {
+  var left = ""
+  for _ in 0..5 {
+    sell_recipe(tab)
+    left = bowls(tab)
+    tab.click("Next customer")
+  }
+
+  left
+}
+
+test "leaner bowls, cases 1 and 2: each day opens as the receipt said, in every tab" {
+  set_time_limit(120s)
+  tab = open_day()
+  expect bowls(tab) == "197 g, 240 g, 517 g"
+  _ = sell_all(tab)
+  expect sum(tab)[0] == "Total 20,000 shillings" and offer(tab) == day_2_opens
+  other = open_tab("/")
+  tab.click("Start day 2")
+  expect bowls(tab) == "289 g, 310 g, 270 g"
+  tab.reload()
+  for each_tab in [tab, other, open_tab("/")] { expect bowls(each_tab) == "289 g, 310 g, 270 g" }
+
+  expect sell_all(tab) == "24 g, 26 g, 22 g"
+  expect offer(tab) == day_3_opens
+}
+
+test "leaner bowls, case 4: trying a day again cuts nothing more" {
+  tab = open_day_at(3)
+  for _ in 0..3 {
+    for _ in 0..5 { send_away(tab) }
+    expect offer(tab) == day_3_opens
+    tab.click("Try day 3 again")
+    expect bowls(tab) == "296 g, 278 g, 335 g"
+  }
+}
+
+test "leaner bowls, case 5: day 4 leaves little, and day 5 opens with 12 g less" {
+  set_time_limit(120s)
+  tab = open_day_at(4)
+  expect bowls(tab) == "533 g, 456 g, 178 g"
+  expect sell_all(tab) == "41 g, 34 g, 8 g"
+  tab.click("Start day 5")
+  expect bowls(tab) == "232 g, 290 g, 252 g"
+}
+
+test "a bowl that's cut down to what the recipes need is on the receipt, and is just enough" {
+  set_time_limit(120s)
+  tab = open_day_at(7)
+  _ = sell_all(tab)
+  expect offer(tab) == "Day 8 opens with 168 g of egg, 252 g of tomato and 247 g of cabbage."
+  tab.click("Start day 8")
+  expect bowls(tab) == "168 g, 252 g, 247 g"
+  expect sell_all(tab) == "0 g, 4 g, 4 g"
+  expect sum(tab)[0] == "Total 20,000 shillings"
 }

@@ -49,6 +49,9 @@ pub fn takings(tab: BrowserTab) -> Text { tab.texts(css(".takings strong")).join
 // What the egg, tomato and cabbage bowls say.
 pub fn bowls(tab: BrowserTab) -> Text { tab.texts(css(".grams")).join(", ") }
 
+// What the receipt says about the day that it offers.
+pub fn offer(tab: BrowserTab) -> Text { tab.texts(css(".sum > :last-child")).join("") }
+
 pub fn take_hints(tab: BrowserTab, count: Int) {
   for _ in 0..count { tab.click("Hint, for 500 shillings") }
 }
