@@ -10,6 +10,8 @@ with test_tabs
 const offer =
   "Roll by feel for a tip of 1,000: two or three stars, with no hint and the sketch never shown."
 
+const sold = "Sold. A look at the sketch is free now."
+
 fn slate(tab: BrowserTab) -> Text { tab.texts(css(".by-feel")).join("") }
 
 test "case 4: one star pays 1,000, and hints take it down to nothing" {
@@ -67,6 +69,34 @@ test "a look at the sketch after the sale costs nothing" {
   tab.click("Show")
   tab.reload()
   expect tab.count(css(".slate canvas")) == 3 and takings(tab) == "4,000"
+}
+
+test "leaner bowls, case 8: the slate says that it's sold once the verdict shows" {
+  tab = open_day()
+  lay_recipe(tab)
+  tab.click("Roll it!")
+  expect slate(tab) == offer
+  if each(true, false) { tab.click("Skip") } else { tab.reload() }
+  expect slate(tab) == sold
+  tab.click("Show")
+  expect verdict(tab)[2] == "Paid 4,000 shillings, including a tip of 1,000."
+  tab.click("Show")
+  expect slate(tab) == sold and takings(tab) == "4,000"
+  tab.click("Next customer")
+  expect customer(tab) == "Traffic lights for Okello" and slate(tab) == offer
+}
+
+test "it says the same if the tip was lost, but not outside a day" {
+  tab = open_day()
+  if each(true, false) { take_hints(tab, 1) } else { peek(tab) }
+  sell_recipe(tab)
+  expect slate(tab) == sold
+
+  choose(tab, "Bananas")
+  tab.click("Show")
+  tab.press("e")
+  roll(tab)
+  expect slate(tab) == "Rolling by feel, like a true rolex cook. Only the knife will tell."
 }
 
 test "free hints and the free sketch don't come into a day, nor a day's go out" {

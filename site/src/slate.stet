@@ -49,6 +49,8 @@ pub view Slate() {
           />
         }
       </Slices>
+    } else if stall.is_in_day and stall.phase == :served {
+      <p class="by-feel">"Sold. A look at the sketch is free now."</p>
     } else if stall.is_in_day {
       <p class="by-feel">{tip_note(stall.day.current)}</p>
     } else {
