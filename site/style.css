@@ -68,7 +68,7 @@ canvas { display: block; width: 100%; height: auto }
 /* The day's number, takings and queue, in the sign. */
 
 .day-bar { display: flex; flex: none; align-items: center; gap: 12px; margin-right: 12px }
-.day-bar h2 { margin: 0; font-size: 1.1rem; font-weight: 900 }
+.day-bar h2 { margin: 0; font-size: 1.1rem; font-weight: 900; white-space: nowrap }
 .takings { display: grid; margin: 0; font-size: 0.9rem; line-height: 1.1 }
 .takings strong, .pay { color: var(--yolk); font-weight: 800 }
 .takings small { color: inherit; font-size: 0.75rem; opacity: 0.75 }
@@ -296,6 +296,7 @@ canvas { display: block; width: 100%; height: auto }
 .receipt footer button { height: 46px; padding-inline: 18px; font-size: 1rem; font-weight: 800 }
 .sum { display: grid; margin: 0 }
 .sum strong { font-size: 1.25rem }
+.sum .amount { white-space: nowrap }
 
 /* Dialogs. */
 
@@ -369,7 +370,7 @@ dialog button:not(.primary, .plain) { background: #ffffff24 }
   .in-day .sign { flex-wrap: wrap }
   .in-day .sign h1 { flex: 1 }
   .day-bar button { padding-inline: 8px }
-  .queue { width: 105px }
+  .queue { flex: 1; max-width: 105px }
   .queue .portrait { width: 24px; height: 24px }
   .tools .priced { flex: none }
   .sold { gap: 4px; padding-top: 8px }
@@ -381,6 +382,7 @@ dialog button:not(.primary, .plain) { background: #ffffff24 }
   .receipt canvas { width: 60px }
   .receipt .stars { font-size: 0.9rem }
   .receipt :is(th, td) { padding-inline: 4px }
+  .receipt td { white-space: normal }
 }
 
 /* On a phone held sideways, the ticket and the slate go beside the board and the tray. */
@@ -433,7 +435,7 @@ dialog button:not(.primary, .plain) { background: #ffffff24 }
   .sold .bowl canvas { width: 32px }
   .sold .verdict { flex-basis: 100%; order: 1 }
 
-  .receipt { padding: 6px 12px; font-size: 0.85rem }
+  .receipt { width: min(100%, 52rem); padding: 6px 12px; font-size: 0.85rem }
   .receipt h2 { margin: 0; font-size: 1.05rem }
   .receipt canvas { width: 42px }
   .receipt small { display: inline }

@@ -4,7 +4,9 @@ import test_tabs { BrowserTab, css, open_tab }
 import ./day { Day }
 import ./menu { Dish }
 import ./player { chapati, choose, drag, point_to, roll }
-import ./workday { bowls, open_day, straight }
+import ./queue { DayNumber }
+import ./round { Round }
+import ./workday { bowls, offer, open_day, sell_recipe, send_away, straight, takings }
 
 with test_tabs
 
@@ -75,6 +77,89 @@ test "a day's verdicts and its receipt fit too" {
   }
 
   expect_in_view(tab, screen, [".sign", ".receipt"])
+}
+
+fn expect_receipt_fits(tab: BrowserTab, screen: (Int, Int)) {
+  expect_in_view(tab, screen, [".sign", ".receipt"])
+  expect_in_view(tab, screen, [".receipt table", ".sum", ".receipt footer button"])
+  (card, grid) = (tab.bounding_box(css(".receipt")), tab.bounding_box(css(".receipt table")))
+  expect grid.x > card.x and grid.x + grid.width < card.x + card.width
+}
+
+// Expects the day's number to take one line, with the rest of the bar clear of it.
+fn expect_bar_fits(tab: BrowserTab, screen: (Int, Int)) {
+  expect tab.bounding_box(css(".day-bar h2")).height < 30.0
+  expect_in_view(tab, screen, [".day-bar h2", ".takings", ".queue", ".day-bar button"])
+  expect not tab.overflows_horizontally(css(".queue"))
+}
+
+test "leaner bowls, case 7: the receipt fits when somebody was sent away" {
+  set_time_limit(180s)
+  tab = open_day()
+  for place in 0..5 {
+    if place == 2 {
+      send_away(tab)
+    } else {
+      sell_recipe(tab)
+      tab.click("Next customer")
+    }
+  }
+
+  expect takings(tab) == "16,000" and offer(tab).starts_with("Day 2 opens with")
+  for screen in screens {
+    tab.resize(screen.0, screen.1)
+    expect_bar_fits(tab, screen)
+    expect_receipt_fits(tab, screen)
+  }
+}
+
+test "so do the day's bar and its receipt for every dish, and on a far later day" {
+  set_time_limit(180s)
+  screen = screens[each(0..screens.size)]
+  tab = open_day()
+  tab.resize(screen.0, screen.1)
+
+  // A receipt is widest when somebody was sent away, and tallest when nobody was.
+  days: List<(DayNumber, Int?)> = [(2, 0), (3, 1), (4, 4), (30, none), (365, none)]
+  for (number, sent_away) in days {
+    var day = Day(number)
+    while not day.is_closed() {
+      if sent_away == day.past.size {
+        day.send_away()
+      } else {
+        var round = Round(day.job(), day.spot().order().recipe)
+        round.roll()
+        day.sell(round)
+      }
+
+      tab.store(:local, "day", json.encode(day))
+      expect takings(tab) == day.takings().with_commas()
+      expect_bar_fits(tab, screen)
+      day.call_next()
+    }
+
+    tab.store(:local, "day", json.encode(day))
+    expect_receipt_fits(tab, screen)
+  }
+}
+
+test "a receipt with five slices fits beside the longer button, to try a day again" {
+  set_time_limit(180s)
+  var day = Day(365)
+  while not day.is_closed() {
+    var round = Round(day.job(), [straight(:egg, 12, 100)])
+    round.roll()
+    day.sell(round)
+    day.call_next()
+  }
+
+  tab = open_day()
+  tab.store(:local, "day", json.encode(day))
+  expect tab.is_visible("Try day 365 again") and tab.count(css(".receipt canvas")) == 5
+  for screen in screens {
+    tab.resize(screen.0, screen.1)
+    expect_receipt_fits(tab, screen)
+  }
 }
 
 test "on a phone held sideways, a strip is dragged from its bowl, and its handles can be held" {

@@ -2,7 +2,7 @@
 import fields
 import extra/data_table
 import ./art/slice_art { radius_of }
-import ./day { Day, rent }
+import ./day { rent }
 import ./job { Job }
 import ./queue { Spot, spots_on }
 import ./result { StarRow }
@@ -20,8 +20,10 @@ fn column(field: Str, label: Str, numeric: Bool = false) -> data_table.Column {
   data_table.column(field, label, sortable: false, numeric: numeric, has_data: false)
 }
 
-fn offered(day: Day, filling: Filling) -> Text {
-  "{day.stock_on_offer(filling).with_commas()} g of {filling.name}"
+view Offered(filling: Filling) {
+  <span class="amount">
+    "{stall.day.stock_on_offer(filling).with_commas()} g of {filling.name}"
+  </span>
 }
 
 view ServedSlice(line: Line, sale: Sale) {
@@ -82,8 +84,8 @@ pub view Receipt() {
           }
         </span>
         <span>
-          "Day {stall.day.on_offer()} opens with {offered(stall.day, :egg)}, "
-          "{offered(stall.day, :tomato)} and {offered(stall.day, :cabbage)}."
+          "Day {stall.day.on_offer()} opens with " <Offered filling={:egg}/> ", "
+          <Offered filling={:tomato}/> " and " <Offered filling={:cabbage}/> "."
         </span>
       </p>
       <button class="primary" on.click={stall.change_day(day => day.reopen())}>
