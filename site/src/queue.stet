@@ -64,6 +64,10 @@ pub fn full_stock(day: DayNumber, filling: Filling) -> Int {
 pub fn opening_stock(day: DayNumber, filling: Filling) -> Int {
   claim result == max(full_stock(day, filling) - 3 * (day - 1), needs_on(day, filling).sum())
 
+  // However late the day, there's enough for all five orders, and the first day loses nothing.
+  claim result >= needs_on(day, filling).sum()
+  claim if day == 1 { result == full_stock(day, filling) }
+
   cut = (day - 1).saturating_mul(daily_cut)
   max(full_stock(day, filling) - cut, needs_on(day, filling).sum())
 }
