@@ -37,6 +37,11 @@ fn serve_recipe(edit day: Day) {
       == needed_by_first(spot.place, spot.day, filling) + grams_in(order.recipe, filling)
   }
 
+  // A bowl may have nothing to spare, but the recipes so far need no more than all five do.
+  prove every filling: Filling {
+    needed_by_first(spot.place + 1, spot.day, filling) <= needs_on(spot.day, filling).sum()
+  }
+
   prove every filling: Filling { grams_in(order.recipe, filling) <= day.stock(filling) }
   var round = Round(day.job(), order.recipe)
   round.roll()
