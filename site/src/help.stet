@@ -36,8 +36,8 @@ pub view Help(on.close) {
     <p>"Choose it from the menu. Five customers come in turn, and there's no clock."</p>
     <ul>
       <li>
-        <strong>"The bowls run out."</strong> " They hold what the five orders need, and a tenth "
-        "more. Each shows what this chapati would leave, and only rolling spends it."
+        <strong>"The bowls run out."</strong> " On day 1 they hold what the five orders need, and "
+        "a tenth more. Each shows what this chapati would leave, and only rolling spends it."
       </li>
       <li>
         <strong>"The supplier gets meaner."</strong> " Each bowl opens with 3 g less for every day "
