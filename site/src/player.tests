@@ -1,7 +1,15 @@
 // What the page's tests share: a player's hands and eyes.
-import test_tabs { BrowserTab, TestColor, css }
+import test_tabs { BrowserTab, TestColor, css, open_blank_tab }
 
 pub const board = "#board"
+
+pub fn open_on(screen: (Int, Int), address: Str, is_touch: Bool) -> BrowserTab {
+  tab = open_blank_tab()
+  if is_touch { tab.add_touch_screen() }
+  tab.resize(screen.0, screen.1)
+  tab.visit(address)
+  tab
+}
 
 // Where a step of the bread is on the board, in pixels. The board is 720 steps long, and the bread
 // starts 40 steps in and 16 down.
