@@ -1,4 +1,5 @@
 // Plays with several fingers at once, on a phone.
+import random
 import test_tabs { BrowserTab, css }
 import ./player { board, chapati, open_on, pixel_of }
 import ./strip { Filling }
@@ -58,4 +59,68 @@ test "five faults, case 2: nor does a finger that stays on the bowl" {
   expect chapati(tab) == one_egg_at(260)
   tab.reload()
   expect chapati(tab) == one_egg_at(260)
+}
+
+// Where the strip that was laid last crosses knife C.
+fn last_strip_at(tab: BrowserTab) -> Int {
+  (_, some(x)) = chapati(tab).cut_last(' ') else panic("the board says nothing")
+  x.to_int() else panic("the chapati is bare")
+}
+
+// Three fingers touch, slide and lift at random. The first whose slide changes the chapati is
+// dragging a strip until it's lifted, and meanwhile no other may change anything.
+fn fumble(tab: BrowserTab, edit rng: random.Rng) {
+  var down = Set<Int>(), holder: Int? = none
+  for _ in 0..14 {
+    (finger, before) = (rng.between(1, 3), chapati(tab))
+    is_shut_out = holder is not none and holder != finger
+    if not down.has(finger) {
+      if rng.chance(0.7) {
+        touch_bowl(tab, Filling.all[rng.below(2)], finger)
+      } else {
+        touch_bread(tab, if rng.chance(0.5) { last_strip_at(tab) } else { 630 }, finger)
+      }
+
+      down.add(finger)
+    } else if rng.chance(0.6) {
+      slide_to(tab, rng.between(100, 500), finger)
+      if holder == finger { expect chapati(tab).count(";") == before.count(";") }
+      if holder is none and chapati(tab) != before { holder = finger }
+    } else {
+      tab.finger_up(finger: finger)
+      _ = down.swap_remove(finger)
+      if holder == finger { holder = none }
+    }
+
+    if is_shut_out { expect chapati(tab) == before }
+  }
+
+  if not down.is_empty() and rng.chance(0.2) { return tab.cancel_touch() }
+  for finger in down { tab.finger_up(finger: finger) }
+}
+
+test "whatever three fingers did, once they're lifted the bread answers and what shows is saved" {
+  set_time_limit(180s)
+  seed = each(0..4)
+  var rng = random.new(seed)
+  tab = open_phone(if seed % 2 == 0 { "/?day" } else { "/" })
+  for round in 0..6 {
+    tab.tap("Lay egg")
+    fumble(tab, edit rng)
+
+    // A drag saves the chapati and a reload frees the bread, so each has its turn at going first.
+    if round % 2 == 0 {
+      from = last_strip_at(tab)
+      to = if from < 300 { from + 100 } else { from - 100 }
+      touch_bread(tab, from, 1)
+      slide_to(tab, to, 1)
+      tab.finger_up()
+      expect last_strip_at(tab) == to
+    }
+
+    seen = chapati(tab)
+    tab.reload()
+    expect chapati(tab) == seen
+    tab.tap("Start over")
+  }
 }
