@@ -59,7 +59,14 @@ view Page() {
   var shows_help = false
   var shows_menu = false
 
-  <div class="stall dark" class.in-day={stall.is_in_day} on.keydown={commands.press(event)}>
+  // A drag ends here, so that it does wherever it began and whatever it's let go over.
+  <div
+    class="stall dark"
+    class.in-day={stall.is_in_day}
+    on.keydown={commands.press(event)}
+    on.pointerup={stall.lift(event.id, false)}
+    on.pointercancel={stall.lift(event.id, true)}
+  >
     <header class="sign">
       <h1>"Picture in a Rolled Chapati"</h1>
       if stall.is_in_day { <DayBar/> }

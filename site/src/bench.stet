@@ -17,8 +17,11 @@ pub type Tweak =
   | trim_bottom
   | untrim
 
+// Tells a finger or a mouse from the others that are down.
+pub type Pointer = Int
+
 // A drag that's under way. It's measured from `start`, where the strip was still `strip`.
-data Grip { handle: Handle?, start: Point, strip: Strip, before: Layout }
+data Grip { pointer: Pointer, handle: Handle?, start: Point, strip: Strip, before: Layout }
 
 pub type Bench {
   pub readonly layout: Layout,
@@ -38,6 +41,8 @@ pub fn Bench.is_full(self) -> Bool { @layout.size == most_strips }
 
 pub fn Bench.is_dragging(self) -> Bool { @grip is not none }
 
+pub fn Bench.is_held_by(self, pointer: Pointer) -> Bool { @grip?.pointer == pointer }
+
 // The layout without the drag that's under way, which isn't saved until it ends.
 pub fn Bench.settled_layout(self) -> Layout { @grip?.before else @layout }
 
@@ -48,17 +53,21 @@ pub fn Bench.can_redo(self) -> Bool { @history.can_redo() }
 // Lays a fresh strip just past the others, and picks it. A full chapati takes no more.
 pub fn Bench.lay(edit self, filling: Filling) {
   far_edge = @layout.map(strip => max(strip.top_x, strip.bottom_x) + strip.reach()).max() else 70
-  @carry_in(filling, Point { x: far_edge + 40, y: 0 })
   @release()
+  if @is_full() { return }
+  @history.record(@layout)
+  @layout.push(fresh(filling, far_edge + 40))
+  @picked = @layout.size - 1
 }
 
 // Lays a fresh strip under the pointer, which goes on dragging it.
-pub fn Bench.carry_in(edit self, filling: Filling, point: Point) {
-  @release()
-  if @is_full() { return }
+pub fn Bench.carry_in(edit self, pointer: Pointer, filling: Filling, point: Point) {
+  claim if old @is_dragging() { identical(self, old self) }
+
+  if @is_dragging() or @is_full() { return }
   strip = fresh(filling, point.x)
   start = Point { ..point, x: strip.top_x }
-  @grip = Grip { handle: none, start, strip, before: @layout }
+  @grip = Grip { pointer, handle: none, start, strip, before: @layout }
   @layout.push(strip)
   @picked = @layout.size - 1
 }
@@ -68,22 +77,35 @@ pub fn Bench.handle_under(self, point: Point, handle_size: HandleSize) -> Handle
 }
 
 // Takes hold of what's at the point. On bare bread, that leaves nothing picked.
-pub fn Bench.grab(edit self, point: Point, handle_size: HandleSize) {
-  @release()
+pub fn Bench.grab(edit self, pointer: Pointer, point: Point, handle_size: HandleSize) {
+  claim if old @is_dragging() { identical(self, old self) }
+
+  if @is_dragging() { return }
   handle = @handle_under(point, handle_size)
   if handle is none { @picked = strip_at(@layout, point, handle_size) }
   strip = @picked_strip() else return
-  @grip = Grip { handle, start: point, strip, before: @layout }
+  @grip = Grip { pointer, handle, start: point, strip, before: @layout }
 }
 
-pub fn Bench.drag_to(edit self, point: Point) {
+pub fn Bench.drag_to(edit self, pointer: Pointer, point: Point) {
+  claim if not old @is_held_by(pointer) { identical(self, old self) }
+
+  if not @is_held_by(pointer) { return }
   grip = @grip else return
   number = @picked else return
   @layout[number] = pulled(grip.strip, grip.handle, point.x - grip.start.x, point.y - grip.start.y)
 }
 
+// A drag lasts until its own pointer is lifted, and no longer.
+pub fn Bench.lift(edit self, pointer: Pointer, is_canceled: Bool) {
+  claim if old @is_held_by(pointer) { not @is_dragging() } else { identical(self, old self) }
+
+  if not @is_held_by(pointer) { return }
+  if is_canceled { @cancel() } else { @release() }
+}
+
 // Ends a drag, which is then one step to undo.
-pub fn Bench.release(edit self) {
+fn Bench.release(edit self) {
   grip = @grip.take() else return
   if grip.before != @layout { @history.record(grip.before) }
 }

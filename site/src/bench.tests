@@ -1,13 +1,14 @@
 import ./menu { Dish }
 
 const size = 6
+const finger = 1
 
 fn at(x: Int, y: Int) -> Point { Point { x, y } }
 
 fn Bench.drag(edit self, from: Point, to: Point) {
-  @grab(from, size)
-  @drag_to(to)
-  @release()
+  @grab(finger, from, size)
+  @drag_to(finger, to)
+  @lift(finger, false)
 }
 
 fn with_tomato() -> Bench {
@@ -42,27 +43,28 @@ test "a slightly crooked trim stays straight" {
 test "the strip on top is the one that's picked, and bare bread picks none" {
   var bench = Bench([fresh(:egg, 100), fresh(:tomato, 100)])
   expect [100, 115, 127, 129].map(x => {
-    bench.grab(at(x, 60), size)
+    bench.grab(finger, at(x, 60), size)
+    bench.lift(finger, false)
     bench.picked_number() else -1
   }) == [1, 0, 0, -1]
 }
 
 test "a canceled drag leaves no trace" {
   var bench = Bench([fresh(:egg, 100)])
-  bench.grab(at(100, 60), size)
-  bench.drag_to(at(300, 60))
+  bench.grab(finger, at(100, 60), size)
+  bench.drag_to(finger, at(300, 60))
   bench.cancel()
-  bench.carry_in(:tomato, at(200, 200))
+  bench.carry_in(finger, :tomato, at(200, 200))
   bench.cancel()
   expect bench.layout == [fresh(:egg, 100)] and not bench.can_undo()
 }
 
 test "removing a strip in the middle of a drag doesn't move another" {
   var bench = Bench([fresh(:egg, 100), fresh(:tomato, 300)])
-  bench.grab(at(100, 60), size)
+  bench.grab(finger, at(100, 60), size)
   bench.remove_picked()
   bench.pick_next()
-  bench.drag_to(at(400, 60))
+  bench.drag_to(finger, at(400, 60))
   expect bench.layout == [fresh(:tomato, 300)]
 }
 
@@ -80,7 +82,8 @@ test "the buttons trim past one knife at a time, and stop at the last" {
 test "every recipe on the menu can be laid exactly, by dragging" (dish: Dish) {
   var bench = Bench([])
   for wanted in dish.order().recipe {
-    bench.carry_in(wanted.filling, at(300, 0))
+    bench.carry_in(finger, wanted.filling, at(300, 0))
+    bench.lift(finger, false)
     pull(edit bench, :right, (wanted.width - wanted.filling.usual_width) / 2, 0)
     pull(edit bench, :top, 0, wanted.top_y - first_y)
     pull(edit bench, :bottom, wanted.lean(), wanted.bottom_y - last_y)
@@ -120,9 +123,9 @@ test "after any moves, Undo leads back to the start and Redo to the end" (moves:
   for move in moves {
     match move {
       :lay(filling) => bench.lay(filling)
-      :carry_in(filling, x) => bench.carry_in(filling, at(x, 0))
-      :grab(x, y) => bench.grab(at(x, y), 40)
-      :drag_to(x, y) => bench.drag_to(at(x, y))
+      :carry_in(filling, x) => bench.carry_in(finger, filling, at(x, 0))
+      :grab(x, y) => bench.grab(finger, at(x, y), 40)
+      :drag_to(x, y) => bench.drag_to(finger, at(x, y))
       :slide(steps) => bench.tweak(:slide(steps))
       :widen(steps) => bench.tweak(:widen(steps))
       :turn(steps) => bench.tweak(:turn(steps))

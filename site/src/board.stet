@@ -93,31 +93,21 @@ fn cursor_at(point: Point) -> Cursor {
 pub view Board() {
   var cursor = Cursor.plain
 
-  // The pointer that's dragging. A second finger is ignored until the first is lifted.
-  var holder: Int? = none
-
   live food = (stall.layout, stall.round.bench.picked_number(), stall.order, stall.hints)
 
   fn press(event: PointerEvent) {
-    if event.button != 0 or stall.round.bench.is_dragging() { return }
-    @holder = event.id
+    if event.button != 0 { return }
     size: HandleSize = @handle_size
-    stall.work(bench => bench.grab(point_at(event.x, event.y, event.width), size))
+    stall.work(bench => bench.grab(event.id, point_at(event.x, event.y, event.width), size))
   }
 
   fn move(event: PointerEvent) {
     point = point_at(event.x, event.y, event.width)
-    if not stall.round.bench.is_dragging() {
+    if stall.round.bench.is_dragging() {
+      stall.work(bench => bench.drag_to(event.id, point))
+    } else {
       @cursor = cursor_at(point)
-    } else if @holder == event.id {
-      stall.work(bench => bench.drag_to(point))
     }
-  }
-
-  fn let_go(event: PointerEvent, is_canceled: Bool) {
-    if @holder != event.id { return }
-    @holder = none
-    stall.work(bench => if is_canceled { bench.cancel() } else { bench.release() })
   }
 
   <div class="board">
@@ -130,8 +120,6 @@ pub view Board() {
       on.paint={paint(value)}
       on.pointerdown={press(event)}
       on.pointermove={move(event)}
-      on.pointerup={let_go(event, false)}
-      on.pointercancel={let_go(event, true)}
     />
     if stall.layout.is_empty() and stall.hints.is_empty() {
       <p class="invitation">

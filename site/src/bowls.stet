@@ -4,6 +4,7 @@ import page
 import ./art/board_art { point_at }
 import ./art/bread_art
 import ./art/colors { shades_of }
+import ./bench { Pointer }
 import ./canvas { Canvas }
 import ./stall
 import ./strip { Filling, bread_length, bread_width }
@@ -59,46 +60,52 @@ pub view BowlContents(filling: Filling) {
   </span>
 }
 
-pub view Bowl(filling: Filling) {
-  var is_pressed = false
+// How far a press on a bowl has got.
+type Press = at_bowl | on_bread
 
-  // Whether this press has put a strip on the bread, so that its click mustn't lay another.
-  var has_carried = false
+pub view Bowl(filling: Filling) {
+  // The pointers that are down on this bowl. One that came down in the middle of a drag isn't among
+  // them, and so does nothing.
+  var presses = Map<Pointer, Press>()
+
+  // A press ends in a click, which mustn't lay a strip unless the press was just a tap.
+  var ignores_click = false
+
+  fn press(event: PointerEvent) {
+    if event.button == 0 and not stall.round.bench.is_dragging() { @presses[event.id] = :at_bowl }
+  }
 
   fn carry(event: PointerEvent) {
-    if not @is_pressed { return }
+    stage = @presses.get(event.id) else return
     board = page.rect("#board") else return
     point = point_at(event.client_x - board.x, event.client_y - board.y, board.width)
-    if @has_carried {
-      stall.work(bench => bench.drag_to(point))
+    if stage == :on_bread {
+      stall.work(bench => bench.drag_to(event.id, point))
     } else if 0 <= point.x <= bread_length and 0 <= point.y <= bread_width {
-      @has_carried = true
-      stall.work(bench => bench.carry_in(filling, point))
+      @presses[event.id] = :on_bread
+      stall.work(bench => bench.carry_in(event.id, filling, point))
     }
   }
 
-  fn let_go(is_canceled: Bool) {
-    if @is_pressed and @has_carried {
-      stall.work(bench => if is_canceled { bench.cancel() } else { bench.release() })
-    }
-
-    @is_pressed = false
+  fn let_go(event: PointerEvent) {
+    @ignores_click =
+      @presses.swap_remove(event.id) != Press.at_bowl or stall.round.bench.is_dragging()
   }
 
   // A click that comes from the keyboard has a count of 0, and follows no press.
   fn lay(event: PointerEvent) {
-    if event.click_count == 0 or not @has_carried { stall.work(bench => bench.lay(filling)) }
+    if event.click_count == 0 or not @ignores_click { stall.work(bench => bench.lay(filling)) }
   }
 
   <button
     class="plain bowl"
     aria-label="Lay {filling.name}"
     aria-describedby="bowl-{filling.name}"
-    disabled={stall.round.bench.is_full() and not @is_pressed}
-    on.pointerdown={(@is_pressed, @has_carried) = (event.button == 0, false)}
+    disabled={stall.round.bench.is_full() and @presses.is_empty()}
+    on.pointerdown={press(event)}
     on.pointermove={carry(event)}
-    on.pointerup={let_go(false)}
-    on.pointercancel={let_go(true)}
+    on.pointerup={let_go(event)}
+    on.pointercancel={let_go(event)}
     on.click={lay(event)}
   >
     <BowlContents filling={filling}/>

@@ -61,6 +61,33 @@ test "five faults, case 2: nor does a finger that stays on the bowl" {
   expect chapati(tab) == one_egg_at(260)
 }
 
+test "a mouse's click on a bowl does nothing if it began or ended during a finger's drag" {
+  set_time_limit(120s)
+  tab = open_phone("/")
+  tab.tap("Lay egg")
+  tab.hover("Lay tomato")
+  is_mouse_first = each(true, false)
+  if is_mouse_first { tab.pointer_down() }
+  touch_bread(tab, 110, 1)
+  slide_to(tab, 200, 1)
+  if is_mouse_first { tab.pointer_up() } else { tab.pointer_down() }
+  slide_to(tab, 260, 1)
+  tab.finger_up()
+  if not is_mouse_first { tab.pointer_up() }
+  expect chapati(tab) == one_egg_at(260)
+}
+
+test "a drag that's let go under a dialog is over, and is saved" {
+  set_time_limit(120s)
+  tab = open_phone("/")
+  touch_bowl(tab, :egg, 1)
+  slide_to(tab, 200, 1)
+  tab.press_in("How to play", "enter")
+  tab.finger_up()
+  tab.reload()
+  expect chapati(tab) == one_egg_at(200)
+}
+
 // Where the strip that was laid last crosses knife C.
 fn last_strip_at(tab: BrowserTab) -> Int {
   (_, some(x)) = chapati(tab).cut_last(' ') else panic("the board says nothing")

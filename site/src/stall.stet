@@ -2,7 +2,7 @@
 import router
 import storage
 import widgets/toasts
-import ./bench { Bench }
+import ./bench { Bench, Pointer }
 import ./day { Day }
 import ./job { Job, day_name }
 import ./layout { Layout, StripCount }
@@ -96,6 +96,10 @@ pub fn work(change: fn(edit Bench)) {
   if @phase != :laying { return }
   @round.work(change)
   if not @round.bench.is_dragging() { save_draft(@job, @layout) }
+}
+
+pub fn lift(pointer: Pointer, is_canceled: Bool) {
+  if @round.bench.is_held_by(pointer) { work(bench => bench.lift(pointer, is_canceled)) }
 }
 
 fn save_draft(current: Job, draft: Layout) {
