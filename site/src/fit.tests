@@ -3,10 +3,10 @@ import json
 import test_tabs { BrowserTab, css, open_tab }
 import ./day { Day }
 import ./menu { Dish }
-import ./player { chapati, choose, drag, point_to, roll }
+import ./player { chapati, choose, drag, open_on, point_to, roll, verdict }
 import ./queue { DayNumber }
 import ./round { Round }
-import ./workday { bowls, offer, open_day, sell_recipe, send_away, straight, takings }
+import ./workday { bowls, lay, offer, open_day, sell_recipe, send_away, straight, takings }
 
 with test_tabs
 
@@ -174,4 +174,28 @@ test "on a phone held sideways, a strip is dragged from its bowl, and its handle
   // This is 15 steps from the middle of the right handle, which is 11 pixels.
   drag(tab, (339, 110), (349, 110))
   expect bowls(tab) == "197 g, 196 g, 517 g"
+}
+
+const tablet = (1280, 800)
+
+test "five faults, case 3: on a tablet, all the tools and Roll it! are on the screen" {
+  set_time_limit(120s)
+  tab = open_on(tablet, "/", true)
+  for title in ["Big smile", "Bananas", "A day at the stall"] {
+    choose(tab, title)
+    expect_in_view(tab, tablet, for_laying + [".tools:not(.shaping)"])
+  }
+}
+
+test "five faults, case 3: so is a long remark, down to the pay" {
+  set_time_limit(120s)
+  tab = open_on(tablet, "/?day", true)
+  var day = Day(2)
+  for _ in 0..3 { day.send_away() }
+  tab.store(:local, "day", json.encode(day))
+  expect tab.has_text(css(".ticket h2"), "Hibiscus")
+  lay(tab, [straight(:egg, 12, 100)])
+  roll(tab)
+  expect verdict(tab)[2] == "Paid 0 shillings."
+  expect_in_view(tab, tablet, [".verdict", ".tray > button"])
 }
