@@ -1,7 +1,9 @@
 // That the game fits the screen. The words on the ticket and the slate differ, so each is tried.
+// Buttons are larger for a finger, so each screen is tried by touch as well as by mouse.
 import json
-import test_tabs { BrowserTab, css, open_tab }
+import test_tabs { BrowserTab, css }
 import ./day { Day }
+import ./layout { Layout }
 import ./menu { Dish }
 import ./player { chapati, choose, drag, open_on, point_to, roll, verdict }
 import ./queue { DayNumber }
@@ -12,7 +14,13 @@ with test_tabs
 
 const screens = [(844, 390), (390, 800), (1280, 800)]
 
-const for_laying: List<Text> = [".sign", ".ticket", "#board", ".bowls", ".shaping", "#roll"]
+const for_laying: List<Text> = [
+  ".sign", ".ticket", "#board", ".bowls", ".shaping", ".tools:not(.shaping)", "#roll",
+]
+
+const for_a_sale: List<Text> = [
+  ".sign", ".ticket", "#board", ".bowls", ".verdict", ".tray > button",
+]
 
 // Expects the parts to be wholly on the screen, with none over another.
 fn expect_in_view(tab: BrowserTab, screen: (Int, Int), parts: [Text]) {
@@ -28,7 +36,7 @@ fn expect_in_view(tab: BrowserTab, screen: (Int, Int), parts: [Text]) {
     }
   }
 
-  for part in ["html", ".ticket"] {
+  for part in ["html", ".ticket", ".shaping", ".tools:not(.shaping)"] {
     if tab.count(css(part)) > 0 { expect not tab.overflows_horizontally(css(part)) }
   }
 }
@@ -36,8 +44,7 @@ fn expect_in_view(tab: BrowserTab, screen: (Int, Int), parts: [Text]) {
 test "outside a day, the order, the bread, the bowls and Roll it! show together" {
   set_time_limit(180s)
   screen = screens[each(0..screens.size)]
-  tab = open_tab("/")
-  tab.resize(screen.0, screen.1)
+  tab = open_on(screen, "/", each(false, true))
   for title in Dish.all.map(dish => Text(dish.title)) + ["A passer-by", "Cook's own"] {
     choose(tab, title)
     tab.press("e")
@@ -48,8 +55,7 @@ test "outside a day, the order, the bread, the bowls and Roll it! show together"
 test "and so they do in a day, for every dish, with a bowl that's short" {
   set_time_limit(180s)
   screen = screens[each(0..screens.size)]
-  tab = open_day()
-  tab.resize(screen.0, screen.1)
+  tab = open_on(screen, "/?day", each(false, true))
   heap = List.filled(12, straight(:cabbage, 160, 300))
   for number in 2..=4 {
     var day = Day(number)
@@ -67,16 +73,39 @@ test "and so they do in a day, for every dish, with a bowl that's short" {
 test "a day's verdicts and its receipt fit too" {
   set_time_limit(180s)
   screen = screens[each(0..screens.size)]
-  tab = open_day()
-  tab.resize(screen.0, screen.1)
+  tab = open_on(screen, "/?day", each(false, true))
   for _ in 0..5 {
     tab.press("t")
     roll(tab)
-    expect_in_view(tab, screen, [".sign", "#board", ".bowls", ".verdict", ".tray > button"])
+    expect_in_view(tab, screen, for_a_sale)
     tab.click("Next customer")
   }
 
   expect_in_view(tab, screen, [".sign", ".receipt"])
+}
+
+test "so does a long remark from every customer, down to the pay" {
+  set_time_limit(180s)
+  screen = screens[each(0..screens.size)]
+  tab = open_on(screen, "/?day", each(false, true))
+  for number in 2..=4 {
+    var day = Day(number)
+    while not day.is_closed() {
+      // The longest remarks count the pieces. A roll that's nearly right may earn a tip as well.
+      recipe = day.spot().order().recipe
+      layouts: List<Layout> = [[straight(:egg, 12, 100)], recipe[..recipe.size - 1].list()]
+      for layout in layouts {
+        var sold = copy day, round = Round(day.job(), layout)
+        round.roll()
+        sold.sell(round)
+        tab.store(:local, "day", json.encode(sold))
+        expect verdict(tab)[2].starts_with("Paid")
+        expect_in_view(tab, screen, for_a_sale)
+      }
+
+      day.send_away()
+    }
+  }
 }
 
 fn expect_receipt_fits(tab: BrowserTab, screen: (Int, Int)) {
@@ -116,8 +145,7 @@ test "leaner bowls, case 7: the receipt fits when somebody was sent away" {
 test "so do the day's bar and its receipt for every dish, and on a far later day" {
   set_time_limit(180s)
   screen = screens[each(0..screens.size)]
-  tab = open_day()
-  tab.resize(screen.0, screen.1)
+  tab = open_on(screen, "/?day", each(false, true))
 
   // A receipt is widest when somebody was sent away, and tallest when nobody was.
   days: List<(DayNumber, Int?)> = [(2, 0), (3, 1), (4, 4), (30, none), (365, none)]
@@ -153,7 +181,7 @@ test "a receipt with five slices fits beside the longer button, to try a day aga
     day.call_next()
   }
 
-  tab = open_day()
+  tab = open_on(screens[0], "/?day", each(false, true))
   tab.store(:local, "day", json.encode(day))
   expect tab.is_visible("Try day 365 again") and tab.count(css(".receipt canvas")) == 5
   for screen in screens {
@@ -183,7 +211,7 @@ test "five faults, case 3: on a tablet, all the tools and Roll it! are on the sc
   tab = open_on(tablet, "/", true)
   for title in ["Big smile", "Bananas", "A day at the stall"] {
     choose(tab, title)
-    expect_in_view(tab, tablet, for_laying + [".tools:not(.shaping)"])
+    expect_in_view(tab, tablet, for_laying)
   }
 }
 
