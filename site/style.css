@@ -34,9 +34,17 @@ body { background: var(--night) }
 
 /* The slices and the board share the window's spare height, so that they're in view together. */
 .sign, main {
-  --spare-height: max(100dvh - 262px, 330px);
-  width: min(100% - 24px, clamp(1040px, var(--spare-height) * 1.96, 1400px));
+  --fixed-height: 262px;
+  --least-width: 1040px;
+  --spare-height: max(100dvh - var(--fixed-height), 330px);
+  width: min(100% - 24px, clamp(var(--least-width), var(--spare-height) * 1.96, 1400px));
   margin-inline: auto;
+}
+
+/* Buttons are larger on a touch screen, so the sign is taller, and the tray needs more width to keep
+   to one row. */
+@media (pointer: coarse) {
+  .sign, main { --fixed-height: 274px; --least-width: 1256px }
 }
 
 .sign {
@@ -385,6 +393,13 @@ dialog button:not(.primary, .plain) { background: #ffffff24 }
   .receipt td { white-space: normal }
 }
 
+/* A day's sign has two rows of buttons. They're taller for a finger, so the slices make room. */
+
+@media (width < 700px) and (orientation: portrait) and (pointer: coarse) {
+  .in-day .sign h1 { font-size: 0.85rem }
+  .in-day :is(.slices, .by-feel) { width: min(100%, 38dvh) }
+}
+
 /* On a phone held sideways, the ticket and the slate go beside the board and the tray. */
 
 @media (height < 500px) and (orientation: landscape) {
@@ -423,7 +438,7 @@ dialog button:not(.primary, .plain) { background: #ffffff24 }
   .tray > button { flex: none; height: 42px }
   .tools { flex: 4 1 0; order: 1 }
   .tools.shaping { flex: 10 1 60% }
-  .tools button { flex: 1; min-width: 0; height: 42px; padding: 0 }
+  .tools button { flex: 1; width: 32px; min-width: 0; height: 42px; padding: 0 }
   .tools .priced { flex: none; padding-inline: 6px }
   .in-day .tools:not(.shaping) { flex-grow: 18 }
 
