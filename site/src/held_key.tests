@@ -1,7 +1,10 @@
 // Holds keys down, so that they repeat.
+import json
 import test_tabs { BrowserTab, open_tab }
-import ./player { chapati, verdict }
-import ./workday { lay, open_day, sell_recipe, straight }
+import ./commands { Command }
+import ./day { Day }
+import ./player { chapati, press_times, verdict }
+import ./workday { lay, open_day, saved_day, sell_recipe, straight }
 
 with test_tabs
 
@@ -34,4 +37,67 @@ test "five faults, case 4: a held arrow goes on sliding its strip" {
   tab.press("n")
   hold(tab, "right", 2)
   expect chapati(tab) == "A chapati with tomato, 24 wide, crossing A at 309, B at 309, C at 309"
+}
+
+// What can't be undone in a day: who has left, and this customer's hints, look and sale.
+fn books(tab: BrowserTab) -> (Int, Int, Bool, Bool) {
+  day = saved_day(tab)
+  (day.past.size, day.current.hints, day.current.saw_sketch, day.current.sale is not none)
+}
+
+// Starts day 1 afresh, with one tomato picked.
+fn start_over(tab: BrowserTab) {
+  tab.store(:local, "day", json.encode(Day(1)))
+  tab.reload()
+  tab.press("t")
+}
+
+// Those that need no other key held with them.
+fn plain_keys() -> List<Text> {
+  Command.all.map(command => Text(command.keys)).filter(keys => keys != "" and not keys.has('+'))
+}
+
+test "no key costs more for being held than for being pressed" {
+  set_time_limit(120s)
+  tab = open_day()
+  for key in plain_keys() {
+    [pressed, held] = [0, 3].map(repeats => {
+      start_over(tab)
+      hold(tab, key, repeats)
+      books(tab)
+    }) else panic("two tries")
+
+    expect held == pressed
+  }
+}
+
+test "nor does a button that has a price, if Enter or Space is held on it" {
+  set_time_limit(120s)
+  button = each("Hint, for 500 shillings", "Send away", "Show")
+  key = each("enter", "space")
+  tab = open_day()
+  [pressed, held] = [0, 3].map(repeats => {
+    start_over(tab)
+    tab.focus(button)
+    hold(tab, key, repeats)
+    books(tab)
+  }) else panic("two tries")
+
+  expect held == pressed
+  if button.starts_with("Hint") { expect outlines(tab) == 1 }
+}
+
+test "every key that slides or shapes a strip does so again each time it repeats" {
+  set_time_limit(120s)
+  tab = open_day()
+  for key in [
+    "left", "right", "up", "down", ",", ".", "[", "]", "-", "=", "a", "s", "d", "i", "j", "l",
+  ] {
+    start_over(tab)
+    press_times(tab, key, 3)
+    pressed = copy saved_day(tab).current.layout
+    start_over(tab)
+    hold(tab, key, 2)
+    expect saved_day(tab).current.layout == pressed
+  }
 }
