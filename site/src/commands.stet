@@ -109,5 +109,8 @@ pub fn press(event: KeyEvent) {
   // A Mac's Delete key is a backspace.
   backspace = shortcuts.Command { ..shortcut_of(:remove), keys: "backspace" }
   useful = (Command.all.map(shortcut_of) + [backspace]).filter(shortcut => is_useful(shortcut.id))
-  if @listener.press(event, useful) is some(command) { run(command) }
+  command = @listener.press(event, useful) else return
+
+  // A hint can't be taken back, so a key that's held gives only the one.
+  if not (event.repeat and command == :hint) { run(command) }
 }
