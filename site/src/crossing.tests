@@ -1,0 +1,55 @@
+// Strips that cross, laid in other orders than their recipe's.
+import json
+import test_tabs { css, open_tab }
+import ./day { Day }
+import ./layout { Layout }
+import ./link { order_from }
+import ./notebook { Notebook }
+import ./order { Order }
+import ./player { roll, verdict }
+import ./workday { lay, open_day }
+
+fn linked(code: Str) -> Order { order_from(code) else panic("it can't be rolled") }
+
+const three_tomatoes = "t26-44-10-44-210_t28-85-10-125-210_t28-191-10-121-210"
+
+test "five faults, case 5: three tomatoes get three stars in every order" {
+  order = linked(three_tomatoes)
+  places = each([0, 1, 2], [0, 2, 1], [1, 0, 2], [1, 2, 0], [2, 0, 1], [2, 1, 0])
+  expect order.judge(places.map(place => order.recipe[place])).stars() == 3
+}
+
+test "five faults, case 5: so do two eggs that cross, laid from last to first" {
+  order = linked("c30-52-10-52-210_c30-116-10-116-210_e48-226-10-160-210_e50-234-10-300-210")
+  expect order.judge(order.recipe.reversed()).stars() == 3
+}
+
+test "five faults, case 5: the page shows the third star" with test_tabs {
+  var notebook = Notebook()
+  layout = linked("t26-44-10-44-210_t28-191-10-121-210_t28-85-10-125-210").recipe
+  notebook.keep_draft(:off_menu(linked(three_tomatoes)), layout)
+  tab = open_tab("/?order={three_tomatoes}")
+  tab.store(:local, "notebook", json.encode(notebook))
+  roll(tab)
+  expect tab.texts(css(".scores li")) == ["A 100%", "B 100%", "C 98%"]
+  expect tab.attribute(css(".verdict .stars"), "aria-label") == "3 of 3 stars"
+}
+
+test "five faults, case 5: day 74's passer-by pays for it" with test_tabs {
+  var day = Day(74)
+  for _ in 0..4 { day.send_away() }
+  tab = open_day()
+  tab.store(:local, "day", json.encode(day))
+  code =
+    "t22-291-10-291-210_c36-261-10-205-210_t24-178-10-178-210_t54-88-10-156-210_t22-52-10-52-210"
+  lay(tab, linked(code).recipe)
+  roll(tab)
+  expect tab.attribute(css(".verdict .stars"), "aria-label") == "3 of 3 stars"
+  expect verdict(tab)[2] == "Paid 4,000 shillings, including a tip of 1,000."
+}
+
+test "five faults, case 6: where different fillings cross, the one on top still counts" {
+  order = linked("t26-72-10-72-210_c40-100-10-166-210_t28-230-10-166-210")
+  judged = order.judge(each([0, 2, 1], [2, 0, 1]).map(place => order.recipe[place]))
+  expect (judged.percent(), judged.stars()) == (73, 1)
+}
