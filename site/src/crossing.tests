@@ -7,6 +7,7 @@ import ./link { order_from }
 import ./notebook { Notebook }
 import ./order { Order }
 import ./player { roll, verdict }
+import ./scatter { crossed_order, shuffled }
 import ./workday { lay, open_day }
 
 fn linked(code: Str) -> Order { order_from(code) else panic("it can't be rolled") }
@@ -52,4 +53,13 @@ test "five faults, case 6: where different fillings cross, the one on top still 
   order = linked("t26-72-10-72-210_c40-100-10-166-210_t28-230-10-166-210")
   judged = order.judge(each([0, 2, 1], [2, 0, 1]).map(place => order.recipe[place]))
   expect (judged.percent(), judged.stars()) == (73, 1)
+}
+
+test "a passer-by's exact strips get three stars in any order, if only like fillings cross" (
+  seed: u32,
+  shuffle: Int,
+) {
+  set_time_limit(120s)
+  order = crossed_order(seed)
+  expect order.judge(shuffled(order.recipe, shuffle)).stars() == 3
 }

@@ -2,7 +2,7 @@ import math { tau }
 import ./layout { Knife, Layout }
 import ./menu { Dish }
 import ./passer_by
-import ./scatter { Scatter }
+import ./scatter { Scatter, crossed_order, shuffled }
 import ./slice { cut }
 import ./strip { fresh }
 
@@ -129,6 +129,23 @@ test "the misfit that starts earliest is named, or in a tie the one that was lai
 
 type Slip = Int where -3 <= it <= 3
 
+fn slipped(recipe: Layout, slips: [(Slip, Slip)]) -> Layout {
+  var layout = recipe
+  for i, strip in recipe {
+    (along, wider) = slips[i]
+    layout[i] = strip.moved(along, 0).with_width(strip.width + wider)
+  }
+
+  layout
+}
+
+fn expect_pairing_is_free(layout: Layout, recipe: Layout, knife: Knife) {
+  (made, wanted) = (picture_of(cut(layout, knife)), picture_of(cut(recipe, knife)))
+  overlap = best_overlap(made, wanted).percent
+  percent = compare(made, wanted).percent
+  expect if overlap >= 92 { percent >= 92 } else { percent == overlap }
+}
+
 test "pairing costs an honest roll nothing, whichever way round it's laid" (
   dish: Dish?,
   seed: Int,
@@ -137,17 +154,20 @@ test "pairing costs an honest roll nothing, whichever way round it's laid" (
   is_laid_backward: Bool,
 ) {
   recipe = (dish?.order() else passer_by.order(seed)).recipe
-  var layout = recipe
-  for i, strip in recipe {
-    (along, wider) = slips[i]
-    layout[i] = strip.moved(along, 0).with_width(strip.width + wider)
-  }
-
+  var layout = slipped(recipe, slips)
   if is_laid_backward { layout.reverse() }
-  (made, wanted) = (picture_of(cut(layout, knife)), picture_of(cut(recipe, knife)))
-  overlap = best_overlap(made, wanted).percent
-  percent = compare(made, wanted).percent
-  expect if overlap >= 92 { percent >= 92 } else { percent == overlap }
+  expect_pairing_is_free(layout, recipe, knife)
+}
+
+test "nor does it where like fillings cross, whichever is on top" (
+  seed: u32,
+  shuffle: Int,
+  slips: [(Slip, Slip); 9],
+) {
+  set_time_limit(120s)
+  recipe = crossed_order(seed).recipe
+  layout = shuffled(slipped(recipe, slips), shuffle)
+  for knife in Knife.all { expect_pairing_is_free(layout, recipe, knife) }
 }
 
 test "no strip is the wrong size for being three steps too wide or too narrow" (

@@ -1,6 +1,7 @@
 import ./link { order_from }
 import ./menu { Dish }
 import ./passer_by
+import ./scatter { crossed_order }
 import ./strip { Strip, fitted, fresh }
 
 test "one bad slice decides the stars" {
@@ -12,12 +13,13 @@ test "one bad slice decides the stars" {
 
 expect [54, 55, 77, 78, 91, 92].map(percent => stars_for(percent)) == [0, 1, 1, 2, 2, 3]
 
-type Source = dish(Dish) | passer_by(seed: Int)
+type Source = dish(Dish) | passer_by(seed: Int) | crossed(seed: u32)
 
 fn Source.order(self) -> Order {
   match self {
     :dish(dish) => dish.order()
     :passer_by(seed) => passer_by.order(seed)
+    :crossed(seed) => crossed_order(seed)
   }
 }
 
