@@ -101,6 +101,8 @@ test "the help says what three stars need" {
   tab.click("How to play")
   expect tab.screen()
     .contains("Three stars need every piece in its place and of about the right size.")
+  expect tab.screen().contains("Where strips of the same filling cross, either may be on top.")
+  expect tab.screen().contains("Where different fillings cross, the one on top counts")
 }
 
 test "each hint outlines one more strip, and following them all makes a perfect roll" {

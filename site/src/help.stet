@@ -28,7 +28,9 @@ pub view Help(on.close) {
       <li>
         <strong>"Roll it."</strong> " The knife cuts at A, B and C. Each slice is turned to its "
         "best angle and compared with the order, and the weakest one decides your stars. "
-        "Three stars need every piece in its place and of about the right size."
+        "Three stars need every piece in its place and of about the right size. "
+        "Where strips of the same filling cross, either may be on top. Where different fillings "
+        "cross, the one on top counts, and may cost stars."
       </li>
     </ol>
     <p>"If you're stuck, the light bulb outlines one more strip of a layout that works."</p>

@@ -1,4 +1,6 @@
 // How alike two slices look, once one has been turned to suit the other.
+import ./layout { most_strips }
+import ./pairing { completes, pair_off }
 import ./slice { Band, Piece, Slice }
 import ./spiral { Radius, degree }
 import ./strip { Along, Filling, bread_length }
@@ -38,12 +40,16 @@ data Dot { angle: Int, radius: Radius } where 0 <= angle < 3600
 // The steps of bread that a piece covers along the knife's line.
 type Length = Int where 0 < it < bread_length
 
-// One piece of filling, as a row of dots along its middle.
-data Mark { filling: Filling, from: Along, length: Length, dots: List<Dot> }
-  where 0 < dots.size <= bread_length
+// A dot in the middle of a layer, and the step of bread that it lies on.
+data Pin { step: Int, dot: Dot }
+
+// One piece of filling, as a row of dots along its middle. It's paired by `pins`, which run along
+// the middle of its whole layer, and so don't depend on which of two like strips is on top.
+data Mark { filling: Filling, from: Along, length: Length, dots: List<Dot>, pins: List<Pin> }
+  where 0 < dots.size <= bread_length and pins.size == dots.size
 
 // All that's judged of a slice. The bread itself isn't.
-pub type Picture { marks: List<Mark> }
+pub type Picture { marks: List<Mark> } where marks.size <= most_strips
 
 // A piece that's in its place, but is too big or too small.
 pub data Misfit { filling: Filling, is_too_big: Bool }
@@ -66,20 +72,25 @@ spec fn is_in_band(dot: Dot, band: Band) -> Bool {
     and 20 * dot.radius <= band.inner + band.outer < 20 * (dot.radius + 1)
 }
 
-// The mark has the piece's filling, start and length, and a dot for every four steps, evenly spaced
-// from end to end.
-spec fn traces(mark: Mark, piece: Piece) -> Bool {
+// The mark has the piece's filling, start and length, and a dot and a pin for every four steps,
+// evenly spaced from end to end.
+spec fn traces(mark: Mark, piece: Piece, slice: Slice) -> Bool {
   mark.filling == piece.filling
     and mark.from == piece.from
     and mark.length == piece.bands.size - 1
     and mark.dots.size == (piece.bands.size + 3) / 4
-    and every i, dot in mark.dots {
+    and (every i, dot in mark.dots {
       is_in_band(dot, piece.bands[middle_of_run(i, mark.dots.size, piece.bands.size)])
+    })
+    and every i, pin in mark.pins {
+      place = middle_of_run(i, mark.pins.size, piece.bands.size)
+      pin.step == piece.from + place and is_in_band(pin.dot, slice.layer_at(piece, place))
     }
 }
 
 pub spec fn Picture.shows(self, slice: Slice) -> Bool {
-  @marks.size == slice.pieces.size and every i, mark in @marks { traces(mark, slice.pieces[i]) }
+  @marks.size == slice.pieces.size
+    and every i, mark in @marks { traces(mark, slice.pieces[i], slice) }
 }
 
 // This many of the items, evenly spaced.
@@ -91,25 +102,30 @@ fn spread<T: Copy>(items: [T], count: Int) -> List<T> {
   List.filled_by(count, i => items[(2 * i + 1) * items.size / (2 * count)])
 }
 
-fn mark_of(piece: Piece) -> Mark {
-  claim traces(result, piece)
+fn dot_in(band: Band) -> Dot {
+  claim is_in_band(result, band)
 
-  dots = spread(piece.bands, piece.bands.size.ceil_div(steps_between_dots)).map(band => {
-    Dot {
-      angle: (band.angle * 10 / degree).floor_mod(3600),
-      radius: (band.inner + band.outer) / 20,
-    }
-  })
+  Dot { angle: (band.angle * 10 / degree).floor_mod(3600), radius: (band.inner + band.outer) / 20 }
+}
+
+fn mark_of(piece: Piece, slice: Slice) -> Mark {
+  claim traces(result, piece, slice)
+
+  size = piece.bands.size
+  places = spread(List.filled_by(size, place => place), size.ceil_div(steps_between_dots))
+  dots = places.map(place => dot_in(piece.bands[place]))
+  pins =
+    places.map(place => Pin { step: piece.from + place, dot: dot_in(slice.layer_at(piece, place)) })
 
   // There's a band at each end, so a piece has one more band than it has steps.
-  Mark { filling: piece.filling, from: piece.from, length: piece.bands.size - 1, dots }
+  Mark { filling: piece.filling, from: piece.from, length: size - 1, dots, pins }
 }
 
 pub fn picture_of(slice: Slice) -> Picture {
   claim result.marks.map(mark => mark.filling) == slice.pieces.map(piece => piece.filling)
   claim result.shows(slice)
 
-  Picture { marks: slice.pieces.map(mark_of) }
+  Picture { marks: slice.pieces.map(piece => mark_of(piece, slice)) }
 }
 
 // The square of the distance between two dots, in tenths of a step, once the first is turned. The
@@ -178,24 +194,25 @@ fn mean(faults: [Fault]) -> Fault {
   if faults.is_empty() { 0 } else { faults.sum() / faults.size }
 }
 
-// The points at which a piece is measured: all its dots, or twelve that are evenly spaced.
-spec fn measured_dots(mark: Mark) -> [Dot] {
-  count = min(mark.dots.size, 12)
-  range_list(0, count).map(run => mark.dots[middle_of_run(run, count, mark.dots.size)])
+// The points at which a piece is measured: all of them, or twelve that are evenly spaced.
+spec fn measured<T>(points: [T]) -> [T] {
+  count = min(points.size, 12)
+  range_list(0, count).map(run => points[middle_of_run(run, count, points.size)])
 }
 
-fn probes_of(mark: Mark) -> List<Dot> {
-  claim result == measured_dots(mark)
-  claim result.size > 0 and result.all(dot => mark.dots.has(dot))
+fn probes_of<T: Copy + Equal>(points: [T]) -> List<T> {
+  require 0 < points.size <= bread_length
+  claim result == measured(points)
+  claim result.size > 0 and result.all(point => points.has(point))
 
-  spread(mark.dots, min(mark.dots.size, most_probes))
+  spread(points, min(points.size, most_probes))
 }
 
 // How badly `picture`, once turned, is missing from `other`. Each piece counts the same, so that a
 // small eye matters as much as a wide smile.
 fn fault_of(picture: Picture, other: Picture, turn: Turn) -> Fault {
   mean(picture.marks.map(mark => {
-    mean(probes_of(mark).map(dot => fault_of_dot(dot.turned(turn), mark.filling, other)))
+    mean(probes_of(mark.dots).map(dot => fault_of_dot(dot.turned(turn), mark.filling, other)))
   }))
 }
 
@@ -211,13 +228,16 @@ fn percent_of(fault: Fault) -> Percent { (worst_fault - fault) * 100 / worst_fau
 const rounding = 8
 
 // Once turned, the dot is within six steps of `partner`, and no nearer to any other piece of that
-// filling in `other`. Each squared distance may be over by `slack`.
+// filling in `other`, except where that's piled with the partner. Each squared distance may be over
+// by `slack`.
 spec fn is_on(dot: Dot, partner: Mark, other: Picture, turn: Int, slack: Int) -> Bool {
-  any near in partner.dots {
-    squared_distance(dot, near, turn) <= 60 * 60 + slack and every rival in other.marks {
+  any near in partner.pins {
+    apart = squared_distance(dot, near.dot, turn)
+    apart <= 60 * 60 + slack and every rival in other.marks {
       if rival.filling == partner.filling {
-        every far in rival.dots {
-          squared_distance(dot, near, turn) <= squared_distance(dot, far, turn) + slack
+        every far in rival.pins {
+          partner.from <= far.step <= partner.from + partner.length
+            or apart <= squared_distance(dot, far.dot, turn) + slack
         }
       }
     }
@@ -225,9 +245,9 @@ spec fn is_on(dot: Dot, partner: Mark, other: Picture, turn: Int, slack: Int) ->
 }
 
 spec fn is_mostly_on(mark: Mark, partner: Mark, other: Picture, turn: Int, slack: Int) -> Bool {
-  dots = measured_dots(mark)
+  pins = measured(mark.pins)
   mark.filling == partner.filling
-    and 2 * dots.count(dot => is_on(dot, partner, other, turn, slack)) > dots.size
+    and 2 * pins.count(pin => is_on(pin.dot, partner, other, turn, slack)) > pins.size
 }
 
 // README.md's rule for how near a pair must be, in distances alone.
@@ -243,17 +263,27 @@ spec fn are_near_enough(
     and is_mostly_on(partner, mark, made, -turn, slack)
 }
 
-// `alone` holds just the partner.
-fn dot_lies_on(dot: Dot, alone: Picture, other: Picture, turn: Turn) -> Bool {
-  require alone.marks.size == 1
-  spec partner = alone.marks[0]
+fn dot_lies_on(dot: Dot, partner: Mark, other: Picture, turn: Turn) -> Bool {
   claim if result { is_on(dot, partner, other, turn, rounding) }
   claim if is_on(dot, partner, other, turn, 0) { result }
-  claim if partner.dots.has(dot) and turn == 0 { result }
+  claim if partner.pins.any(pin => pin.dot == dot) and turn == 0 { result }
 
-  (turned, filling) = (dot.turned(turn), alone.marks[0].filling)
-  fault = fault_of_dot(turned, filling, alone)
-  fault <= near_enough and fault <= fault_of_dot(turned, filling, other)
+  turned = dot.turned(turn)
+  var fault = worst_fault
+  for i, near in partner.pins {
+    invariant every pin in partner.pins[..i] { fault <= fault_between(turned, pin.dot) }
+    invariant fault == worst_fault
+      or any pin in partner.pins { fault == fault_between(turned, pin.dot) }
+
+    fault = min(fault, fault_between(turned, near.dot))
+  }
+
+  fault <= near_enough and other.marks.all(rival => {
+    rival.filling != partner.filling or rival.pins.all(far => {
+      partner.from <= far.step <= partner.from + partner.length
+        or fault <= fault_between(turned, far.dot)
+    })
+  })
 }
 
 // Whether most of the mark, once turned, is near `partner` and no nearer to another of `other`'s
@@ -264,15 +294,14 @@ fn lies_on(mark: Mark, partner: Mark, other: Picture, turn: Turn) -> Bool {
   claim if mark == partner and turn == 0 { result }
 
   if mark.filling != partner.filling { return false }
-  alone = Picture { marks: [partner] }
-  probes = probes_of(mark)
+  probes = probes_of(mark.pins)
   var on_partner = 0
-  for i, dot in probes {
-    invariant on_partner <= probes[..i].count(it => is_on(it, partner, other, turn, rounding))
-    invariant on_partner >= probes[..i].count(it => is_on(it, partner, other, turn, 0))
+  for i, pin in probes {
+    invariant on_partner <= probes[..i].count(it => is_on(it.dot, partner, other, turn, rounding))
+    invariant on_partner >= probes[..i].count(it => is_on(it.dot, partner, other, turn, 0))
     invariant if mark == partner and turn == 0 { on_partner == i }
 
-    if dot_lies_on(dot, alone, other, turn) { on_partner += 1 }
+    if dot_lies_on(pin.dot, partner, other, turn) { on_partner += 1 }
   }
 
   2 * on_partner > probes.size
@@ -355,8 +384,8 @@ fn first_misfit(made: Picture, wanted: Picture, partners: [Int]) -> Misfit? {
   Misfit { filling: mark.filling, is_too_big: mark.length > partner.length }
 }
 
-// Which ordered piece each piece lies on, unless any is left over. Size has no say in that, so it
-// can only ever cost a slice marks.
+// Which ordered piece each piece lies on, unless any is left over. Pieces in a pile may lie on more
+// than one, and size only chooses among those, so it can only ever cost a slice marks.
 fn partners_by_place(made: Picture, wanted: Picture, turn: Turn) -> List<Int>? {
   claim if result is some(partners) {
     partners.size == made.marks.size
@@ -365,40 +394,54 @@ fn partners_by_place(made: Picture, wanted: Picture, turn: Turn) -> List<Int>? {
   }
 
   claim if made == wanted and turn == 0 {
-    result is some(partners) and every i, partner in partners { partner == i }
+    result is some(partners)
+      and every i, mark in made.marks { are_alike_in_size(mark, wanted.marks[partners[i]]) }
   }
 
   if made.marks.size != wanted.marks.size { return none }
-  var partners = List<Int>()
+  var in_place = List<List<Int>>(), alike = List<List<Int>>()
   for piece, mark in made.marks {
-    invariant partners.size == piece and are_partners(partners, made, wanted, turn)
-    invariant if made == wanted and turn == 0 {
-      every i, partner in partners { partner == i }
+    invariant in_place.size == piece and alike.size == piece
+    invariant every i, choices in in_place {
+      every partner in choices {
+        0 <= partner < wanted.marks.size
+          and are_near_enough(made.marks[i], wanted.marks[partner], made, wanted, turn, rounding)
+      }
     }
 
-    partners.push(try free_partner(mark, made, wanted, turn, partners))
+    invariant every i, choices in alike {
+      every partner in choices {
+        in_place[i].has(partner) and are_alike_in_size(made.marks[i], wanted.marks[partner])
+      }
+    }
+
+    invariant if made == wanted and turn == 0 {
+      every i, choices in alike { choices.has(i) }
+    }
+
+    suited = choices_for(mark, made, wanted, turn)
+    if suited.is_empty() { return none }
+    alike.push(suited.filter(partner => are_alike_in_size(mark, wanted.marks[partner])))
+    in_place.push(suited)
   }
 
-  partners
+  prove if made == wanted and turn == 0 { completes(range_list(0, alike.size), [], alike) }
+  if pair_off(alike) is some(partners) { partners } else { pair_off(in_place) }
 }
 
-// Short of a dead heat, a piece can only lie on one other, so the first that suits it will do.
-fn free_partner(mark: Mark, made: Picture, wanted: Picture, turn: Turn, taken: [Int]) -> Int? {
-  claim if result is some(partner) {
-    0 <= partner < wanted.marks.size
-      and not taken.has(partner)
-      and shares_place(mark, wanted.marks[partner], made, wanted, turn)
+// The ordered pieces that are in the mark's place. The nearest in size comes first, so that a piece
+// in a pile isn't taken for a misfit when another is to blame.
+fn choices_for(mark: Mark, made: Picture, wanted: Picture, turn: Turn) -> List<Int> {
+  claim every partner: Int {
+    result.has(partner)
+      == (0 <= partner < wanted.marks.size
+        and shares_place(mark, wanted.marks[partner], made, wanted, turn))
   }
 
-  claim every i, other in wanted.marks {
-    if other == mark and turn == 0 and not taken.has(i) { result is some(partner) and partner <= i }
-  }
-
-  for partner, other in wanted.marks {
-    if not taken.has(partner) and shares_place(mark, other, made, wanted, turn) { return partner }
-  }
-
-  none
+  List
+    .filled_by(wanted.marks.size, partner => partner)
+    .filter(partner => shares_place(mark, wanted.marks[partner], made, wanted, turn))
+    .sorted_by(partner => (wanted.marks[partner].length - mark.length).abs())
 }
 
 // How well the two cover the same ground, whatever pieces each is made of.

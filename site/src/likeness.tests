@@ -2,17 +2,19 @@ import math { tau }
 import ./layout { Knife, Layout }
 import ./menu { Dish }
 import ./passer_by
-import ./scatter { Scatter, crossed_order, shuffled }
+import ./scatter { Scatter, crossed_order, layout_of, shuffled }
 import ./slice { cut }
 import ./strip { fresh }
 
+// A piece that's a layer by itself. Its pins are on bread that no piece covers, so none is piled.
+fn unpiled(filling: Filling, dots: List<Dot>) -> Mark {
+  Mark { filling, from: 100, length: 12, pins: dots.map(dot => Pin { step: 0, dot }), dots }
+}
+
 // A picture of single dots, each at an angle in degrees and a radius in steps.
 fn dotted(dots: [(Filling, Int, Int)]) -> Picture {
-  marks = dots.map(((filling, angle, radius)) => Mark {
-    filling,
-    from: 100,
-    length: 12,
-    dots: [Dot { angle: angle.floor_mod(360) * 10, radius: radius * 10 }],
+  marks = dots.map(((filling, angle, radius)) => {
+    unpiled(filling, [Dot { angle: angle.floor_mod(360) * 10, radius: radius * 10 }])
   })
 
   Picture { marks }
@@ -192,7 +194,7 @@ test "a piece needs more than half of itself on its partner" {
 // One piece of four dots that are well apart, each at a radius in steps.
 fn arc(radius: fn(Int) -> Int) -> Picture {
   dots = List.filled_by(4, i => Dot { angle: 300 * i, radius: 10 * radius(i) })
-  Picture { marks: [Mark { filling: :egg, from: 100, length: 12, dots }] }
+  Picture { marks: [unpiled(:egg, dots)] }
 }
 
 // Where the piece's middle line is on the plate, in steps across and up.
@@ -230,4 +232,27 @@ test "a ruler agrees about which pieces are near enough" (
       expect share_within(4.0, line, ordered) < 0.9 or share_within(4.0, ordered, line) < 0.9
     }
   }
+}
+
+test "a piece is paired by the same points, whichever strips of its filling lie on top" (
+  scatters: List<Scatter>,
+  shuffle: Int,
+  knife: Knife,
+) {
+  eggs = layout_of(scatters.map(scatter => Scatter { ..scatter, filling: :egg }))
+  others = picture_of(cut(shuffled(eggs, shuffle), knife)).marks
+  for mark in picture_of(cut(eggs, knife)).marks {
+    expect others.any(other => other.pins == mark.pins)
+  }
+}
+
+test "a piece in a pile isn't blamed for another's size, whichever was laid first" {
+  (narrow, wide) = (fresh(:tomato, 300), fresh(:tomato, 300).with_width(40))
+  wanted = rolled([fresh(:egg, 200), narrow, wide])
+  pile = each([narrow, wide], [wide, narrow])
+  expect compare(rolled([fresh(:egg, 200)] + pile), wanted).percent >= 92
+
+  late_egg = fresh(:egg, 420).with_width(20)
+  expect compare(rolled(pile + [late_egg.with_width(32)]), rolled([narrow, wide, late_egg])).misfit
+    == Misfit { filling: :egg, is_too_big: true }
 }

@@ -13,16 +13,20 @@ spec fn is_beside(band: Band, other: Band, turn: Int) -> Bool {
     and (min(diameter, other_diameter) - 20) * (apart - 100) <= 2 * 610 * 57_300
 }
 
-spec fn touches(piece: Piece, other: Piece, turn: Int) -> Bool {
-  piece.filling == other.filling and any band in piece.bands {
-    any other_band in other.bands { is_beside(band, other_band, turn) }
+// Where like strips are piled, it's their whole layer that counts. `Slice.layer_at` claims that a
+// layer holds nothing but the piece and more of its filling.
+spec fn touches(piece: Piece, made: Slice, other: Piece, wanted: Slice, turn: Int) -> Bool {
+  piece.filling == other.filling and any place in 0..piece.bands.size {
+    any other_place in 0..other.bands.size {
+      is_beside(made.layer_at(piece, place), wanted.layer_at(other, other_place), turn)
+    }
   }
 }
 
 // The slice has as many pieces as were ordered, and each is beside an ordered one of its filling.
 pub spec fn has_nothing_astray(made: Slice, wanted: Slice, turn: Int) -> Bool {
   made.pieces.size == wanted.pieces.size and every piece in made.pieces {
-    any ordered in wanted.pieces { touches(piece, ordered, turn) }
+    any ordered in wanted.pieces { touches(piece, made, ordered, wanted, turn) }
   }
 }
 
@@ -31,8 +35,8 @@ spec fn is_at_most_half_again(piece: Piece, other: Piece) -> Bool {
   2 * (piece.bands.size - 1) <= 3 * (other.bands.size - 1)
 }
 
-spec fn stands_in_for(piece: Piece, ordered: Piece, turn: Int) -> Bool {
-  touches(piece, ordered, turn)
+spec fn stands_in_for(piece: Piece, made: Slice, ordered: Piece, wanted: Slice, turn: Int) -> Bool {
+  touches(piece, made, ordered, wanted, turn)
     and is_at_most_half_again(piece, ordered)
     and is_at_most_half_again(ordered, piece)
 }
@@ -43,7 +47,7 @@ pub spec fn is_true_to_size(made: Slice, wanted: Slice, turn: Int) -> Bool {
   made.pieces.size == wanted.pieces.size and any partners: List<Int> {
     partners.size == made.pieces.size and every piece, partner in partners {
       0 <= partner < wanted.pieces.size
-        and stands_in_for(made.pieces[piece], wanted.pieces[partner], turn)
+        and stands_in_for(made.pieces[piece], made, wanted.pieces[partner], wanted, turn)
         and every earlier in 0..piece { partners[earlier] != partner }
     }
   }
@@ -66,24 +70,30 @@ proof fn pairs_touch(
   mark: Mark,
   partner: Mark,
   piece: Piece,
+  made: Slice,
   ordered: Piece,
-  wanted: Picture,
+  wanted: Slice,
   turn: Int,
 ) {
-  require traces(mark, piece) and traces(partner, ordered)
-  require is_mostly_on(mark, partner, wanted, turn, rounding)
-  claim touches(piece, ordered, turn)
+  require traces(mark, piece, made) and traces(partner, ordered, wanted)
+  require is_mostly_on(mark, partner, picture_of(wanted), turn, rounding)
+  claim touches(piece, made, ordered, wanted, turn)
 
-  // More than half of the dots are on the partner, so there's at least one to go by.
-  prove any dot in measured_dots(mark) { is_on(dot, partner, wanted, turn, rounding) }
-  prove every i, dot in mark.dots {
-    every j, near in partner.dots {
-      if squared_distance(dot, near, turn) <= 60 * 60 + rounding { touches(piece, ordered, turn) }
+  // More than half of the pins are on the partner, so there's at least one to go by.
+  prove any pin in measured(mark.pins) {
+    is_on(pin.dot, partner, picture_of(wanted), turn, rounding)
+  }
+
+  prove every i, pin in mark.pins {
+    every j, near in partner.pins {
+      if squared_distance(pin.dot, near.dot, turn) <= 60 * 60 + rounding {
+        touches(piece, made, ordered, wanted, turn)
+      }
     }
   } by {
-    band = piece.bands[middle_of_run(i, mark.dots.size, piece.bands.size)]
-    other = ordered.bands[middle_of_run(j, partner.dots.size, ordered.bands.size)]
-    near_dots_are_beside(dot, near, band, other, turn)
+    layer = made.layer_at(piece, middle_of_run(i, mark.pins.size, piece.bands.size))
+    other = wanted.layer_at(ordered, middle_of_run(j, partner.pins.size, ordered.bands.size))
+    near_dots_are_beside(pin.dot, near.dot, layer, other, turn)
   }
 }
 
@@ -96,10 +106,10 @@ pub proof fn pairing_does_no_harm(made: Slice, wanted: Slice, turn: Turn) {
   prove every i, mark in picture.marks {
     every j, partner in order.marks {
       if is_mostly_on(mark, partner, order, turn, rounding) {
-        touches(made.pieces[i], wanted.pieces[j], turn)
+        touches(made.pieces[i], made, wanted.pieces[j], wanted, turn)
       }
     }
   } by {
-    pairs_touch(mark, partner, made.pieces[i], wanted.pieces[j], order, turn)
+    pairs_touch(mark, partner, made.pieces[i], made, wanted.pieces[j], wanted, turn)
   }
 }

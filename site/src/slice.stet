@@ -143,6 +143,58 @@ spec fn is_whole(piece: Piece, strip: Strip, knife: Knife) -> Bool {
     and every i in 1..piece.bands.size - 1 { piece.bands[i].inner < piece.bands[i].outer }
 }
 
+// At this step of bread, some piece of the filling reaches from `radius` a little further out.
+spec fn Slice.is_filled(self, filling: Filling, step: Int, radius: Int) -> Bool {
+  any piece in @pieces {
+    piece.filling == filling
+      and piece.bands.get(step - piece.from) is some(band)
+      and band.inner <= radius < band.outer
+  }
+}
+
+// The layer takes in one of the piece's bands, and all the rest of it is that same filling.
+pub spec fn Slice.is_layer(self, layer: Band, piece: Piece, place: Int) -> Bool {
+  require 0 <= place < piece.bands.size
+
+  band = piece.bands[place]
+  layer.angle == band.angle
+    and layer.inner <= band.inner
+    and band.outer <= layer.outer
+    and every radius in layer.inner..layer.outer {
+      band.inner <= radius < band.outer or @is_filled(piece.filling, piece.from + place, radius)
+    }
+}
+
+// Strips of one filling that lie right on one another make one layer, which is the same whichever
+// was laid first. This is the layer that one of a piece's bands is part of.
+pub fn Slice.layer_at(self, piece: Piece, place: Int) -> Band {
+  require 0 <= place < piece.bands.size
+  claim @is_layer(result, piece, place)
+
+  // Pieces are listed from the bread inward.
+  step = piece.from + place
+  var layer = piece.bands[place]
+  for other in @pieces {
+    invariant @is_layer(layer, piece, place)
+
+    band = other.bands.get(step - other.from) else continue
+    if other.filling == piece.filling and band.inner < layer.inner <= band.outer {
+      layer.inner = band.inner
+    }
+  }
+
+  for other in reverse @pieces {
+    invariant @is_layer(layer, piece, place)
+
+    band = other.bands.get(step - other.from) else continue
+    if other.filling == piece.filling and band.inner <= layer.outer < band.outer {
+      layer.outer = band.outer
+    }
+  }
+
+  layer
+}
+
 // The three slices, in the order of the knives.
 pub type ThreeSlices = List<Slice> where it.size == Knife.all.size
 

@@ -65,3 +65,10 @@ test "a strip that's laid on a step at the top comes out at twelve o'clock" {
   // The strip lifts the bread a little before its own middle, so it lands just short.
   expect 335 < (slice.pieces[0].bands[6].angle / 1000 + upright) % 360 < 360
 }
+
+test "like strips make one layer, unless another filling lies between them" {
+  (egg, tomato) = (fresh(:egg, 200), fresh(:tomato, 200))
+  slice = cut([egg, egg, egg, tomato, egg], :b)
+  layers = slice.pieces.map(piece => slice.layer_at(piece, 200 - piece.from))
+  expect layers.map(layer => layer.outer - layer.inner) == [2700, 2700, 2700, 1900, 900]
+}
