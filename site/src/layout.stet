@@ -60,3 +60,83 @@ pub fn crossings(layout: Layout, knife: Knife) -> List<Crossing> {
 
   found
 }
+
+// How many strips of an order may lie on one another where a knife crosses them.
+pub const deepest_pile = 3
+
+// The strip lies on the step of the knife's line that begins at x. Two that only touch share none.
+pub fn lies_at(strip: Strip, knife: Knife, x: Int) -> Bool {
+  knife.crosses(strip) and left_edge(strip, knife) <= x < strip.middle_at(knife.y) + strip.reach()
+}
+
+fn left_edge(strip: Strip, knife: Knife) -> Int { strip.middle_at(knife.y) - strip.reach() }
+
+pub fn depth_at(layout: Layout, knife: Knife, x: Int) -> Int {
+  layout.count(strip => lies_at(strip, knife, x))
+}
+
+// A pile only gets deeper where a strip begins, so those are the only places to look.
+pub fn is_shallow(layout: Layout) -> Bool {
+  Knife.all.all(knife => {
+    layout.all(strip => depth_at(layout, knife, left_edge(strip, knife)) <= deepest_pile)
+  })
+}
+
+pub proof fn is_shallow_everywhere(layout: Layout, knife: Knife, x: Int) {
+  claim if is_shallow(layout) { depth_at(layout, knife, x) <= 3 }
+
+  // All the strips at x have begun by the time that the last of them does.
+  pile = layout.filter(strip => lies_at(strip, knife, x))
+  last = pile.max_by(strip => left_edge(strip, knife)) else return
+  is_no_deeper(layout, knife, x, left_edge(last, knife))
+  prove layout.has(last)
+}
+
+proof fn is_no_deeper(layout: Layout, knife: Knife, x: Int, other: Int) {
+  require every strip in layout {
+    if lies_at(strip, knife, x) { lies_at(strip, knife, other) }
+  }
+
+  claim depth_at(layout, knife, x) <= depth_at(layout, knife, other)
+}
+
+// However it's slanted, a strip lies between these two steps of the bread.
+pub spec fn start_of(strip: Strip) -> Int { min(strip.top_x, strip.bottom_x) - 3 * strip.width / 4 }
+pub spec fn end_of(strip: Strip) -> Int { max(strip.top_x, strip.bottom_x) + 3 * strip.width / 4 }
+
+// Each strip is clear of those that were laid three or more before it, as in the stall's recipes.
+pub spec fn is_spread_out(layout: [Strip]) -> Bool {
+  every j, later in layout {
+    every i in 0..j - 2 { end_of(layout[i]) <= start_of(later) }
+  }
+}
+
+proof fn spread_out_is_shallow_at(layout: Layout, knife: Knife, x: Int) {
+  require is_spread_out(layout)
+  claim depth_at(layout, knife, x) <= 3
+
+  // Only the first strip at x and the two after it can be there.
+  first = layout.find_where(strip => lies_at(strip, knife, x)) else return
+  (before, near, after) =
+    (layout[..first], layout[first..].first_items(3), layout[min(first + 3, layout.size)..])
+  prove every strip in layout {
+    if lies_at(strip, knife, x) { start_of(strip) <= x < end_of(strip) }
+  }
+
+  prove before.count(strip => lies_at(strip, knife, x)) == 0
+  prove after.count(strip => lies_at(strip, knife, x)) == 0
+  prove layout == before + near + after
+  count_join(before, near, strip => lies_at(strip, knife, x))
+  count_join(before + near, after, strip => lies_at(strip, knife, x))
+}
+
+pub proof fn spread_out_is_shallow(layout: Layout) {
+  require is_spread_out(layout)
+  claim is_shallow(layout)
+
+  prove every knife: Knife {
+    every x: Int { depth_at(layout, knife, x) <= 3 }
+  } by {
+    spread_out_is_shallow_at(layout, knife, x)
+  }
+}

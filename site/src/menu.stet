@@ -1,5 +1,5 @@
 // The stall's twelve pictures, from the easiest to the hardest.
-import ./layout { Layout }
+import ./layout { Layout, is_spread_out, spread_out_is_shallow }
 import ./order { Order }
 import ./slice { Upright }
 import ./strip { Across, Along, Filling, Strip, Width, first_y, last_y }
@@ -19,7 +19,11 @@ pub table Dish | title: Str       | upright: Upright {
   watch        | "A real Rolex"   | 0
 }
 
-pub fn Dish.order(self) -> Order { Order { recipe: recipe(self), upright: @upright } }
+pub fn Dish.order(self) -> Order {
+  prove is_spread_out(recipe(self)) by { cases self }
+  proof spread_out_is_shallow(recipe(self))
+  Order { recipe: recipe(self), upright: @upright }
+}
 
 inline fn straight(filling: Filling, width: Width, x: Along) -> Strip {
   slanted(filling, width, x, x)

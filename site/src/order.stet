@@ -1,7 +1,7 @@
 // What a customer asks for, and what they make of the roll that they get.
 must not panic
 
-import ./layout { Knife, Layout }
+import ./layout { Knife, Layout, is_shallow }
 import ./likeness {
   Likeness, Percent, compare, has_nothing_astray, is_one_for_one, is_true_to_size,
   pairing_does_no_harm, picture_of,
@@ -10,7 +10,9 @@ import ./slice { Upright, cut }
 
 // An order has no picture of its own, only a layout that's rolled to get one, so it can't ask for
 // anything that a cook couldn't make. `upright` is how many degrees clockwise its slices are shown.
-pub data Order { recipe: Layout, upright: Upright = 0 } where shows_filling(recipe)
+// Its piles are limited, since the bread wouldn't close round a tall one.
+pub data Order { recipe: Layout, upright: Upright = 0 }
+  where shows_filling(recipe) and is_shallow(recipe)
 
 pub fn shows_filling(layout: Layout) -> Bool {
   layout.any(strip => Knife.all.any(knife => knife.crosses(strip)))

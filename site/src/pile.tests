@@ -1,6 +1,11 @@
 // How deep an order's strips may lie.
 import test_tabs { css, open_tab }
-import ./link { order_from }
+import ./layout { Knife, Layout }
+import ./link { code_of, order_from }
+import ./order { shows_filling }
+import ./scatter { Scatter, layout_of }
+import ./slice { cut }
+import ./spiral { full_turn }
 
 const bad_link = "That link doesn't hold an order that can be rolled."
 
@@ -22,4 +27,34 @@ test "five faults, case 7: a link opens unless a knife meets four strips in a pi
   expect tab.is_visible(bad_link) == not opens
   expect tab.texts(css(".ticket h2"))
     == [if opens { "Off the menu for a passer-by" } else { "Big smile for Nakato" }]
+}
+
+// The most pieces that any slice has over one step of bread.
+fn deepest_in_slices(layout: Layout) -> Int {
+  var depths = List<Int>()
+  for knife in Knife.all {
+    pieces = cut(layout, knife).pieces
+    for x in 0..640 {
+      depths.push(pieces.count(piece => piece.from <= x < piece.from + piece.bands.size - 1))
+    }
+  }
+
+  depths.max() else 0
+}
+
+test "a link opens just if it shows something and is at most three deep, and its bread closes" (
+  scatters: List<Scatter>,
+) {
+  layout = layout_of(scatters)
+  opens = order_from(code_of(layout)) is not none
+  expect opens == (shows_filling(layout) and deepest_in_slices(layout) <= 3)
+  if opens {
+    expect Knife.all.all(knife => cut(layout, knife).ribs[640].angle > full_turn)
+  }
+}
+
+test "the bread closes round the thickest order that there can be" {
+  code = [81, 231, 381, 531].map(x => times(3, "t150-{x}-10-{x}-210")).join("_")
+  order = order_from(code) else panic("it can't be rolled")
+  expect cut(order.recipe, :b).ribs[640].angle > full_turn
 }

@@ -51,11 +51,11 @@ pub Strip is Json
 // since the knife then crosses it on a slant.
 fn reach_of(width: Width, lean: Int, height: Int) -> Int {
   require 0 < height <= bread_width and -height <= lean <= height
-  claim narrowest / 2 <= result <= widest
+  claim narrowest / 2 <= result <= widest and 4 * result <= 3 * width
   claim is_half_chord(result, width, lean, height)
 
   length = (lean * lean + height * height).isqrt()
-  prove height <= length <= 2 * height
+  prove height <= length and 2 * length <= 3 * height
   proof rounds_to_half_chord(width * length / height / 2, width, length, lean, height)
   width * length / height / 2
 }
