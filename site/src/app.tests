@@ -4,8 +4,8 @@ import ./layout { Layout }
 import ./link { code_of, order_from }
 import ./notebook { Notebook }
 import ./order { Order }
-import ./player { chapati, food_on_board, roll }
-import ./strip { fresh }
+import ./player { chapati, food_on_board, roll, verdict }
+import ./strip { fitted, fresh }
 
 with test_tabs
 
@@ -32,9 +32,14 @@ test "clicking and typing at random breaks nothing" {
   tab.run_random_steps(120)
 }
 
+// Twelve strips cover nearly the whole bread, three deep.
+fn heaviest_order() -> Layout {
+  List.filled_by(12, i => fresh(:egg, 81 + i / 3 * 150).with_width(150))
+}
+
 test "the heaviest order that a link can hold is judged" {
   set_time_limit(120s)
-  code = List.filled_by(12, i => "e160-{120 + i * 15}-10-{320 + i * 15}-210").join("_")
+  code = code_of(heaviest_order())
   tab = open_tab("/?order={code}")
   order = order_from(code) else panic("the order can't be rolled")
   var notebook = Notebook()
@@ -48,17 +53,34 @@ test "the heaviest order that a link can hold is judged" {
   expect tab.texts(css(".scores li")) == ["A 100%", "B 100%", "C 100%"]
 }
 
+test "so is the heaviest chapati, which is too deep to be an order" {
+  set_time_limit(120s)
+  order = Order { recipe: heaviest_order() }
+  layout: Layout =
+    List.filled_by(12, i => fitted(:egg, 160, (120 + i * 15, 10), (320 + i * 15, 210)))
+  var notebook = Notebook()
+  notebook.keep_draft(:off_menu(order), layout)
+  tab = open_tab("/?order={code_of(order.recipe)}")
+  tab.store(:local, "notebook", json.encode(notebook))
+  roll(tab)
+  expect verdict(tab)[0] == "{order.judge(layout).percent()}% match"
+}
+
 test "the tallest pile is drawn and judged, at either end of the bread" {
   set_time_limit(120s)
-  recipe: Layout =
-    List.filled(12, fresh(:tomato, 300).with_width(each(12, 160)).moved(each(-640, 640), 0))
+  strip = fresh(:tomato, 300).with_width(each(12, 160)).moved(each(-640, 640), 0)
+  (recipe, pile): (Layout, Layout) = (List.filled(3, strip), List.filled(each(3, 12), strip))
   var notebook = Notebook()
-  notebook.keep_draft(:off_menu(Order { recipe }), recipe)
+  notebook.keep_draft(:off_menu(Order { recipe }), pile)
   tab = open_tab("/?order={code_of(recipe)}")
   tab.store(:local, "notebook", json.encode(notebook))
   tab.reload()
   roll(tab)
-  expect tab.texts(css(".scores li")) == ["A 100%", "B 100%", "C 100%"]
+  if pile == recipe {
+    expect tab.texts(css(".scores li")) == ["A 100%", "B 100%", "C 100%"]
+  } else {
+    expect verdict(tab)[1].ends_with("Slice A should have 3 pieces of tomato, and has 12.")
+  }
 }
 
 test "what breaks a rule in a notebook is set aside, and the stall still opens" {

@@ -5,6 +5,7 @@ import test_tabs { BrowserTab, css }
 import ./day { Day }
 import ./layout { Layout }
 import ./menu { Dish }
+import ./notebook { Notebook }
 import ./player { chapati, choose, drag, open_on, point_to, roll, verdict }
 import ./queue { DayNumber }
 import ./round { Round }
@@ -50,6 +51,18 @@ test "outside a day, the order, the bread, the bowls and Roll it! show together"
     tab.press("e")
     expect_in_view(tab, screen, for_laying)
   }
+}
+
+test "so they do when Cook's own is piled too deep to send" {
+  set_time_limit(120s)
+  screen = screens[each(0..screens.size)]
+  tab = open_on(screen, "/", each(false, true))
+  var notebook = Notebook()
+  notebook.keep_draft(:own, List.filled(4, straight(:egg, 44, 200)))
+  tab.store(:local, "notebook", json.encode(notebook))
+  choose(tab, "Cook's own")
+  expect tab.has_text(css(".ticket"), "piled more than three deep")
+  expect_in_view(tab, screen, for_laying)
 }
 
 test "and so they do in a day, for every dish, with a bowl that's short" {

@@ -1,5 +1,5 @@
 // An order as a short code for a link, such as "t24-100-10-130-210_e44-300-80-300-210".
-import ./layout { Layout, most_strips }
+import ./layout { Layout, is_shallow, most_strips }
 import ./order { Order, shows_filling }
 import ./strip { Filling, Strip, fitted }
 
@@ -18,12 +18,12 @@ fn parse_strip(code: Str) -> Strip? {
 }
 
 // Anyone can edit a link, so this is none unless the code is just that of a layout that can be
-// rolled and that has something to show.
+// rolled, has something to show and isn't piled too deep.
 pub fn order_from(code: Str) -> Order? {
   claim terminates
   claim if result is some(order) { code_of(order.recipe) == code }
 
   strips = code.split('_').list().filter_map(parse_strip)
   if strips.size > most_strips or code_of(strips) != code { return none }
-  if shows_filling(strips) { Order { recipe: strips } } else { none }
+  if shows_filling(strips) and is_shallow(strips) { Order { recipe: strips } } else { none }
 }

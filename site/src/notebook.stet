@@ -54,8 +54,10 @@ pub fn Notebook.has_draft_for(self, job: Job) -> Bool { @drafts.has(job.name()) 
 pub fn Notebook.draft_for(self, job: Job) -> Layout { @drafts.get(job.name()) else [] }
 
 // What the chapatis that are off the menu are saved under, from the one that was left longest ago.
+// An old save may have some whose orders are too deep to open, and those mustn't crowd out the
+// rest.
 fn Notebook.off_menu_names(self) -> List<Text> {
-  @drafts.keys().filter(name => job_named(name) is none)
+  @drafts.keys().filter(name => job_named(name) is none and order_from(name) is not none)
 }
 
 // The orders off the menu that have a chapati to go back to, with the latest first.
@@ -76,9 +78,9 @@ pub fn Notebook.keep_draft(edit self, job: Job, draft: Layout) {
   }
 
   saved_as = job.name()
-  names = @off_menu_names()
-  if job is :off_menu(_) and names.size >= most_off_menu and not @drafts.has(saved_as) {
-    @drafts.retain((name, _) => name != names[0])
+  if job is :off_menu(_) and not @drafts.has(saved_as) {
+    names = @off_menu_names()
+    if names.size >= most_off_menu { @drafts.retain((name, _) => name != names[0]) }
   }
 
   // It's taken out first so that it goes to the end, as the latest.

@@ -49,3 +49,11 @@ test "every chapati is kept, until sixty others have been worked on off the menu
   expect notebook.earlier_orders().map(order => Job.off_menu(order))
     == off_menu_jobs.first_items(60)
 }
+
+test "an old save's order that's too deep to open doesn't take one of the sixty places" {
+  var notebook = Notebook()
+  for place in 3..62 { notebook.keep_draft(job_at(place), [fresh(:egg, 100)]) }
+  notebook.drafts[List.filled(6, "t160-86-10-86-210").join("_")] = [fresh(:egg, 100)]
+  notebook.keep_draft(job_at(62), [fresh(:egg, 100)])
+  expect notebook.earlier_orders().size == 60 and notebook.has_draft_for(job_at(3))
+}
