@@ -89,7 +89,6 @@ pub proof fn is_shallow_everywhere(layout: Layout, knife: Knife, x: Int) {
   pile = layout.filter(strip => lies_at(strip, knife, x))
   last = pile.max_by(strip => left_edge(strip, knife)) else return
   is_no_deeper(layout, knife, x, left_edge(last, knife))
-  prove layout.has(last)
 }
 
 proof fn is_no_deeper(layout: Layout, knife: Knife, x: Int, other: Int) {

@@ -402,6 +402,8 @@ fn partners_by_place(made: Picture, wanted: Picture, turn: Turn) -> List<Int>? {
   var in_place = List<List<Int>>(), alike = List<List<Int>>()
   for piece, mark in made.marks {
     invariant in_place.size == piece and alike.size == piece
+
+    // Every choice is near enough, so any way of sharing them out will do.
     invariant every i, choices in in_place {
       every partner in choices {
         0 <= partner < wanted.marks.size
@@ -415,6 +417,7 @@ fn partners_by_place(made: Picture, wanted: Picture, turn: Turn) -> List<Int>? {
       }
     }
 
+    // In the very picture that was ordered, each piece can be its own partner.
     invariant if made == wanted and turn == 0 {
       every i, choices in alike { choices.has(i) }
     }

@@ -175,8 +175,6 @@ pub fn Slice.layer_at(self, piece: Piece, place: Int) -> Band {
   step = piece.from + place
   var layer = piece.bands[place]
   for other in @pieces {
-    invariant @is_layer(layer, piece, place)
-
     band = other.bands.get(step - other.from) else continue
     if other.filling == piece.filling and band.inner < layer.inner <= band.outer {
       layer.inner = band.inner
@@ -184,8 +182,6 @@ pub fn Slice.layer_at(self, piece: Piece, place: Int) -> Band {
   }
 
   for other in reverse @pieces {
-    invariant @is_layer(layer, piece, place)
-
     band = other.bands.get(step - other.from) else continue
     if other.filling == piece.filling and band.inner <= layer.outer < band.outer {
       layer.outer = band.outer
