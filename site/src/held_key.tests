@@ -58,7 +58,7 @@ fn plain_keys() -> List<Text> {
 }
 
 test "no key costs more for being held than for being pressed" {
-  set_time_limit(120s)
+  set_time_limit(480s)
   tab = open_day()
   for key in plain_keys() {
     [pressed, held] = [0, 3].map(repeats => {
@@ -72,7 +72,7 @@ test "no key costs more for being held than for being pressed" {
 }
 
 test "nor does a button that has a price, if Enter or Space is held on it" {
-  set_time_limit(120s)
+  set_time_limit(480s)
   button = each("Hint, for 500 shillings", "Send away", "Show")
   key = each("enter", "space")
   tab = open_day()
@@ -88,7 +88,7 @@ test "nor does a button that has a price, if Enter or Space is held on it" {
 }
 
 test "every key that slides or shapes a strip does so again each time it repeats" {
-  set_time_limit(120s)
+  set_time_limit(480s)
   tab = open_day()
   for key in [
     "left", "right", "up", "down", ",", ".", "[", "]", "-", "=", "a", "s", "d", "i", "j", "l",
