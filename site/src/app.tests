@@ -1,11 +1,11 @@
 import json
 import test_tabs { css, open_tab, wait }
 import ./layout { Layout }
-import ./link { code_of, order_from }
+import ./link { code_of, linked }
 import ./notebook { Notebook }
 import ./order { Order }
 import ./player { chapati, food_on_board, roll, verdict }
-import ./strip { fitted, fresh }
+import ./strip { fitted, fresh, straight }
 
 with test_tabs
 
@@ -34,14 +34,14 @@ test "clicking and typing at random breaks nothing" {
 
 // Twelve strips cover nearly the whole bread, three deep.
 fn heaviest_order() -> Layout {
-  List.filled_by(12, i => fresh(:egg, 81 + i / 3 * 150).with_width(150))
+  List.filled_by(12, i => straight(:egg, 150, 81 + i / 3 * 150))
 }
 
 test "the heaviest order that a link can hold is judged" {
   set_time_limit(120s)
   code = code_of(heaviest_order())
   tab = open_tab("/?order={code}")
-  order = order_from(code) else panic("the order can't be rolled")
+  order = linked(code)
   var notebook = Notebook()
   notebook.keep_draft(:off_menu(order), order.recipe)
   tab.store(:local, "notebook", json.encode(notebook))
@@ -68,7 +68,7 @@ test "so is the heaviest chapati, which is too deep to be an order" {
 
 test "the tallest pile is drawn and judged, at either end of the bread" {
   set_time_limit(120s)
-  strip = fresh(:tomato, 300).with_width(each(12, 160)).moved(each(-640, 640), 0)
+  strip = straight(:tomato, each(12, 160), 300).moved(each(-640, 640), 0)
   (recipe, pile): (Layout, Layout) = (List.filled(3, strip), List.filled(each(3, 12), strip))
   var notebook = Notebook()
   notebook.keep_draft(:off_menu(Order { recipe }), pile)

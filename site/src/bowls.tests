@@ -1,7 +1,8 @@
-import test_tabs { BrowserTab, css, open_tab, wait }
+import test_tabs { BrowserTab, css, open_tab }
 import ./menu { Dish }
-import ./player { chapati, drag, food_of, point_to, roll, verdict }
-import ./workday { bowls, lay, lay_recipe, open_day, open_day_at, saved_day, straight, takings }
+import ./player { chapati, drag, point_to, roll, verdict }
+import ./strip { straight }
+import ./workday { bowls, lay, lay_recipe, open_day, open_day_at, saved_day, takings }
 
 with test_tabs
 

@@ -2,15 +2,11 @@
 import json
 import test_tabs { css, open_tab }
 import ./day { Day }
-import ./layout { Layout }
-import ./link { order_from }
+import ./link { linked }
 import ./notebook { Notebook }
-import ./order { Order }
 import ./player { roll, verdict }
 import ./scatter { crossed_order, shuffled }
 import ./workday { lay, open_day }
-
-fn linked(code: Str) -> Order { order_from(code) else panic("it can't be rolled") }
 
 const three_tomatoes = "t26-44-10-44-210_t28-85-10-125-210_t28-191-10-121-210"
 

@@ -1,12 +1,13 @@
 import random
 import ./menu { Dish }
 import ./queue { spots_on }
-import ./strip { Strip, fresh }
+import ./strip { Strip, straight }
 
-fn Day.roll(edit self, layout: Layout) {
-  var round = Round(@job(), layout)
+// Rolls the layout for the waiting customer, and sells it if it can be sold.
+pub fn roll_and_sell(edit day: Day, layout: Layout) {
+  var round = Round(day.job(), layout)
   round.roll()
-  @sell(round)
+  day.sell(round)
 }
 
 fn Day.bowls(self) -> List<Int> { Filling.all.map(filling => @stock(filling)) }
@@ -15,7 +16,7 @@ test "every day can be finished from its opening stock, with three stars for all
   number: DayNumber = each(1, 2, 3, 4, 5, 8, 32, 1000, Int.max_value() - 1)
   var day = Day(number)
   for spot in spots_on(number) {
-    day.roll(spot.order().recipe)
+    roll_and_sell(edit day, spot.order().recipe)
     expect day.current.sale?.stars == 3
     day.call_next()
   }
@@ -24,12 +25,12 @@ test "every day can be finished from its opening stock, with three stars for all
 }
 
 test "the first filling that's short is named, and the last gram can be used" {
-  too_much = Filling.all.flat_map(filling => List.filled(4, fresh(filling, 300).with_width(160)))
+  too_much = Filling.all.flat_map(filling => List.filled(4, straight(filling, 160, 300)))
   day = Day(1)
   expect day.shortage(too_much.reversed()) == Shortage { filling: :egg, needed: 640, left: 197 }
   expect day.shortage(too_much[4..].reversed())?.filling == :tomato
   expect day.shortage(too_much[8..].list())?.filling == :cabbage
-  expect day.shortage(List.filled(2, fresh(:tomato, 300).with_width(120))) is none
+  expect day.shortage(List.filled(2, straight(:tomato, 120, 300))) is none
 }
 
 test "a roll is only sold to the customer that it was rolled for, and only once it's rolled" {
@@ -87,7 +88,7 @@ fn open_till(number: DayNumber) -> Till {
 fn layout_for(step: Step, recipe: Layout) -> Layout {
   match step {
     :roll_part => recipe[1..].list()
-    :roll_heap(filling) => [fresh(filling, 300).with_width(150)]
+    :roll_heap(filling) => [straight(filling, 150, 300)]
     else => recipe
   }
 }
@@ -139,7 +140,7 @@ test "the books agree with a till, and read back, whatever is done" {
       :next => day.call_next()
       :send_away => day.send_away()
       :reopen => day.reopen()
-      else => day.roll(layout)
+      else => roll_and_sell(edit day, layout)
     }
 
     till.follow(step)

@@ -1,8 +1,6 @@
 import test_tabs { css, open_tab, wait }
 import ./player { chapati, choose, lay_smile, roll, verdict }
-import ./workday {
-  customer, lay, lay_recipe, open_day, bowls, send_away, sell_recipe, straight, takings,
-}
+import ./workday { customer, lay_recipe, open_day, bowls, send_away, sell_recipe, takings }
 
 with test_tabs
 

@@ -2,14 +2,14 @@
 // Buttons are larger for a finger, so each screen is tried by touch as well as by mouse.
 import json
 import test_tabs { BrowserTab, css }
-import ./day { Day }
+import ./day { Day, roll_and_sell }
 import ./layout { Layout }
 import ./menu { Dish }
 import ./notebook { Notebook }
 import ./player { chapati, choose, drag, open_on, point_to, roll, verdict }
 import ./queue { DayNumber }
-import ./round { Round }
-import ./workday { bowls, lay, offer, open_day, sell_recipe, send_away, straight, takings }
+import ./strip { straight }
+import ./workday { bowls, lay, offer, open_day, sell_recipe, send_away, takings }
 
 with test_tabs
 
@@ -108,9 +108,8 @@ test "so does a long remark from every customer, down to the pay" {
       recipe = day.spot().order().recipe
       layouts: List<Layout> = [[straight(:egg, 12, 100)], recipe[..recipe.size - 1].list()]
       for layout in layouts {
-        var sold = copy day, round = Round(day.job(), layout)
-        round.roll()
-        sold.sell(round)
+        var sold = copy day
+        roll_and_sell(edit sold, layout)
         tab.store(:local, "day", json.encode(sold))
         expect verdict(tab)[2].starts_with("Paid")
         expect_in_view(tab, screen, for_a_sale)
@@ -168,9 +167,7 @@ test "so do the day's bar and its receipt for every dish, and on a far later day
       if sent_away == day.past.size {
         day.send_away()
       } else {
-        var round = Round(day.job(), day.spot().order().recipe)
-        round.roll()
-        day.sell(round)
+        roll_and_sell(edit day, day.spot().order().recipe)
       }
 
       tab.store(:local, "day", json.encode(day))
@@ -188,9 +185,7 @@ test "a receipt with five slices fits beside the longer button, to try a day aga
   set_time_limit(180s)
   var day = Day(365)
   while not day.is_closed() {
-    var round = Round(day.job(), [straight(:egg, 12, 100)])
-    round.roll()
-    day.sell(round)
+    roll_and_sell(edit day, [straight(:egg, 12, 100)])
     day.call_next()
   }
 

@@ -4,7 +4,8 @@ import test_tabs { BrowserTab, open_tab }
 import ./commands { Command }
 import ./day { Day }
 import ./player { chapati, press_times, verdict }
-import ./workday { lay, open_day, saved_day, sell_recipe, straight }
+import ./strip { straight }
+import ./workday { lay, open_day, saved_day, sell_recipe }
 
 with test_tabs
 

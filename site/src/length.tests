@@ -5,7 +5,7 @@ import ./menu { Dish }
 import ./scatter { Scatter, layout_of }
 import ./slice { Slice, cut }
 import ./spiral { full_turn }
-import ./strip { Filling, fresh }
+import ./strip { Filling, fresh, straight }
 
 // How many steps each step of bread goes round, and how many it climbs, along the bread's middle.
 fn strides(slice: Slice) -> List<(F64, F64)> {
@@ -51,7 +51,7 @@ test "any roll keeps its length round, and only stretches to climb its fillings"
 }
 
 test "so do piles of every height, alone or with a second pile in a later turn" {
-  first = fresh(:tomato, each(0, 100, 300)).with_width(each(12, 160))
+  first = straight(:tomato, each(12, 160), each(0, 100, 300))
   height = each(2, 6, 12)
   layout: Layout =
     List.filled(height, first) + List.filled(12 - height, fresh(each(Filling.all), 500))

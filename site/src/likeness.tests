@@ -4,7 +4,7 @@ import ./menu { Dish }
 import ./passer_by
 import ./scatter { Scatter, crossed_order, layout_of, shuffled }
 import ./slice { cut }
-import ./strip { fresh }
+import ./strip { fresh, straight }
 
 // A piece that's a layer by itself. Its pins are on bread that no piece covers, so none is piled.
 fn unpiled(filling: Filling, dots: List<Dot>) -> Mark {
@@ -247,12 +247,12 @@ test "a piece is paired by the same points, whichever strips of its filling lie 
 }
 
 test "a piece in a pile isn't blamed for another's size, whichever was laid first" {
-  (narrow, wide) = (fresh(:tomato, 300), fresh(:tomato, 300).with_width(40))
+  (narrow, wide) = (fresh(:tomato, 300), straight(:tomato, 40, 300))
   wanted = rolled([fresh(:egg, 200), narrow, wide])
   pile = each([narrow, wide], [wide, narrow])
   expect compare(rolled([fresh(:egg, 200)] + pile), wanted).percent >= 92
 
-  late_egg = fresh(:egg, 420).with_width(20)
+  late_egg = straight(:egg, 20, 420)
   expect compare(rolled(pile + [late_egg.with_width(32)]), rolled([narrow, wide, late_egg])).misfit
     == Misfit { filling: :egg, is_too_big: true }
 }

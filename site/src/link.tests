@@ -1,6 +1,9 @@
 import ./menu { Dish }
 import ./passer_by
 
+// The order that a good link holds.
+pub fn linked(code: Str) -> Order { order_from(code) else panic("it can't be rolled") }
+
 test "every dish's recipe can be sent" (dish: Dish) {
   expect order_from(code_of(dish.order().recipe)) == Order { recipe: dish.order().recipe }
 }

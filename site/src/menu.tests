@@ -1,6 +1,5 @@
 import ./layout { Knife }
 import ./slice { cut }
-import ./strip { fresh }
 
 fn stars(dish: Dish, layout: Layout) -> Int { dish.order().judge(layout).stars() }
 
@@ -29,7 +28,7 @@ test "every strip of a recipe is needed for three stars" (dish: Dish) {
 test "a picture that changes along the roll can't be made of straight, whole strips" (dish: Dish) {
   changes = cut(recipe(dish), :a) != cut(recipe(dish), :c)
   plain: Layout = recipe(dish).map(strip => {
-    fresh(strip.filling, strip.middle_at(Knife.b.y)).with_width(strip.width)
+    straight(strip.filling, strip.width, strip.middle_at(Knife.b.y))
   })
 
   expect (stars(dish, plain) < 3) == changes

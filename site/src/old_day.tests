@@ -1,7 +1,8 @@
 // Days that were saved before the bowls got leaner.
 import test_tabs { BrowserTab, open_tab }
 import ./player { roll }
-import ./workday { bowls, customer, day_tile, lay, offer, send_away, straight, takings }
+import ./strip { straight }
+import ./workday { bowls, customer, day_tile, lay, offer, send_away, takings }
 
 with test_tabs
 

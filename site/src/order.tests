@@ -1,8 +1,8 @@
-import ./link { order_from }
+import ./link { linked }
 import ./menu { Dish }
 import ./passer_by
 import ./scatter { crossed_order }
-import ./strip { Strip, fitted, fresh }
+import ./strip { Strip, fitted, fresh, straight }
 
 test "one bad slice decides the stars" {
   whole = fresh(:tomato, 200)
@@ -32,7 +32,7 @@ fn halves(strip: Strip) -> List<Strip> {
 // One strip that covers two straight ones, and the bread between them.
 fn joined(left: Strip, right: Strip) -> Strip {
   (from, to) = (left.top_x - left.reach(), right.top_x + right.reach())
-  fresh(left.filling, (from + to) / 2).with_width(to - from)
+  straight(left.filling, to - from, (from + to) / 2)
 }
 
 test "two pieces never pass for one, nor one for two" (source: Source, choice: u8) {
@@ -76,10 +76,10 @@ test "a ray that's clear of its place isn't carried by the other seven" {
 }
 
 test "a slant can make a piece too long, though its strip's width would do" {
-  order = order_from("c60-100-10-100-210_t24-300-80-300-140") else panic("it can't be rolled")
+  order = linked("c60-100-10-100-210_t24-300-80-300-140")
   (top_x, bottom_x, percent) = each((300, 300, 99), (270, 330, 91))
   tomato = fitted(:tomato, 28, (top_x, 80), (bottom_x, 140))
-  verdict = order.judge([fresh(:cabbage, 100).with_width(60), tomato])
+  verdict = order.judge([straight(:cabbage, 60, 100), tomato])
   expect verdict.slices.map(slice => slice.percent) == [100, percent, 100]
 }
 

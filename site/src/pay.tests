@@ -1,8 +1,9 @@
 // What hints and the sketch cost in a day, as the page charges it.
 import test_tabs { BrowserTab, css, open_tab }
 import ./player { chapati, choose, roll, verdict }
+import ./strip { straight }
 import ./workday {
-  bowls, customer, lay, lay_recipe, open_day, peek, sell_recipe, straight, take_hints, takings,
+  bowls, customer, lay, lay_recipe, open_day, peek, sell_recipe, take_hints, takings,
 }
 
 with test_tabs

@@ -2,7 +2,7 @@
 import json
 import test_tabs { css, open_tab }
 import ./layout { Knife, Layout }
-import ./link { code_of, order_from }
+import ./link { code_of, linked, order_from }
 import ./order { shows_filling }
 import ./player { chapati, choose, drag, roll }
 import ./scatter { Scatter, layout_of }
@@ -58,7 +58,7 @@ test "a link opens just if it shows something and is at most three deep, and its
 
 test "the bread closes round the thickest order that there can be" {
   code = [81, 231, 381, 531].map(x => times(3, "t150-{x}-10-{x}-210")).join("_")
-  order = order_from(code) else panic("it can't be rolled")
+  order = linked(code)
   expect cut(order.recipe, :b).ribs[640].angle > full_turn
 }
 

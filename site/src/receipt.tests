@@ -1,9 +1,9 @@
 import test_tabs { BrowserTab, css, open_tab }
-import ./player { chapati, choose, food_of, roll, verdict }
-import ./strip { Filling, fitted }
+import ./player { choose, roll, verdict }
+import ./strip { Filling, fitted, straight }
 import ./workday {
   bowls, customer, day_tile, lay, offer, open_day, open_day_at, peek, saved_day, sell_recipe,
-  send_away, straight, take_hints, takings,
+  send_away, take_hints, takings,
 }
 
 with test_tabs

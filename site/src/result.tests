@@ -2,12 +2,12 @@ import json
 import test_tabs { BrowserTab, css, open_tab, role, wait }
 import ./job { Job }
 import ./layout { Layout }
-import ./link { code_of, order_from }
+import ./link { code_of, linked }
 import ./notebook { Notebook, with_best }
 import ./player {
   board, chapati, drag, food_on_board, lay_smile, pixel_of, point_to, roll, verdict,
 }
-import ./strip { fitted, fresh }
+import ./strip { fitted, straight }
 
 with test_tabs
 
@@ -62,7 +62,7 @@ fn served(job: Job, layout: Layout, take notebook: Notebook) -> BrowserTab {
 }
 
 test "a paw with no toes is told so, and doesn't take away the stars that were saved" {
-  toeless: Layout = [fresh(:tomato, 150).with_width(60), fresh(:tomato, 258).with_width(110)]
+  toeless: Layout = [straight(:tomato, 60, 150), straight(:tomato, 110, 258)]
   tab = served(:dish(:paw), toeless, with_best([(:paw, 99)]))
   expect tab.texts(css(".scores li")) == ["A 91%", "B 91%", "C 91%"]
   expect tab.count(css(".scores .is-good")) == 0
@@ -76,9 +76,9 @@ test "a paw with no toes is told so, and doesn't take away the stars that were s
 
 test "a lopsided smile is told of the eye that's earlier on the bread, whichever was laid first" {
   var layout: Layout = [
-    fresh(:cabbage, 159).with_width(76),
-    fresh(:tomato, 275).with_width(12),
-    fresh(:tomato, 228).with_width(48),
+    straight(:cabbage, 76, 159),
+    straight(:tomato, 12, 275),
+    straight(:tomato, 48, 228),
   ]
   if each(false, true) { layout.reverse() }
   tab = served(:dish(:smile), layout, Notebook())
@@ -102,7 +102,7 @@ test "an eye is only remarked on when it's over the limit, either way" {
 
 test "a sun with a fat ray is told so, and keeps the best score that it once got" {
   var layout = Dish.sun.order().recipe
-  layout[4] = fresh(:egg, 386).with_width(40)
+  layout[4] = straight(:egg, 40, 386)
   tab = served(:dish(:sun), layout, with_best([(:sun, 96)]))
   expect tab.attribute(css(".verdict .stars"), "aria-label") == "2 of 3 stars"
   expect verdict(tab)
@@ -113,8 +113,8 @@ test "a sun with a fat ray is told so, and keeps the best score that it once got
 }
 
 test "a link's customer names the slice whose piece is too big" {
-  order = order_from("c60-100-10-100-210_t24-300-80-300-140") else panic("it can't be rolled")
-  layout: Layout = [fresh(:cabbage, 100).with_width(60), fitted(:tomato, 28, (270, 80), (330, 140))]
+  order = linked("c60-100-10-100-210_t24-300-80-300-140")
+  layout: Layout = [straight(:cabbage, 60, 100), fitted(:tomato, 28, (270, 80), (330, 140))]
   tab = served(:off_menu(order), layout, Notebook())
   expect tab.texts(css(".scores li")) == ["A 100%", "B 91%", "C 100%"]
   expect verdict(tab)[1] == "So close, nearly there! A piece of tomato in slice B is too big."
@@ -131,7 +131,7 @@ test "a smile with one eye is told to count them" {
 
 test "an eye that's too big and far out of place is sent to the dotted lines" {
   var layout = Dish.smile.order().recipe
-  layout[2] = fresh(:tomato, 400).with_width(48)
+  layout[2] = straight(:tomato, 48, 400)
   expect verdict(served(:dish(:smile), layout, Notebook()))[1]
     == "I can see it, if I squint. Compare slice A with the dotted lines."
 }

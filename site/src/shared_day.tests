@@ -2,9 +2,8 @@
 import random
 import test_tabs { BrowserTab, css, open_tab }
 import ./bench { Bench }
-import ./day { Day }
+import ./day { Day, roll_and_sell }
 import ./player { choose }
-import ./round { Round }
 import ./strip { Filling }
 import ./workday { bowls, customer, lay_recipe, open_day, saved_day, send_away, takings }
 
@@ -34,9 +33,7 @@ fn perform(tab: BrowserTab, step: Step, edit day: Day) {
     }
     :roll => {
       tab.press("r")
-      var round = Round(day.job(), day.current.layout)
-      round.roll()
-      day.sell(round)
+      roll_and_sell(edit day, day.current.layout)
     }
     :go_on => if tab.is_visible("Skip") {
       tab.click("Skip")

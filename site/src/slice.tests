@@ -1,6 +1,6 @@
 import ./scatter { Scatter, layout_of }
 import ./spiral { full_turn }
-import ./strip { fresh }
+import ./strip { fresh, straight }
 
 // Where the middle of each piece lands, in whole degrees round the spiral.
 fn landings(layout: Layout, knife: Knife) -> List<Int> {
@@ -17,16 +17,16 @@ test "a piece is as thick as its filling, and comes to a point at each edge" (fi
 test "a thicker filling early on turns a later one further back" {
   later = fresh(:cabbage, 300)
   alone = landings([later], :b)[0]
-  after_egg = landings([fresh(:egg, 100).with_width(30), later], :b)[1]
-  after_tomato = landings([fresh(:tomato, 100).with_width(30), later], :b)[1]
+  after_egg = landings([straight(:egg, 30, 100), later], :b)[1]
+  after_tomato = landings([straight(:tomato, 30, 100), later], :b)[1]
   expect after_tomato + 30 < after_egg and after_egg + 30 < alone
 }
 
 test "a straight strip gives the same slice everywhere, and a slanted one travels round" {
-  straight = fresh(:tomato, 200)
-  expect cut([straight], :a) == cut([straight], :c)
+  tomato = fresh(:tomato, 200)
+  expect cut([tomato], :a) == cut([tomato], :c)
 
-  [a, b, c] = Knife.all.map(knife => landings([straight.turned(-50)], knife)[0]) else panic("three")
+  [a, b, c] = Knife.all.map(knife => landings([tomato.turned(-50)], knife)[0]) else panic("three")
   expect a + 60 < b and b + 60 < c
 }
 
@@ -36,7 +36,7 @@ test "a strip laid on another ends up nearer the core" {
 }
 
 test "the tallest pile still rolls, wherever it is" {
-  pile: Layout = List.filled(12, fresh(:tomato, each(0, 300, 640)).with_width(160))
+  pile: Layout = List.filled(12, straight(:tomato, 160, each(0, 300, 640)))
   slice = cut(pile, :b)
   expect slice.pieces.size == 12
   expect slice.ribs[bread_length].angle > full_turn / 2
@@ -59,7 +59,7 @@ test "no filling pokes through the bread or into another" (scatters: List<Scatte
 test "a strip that's laid on a step at the top comes out at twelve o'clock" {
   upright = each(0, 60, 300)
   steps = cut([], :b).steps_at_top(upright)
-  slice = cut([fresh(:egg, steps[3]).with_width(12)], :b)
+  slice = cut([straight(:egg, 12, steps[3])], :b)
   expect steps.size == 5 + (if upright == 300 { 1 } else { 0 })
 
   // The strip lifts the bread a little before its own middle, so it lands just short.

@@ -1,3 +1,8 @@
+// A straight strip of full length, with its middle x steps along the bread.
+pub fn straight(filling: Filling, width: Int, x: Int) -> Strip {
+  fresh(filling, x).with_width(width)
+}
+
 const upright = fresh(:tomato, 100)
 
 test "a strip stops at the bread's edges and short of the flap" {

@@ -5,7 +5,6 @@ import ./day { Day }
 import ./layout { Layout }
 import ./player { choose, roll }
 import ./queue { DayNumber }
-import ./strip { Filling, Strip, fresh }
 
 pub fn open_day() -> BrowserTab {
   tab = open_tab("/")
@@ -18,10 +17,6 @@ pub fn open_day_at(number: DayNumber) -> BrowserTab {
   tab = open_day()
   tab.store(:local, "day", json.encode(Day(number)))
   tab
-}
-
-pub fn straight(filling: Filling, width: Int, x: Int) -> Strip {
-  fresh(filling, x).with_width(width)
 }
 
 pub fn saved_day(tab: BrowserTab) -> Day {
