@@ -1,10 +1,10 @@
 import json
-import test_tabs { css, open_tab, wait }
+import test_tabs { css, open_blank_tab, open_tab, wait }
 import ./layout { Layout }
 import ./link { code_of, linked }
 import ./notebook { Notebook }
 import ./order { Order }
-import ./player { chapati, food_on_board, roll, verdict }
+import ./player { chapati, food_on_board, put_on_bread, roll, scores, served, verdict }
 import ./strip { fitted, fresh, straight }
 
 with test_tabs
@@ -39,18 +39,14 @@ fn heaviest_order() -> Layout {
 
 test "the heaviest order that a link can hold is judged" {
   set_time_limit(120s)
-  code = code_of(heaviest_order())
-  tab = open_tab("/?order={code}")
-  order = linked(code)
-  var notebook = Notebook()
-  notebook.keep_draft(:off_menu(order), order.recipe)
-  tab.store(:local, "notebook", json.encode(notebook))
-  tab.reload()
+  order = linked(code_of(heaviest_order()))
+  tab = open_blank_tab()
+  put_on_bread(tab, :off_menu(order), order.recipe)
   tab.press("n")
   tab.press("left")
   tab.press("ctrl+z")
   roll(tab)
-  expect tab.texts(css(".scores li")) == ["A 100%", "B 100%", "C 100%"]
+  expect scores(tab) == ["A 100%", "B 100%", "C 100%"]
 }
 
 test "so is the heaviest chapati, which is too deep to be an order" {
@@ -58,11 +54,7 @@ test "so is the heaviest chapati, which is too deep to be an order" {
   order = Order { recipe: heaviest_order() }
   layout: Layout =
     List.filled_by(12, i => fitted(:egg, 160, (120 + i * 15, 10), (320 + i * 15, 210)))
-  var notebook = Notebook()
-  notebook.keep_draft(:off_menu(order), layout)
-  tab = open_tab("/?order={code_of(order.recipe)}")
-  tab.store(:local, "notebook", json.encode(notebook))
-  roll(tab)
+  tab = served(:off_menu(order), layout)
   expect verdict(tab)[0] == "{order.judge(layout).percent()}% match"
 }
 
@@ -70,14 +62,9 @@ test "the tallest pile is drawn and judged, at either end of the bread" {
   set_time_limit(120s)
   strip = straight(:tomato, each(12, 160), 300).moved(each(-640, 640), 0)
   (recipe, pile): (Layout, Layout) = (List.filled(3, strip), List.filled(each(3, 12), strip))
-  var notebook = Notebook()
-  notebook.keep_draft(:off_menu(Order { recipe }), pile)
-  tab = open_tab("/?order={code_of(recipe)}")
-  tab.store(:local, "notebook", json.encode(notebook))
-  tab.reload()
-  roll(tab)
+  tab = served(:off_menu(Order { recipe }), pile)
   if pile == recipe {
-    expect tab.texts(css(".scores li")) == ["A 100%", "B 100%", "C 100%"]
+    expect scores(tab) == ["A 100%", "B 100%", "C 100%"]
   } else {
     expect verdict(tab)[1].ends_with("Slice A should have 3 pieces of tomato, and has 12.")
   }
@@ -129,9 +116,9 @@ fn damaged(part: Part, junk: Str) -> Text {
   score = if part == :score { junk } else { "80" }
   draft = if part == :draft { junk } else { egg }
   open_at = if part == :open_at { junk } else { `"own"` }
-  scores = if part == :scores { junk } else { `{"paw":` + score + `,"sun":95}` }
+  best = if part == :scores { junk } else { `{"paw":` + score + `,"sun":95}` }
   drafts = if part == :drafts { junk } else { `{"paw":` + draft + `,"sun":` + egg + "}" }
-  `{"open_at":` + open_at + `,"best":` + scores + `,"drafts":` + drafts + "}"
+  `{"open_at":` + open_at + `,"best":` + best + `,"drafts":` + drafts + "}"
 }
 
 test "whatever is damaged in a notebook, all the rest is read and saved again" {

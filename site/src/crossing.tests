@@ -1,12 +1,10 @@
 // Strips that cross, laid in other orders than their recipe's.
-import json
-import test_tabs { css, open_tab }
+import test_tabs { css }
 import ./day { Day }
 import ./link { linked }
-import ./notebook { Notebook }
-import ./player { roll, verdict }
+import ./player { roll, scores, served, verdict }
 import ./scatter { crossed_order, shuffled }
-import ./workday { lay, open_day }
+import ./workday { lay, open_day, store_day }
 
 const three_tomatoes = "t26-44-10-44-210_t28-85-10-125-210_t28-191-10-121-210"
 
@@ -22,13 +20,9 @@ test "five faults, case 5: so do two eggs that cross, laid from last to first" {
 }
 
 test "five faults, case 5: the page shows the third star" with test_tabs {
-  var notebook = Notebook()
   layout = linked("t26-44-10-44-210_t28-191-10-121-210_t28-85-10-125-210").recipe
-  notebook.keep_draft(:off_menu(linked(three_tomatoes)), layout)
-  tab = open_tab("/?order={three_tomatoes}")
-  tab.store(:local, "notebook", json.encode(notebook))
-  roll(tab)
-  expect tab.texts(css(".scores li")) == ["A 100%", "B 100%", "C 98%"]
+  tab = served(:off_menu(linked(three_tomatoes)), layout)
+  expect scores(tab) == ["A 100%", "B 100%", "C 98%"]
   expect tab.attribute(css(".verdict .stars"), "aria-label") == "3 of 3 stars"
 }
 
@@ -36,7 +30,7 @@ test "five faults, case 5: day 74's passer-by pays for it" with test_tabs {
   var day = Day(74)
   for _ in 0..4 { day.send_away() }
   tab = open_day()
-  tab.store(:local, "day", json.encode(day))
+  store_day(tab, day)
   code =
     "t22-291-10-291-210_c36-261-10-205-210_t24-178-10-178-210_t54-88-10-156-210_t22-52-10-52-210"
   lay(tab, linked(code).recipe)

@@ -1,6 +1,6 @@
 import test_tabs { css, open_tab, wait }
-import ./player { chapati, choose, lay_smile, roll, verdict }
-import ./workday { customer, lay_recipe, open_day, bowls, send_away, sell_recipe, takings }
+import ./player { chapati, choose, heading, lay_smile, roll, verdict }
+import ./workday { lay_recipe, open_day, bowls, send_away, sell_recipe, takings }
 
 with test_tabs
 
@@ -9,7 +9,7 @@ test "a day opens with its number, no takings, bare bread and four faces waiting
   expect tab.count(css(".day-bar")) == 0
   choose(tab, "A day at the stall")
   expect tab.texts(css(".day-bar h2")) == ["Day 1"] and takings(tab) == "0"
-  expect customer(tab) == "Big smile for Nakato" and chapati(tab) == "A bare chapati"
+  expect heading(tab) == "Big smile for Nakato" and chapati(tab) == "A bare chapati"
   expect tab.texts(css(".queue li")) == ["Okello", "Auntie Rose", "Brian", "Mzee Mugisha"]
   expect tab.count(css(".queue .portrait")) == 4
 }
@@ -31,7 +31,7 @@ test "the pay shows only with the verdict, and then there's only the next custom
   expect tab.texts(css(".tray > button")) == ["Next customer"]
 
   tab.click("Next customer")
-  expect customer(tab) == "Traffic lights for Okello" and chapati(tab) == "A bare chapati"
+  expect heading(tab) == "Traffic lights for Okello" and chapati(tab) == "A bare chapati"
   expect tab.texts(css(".queue li")) == ["Auntie Rose", "Brian", "Mzee Mugisha"]
 }
 
@@ -51,7 +51,7 @@ test "a link opens its own order, and the stall's own address opens the day wher
   tab.press("e")
   laid = chapati(tab)
   tab.visit("/?order=t24-100-10-130-210")
-  expect customer(tab) == "Off the menu for a passer-by" and chapati(tab) == "A bare chapati"
+  expect heading(tab) == "Off the menu for a passer-by" and chapati(tab) == "A bare chapati"
   expect tab.count(css(".day-bar")) == 0
   tab.visit("/")
   expect takings(tab) == "0" and chapati(tab) == laid
@@ -63,7 +63,7 @@ test "a link opens its own order, and the stall's own address opens the day wher
 
   choose(tab, "Watermelon")
   tab.reload()
-  expect customer(tab) == "Watermelon for Auntie Rose" and tab.count(css(".day-bar")) == 0
+  expect heading(tab) == "Watermelon for Auntie Rose" and tab.count(css(".day-bar")) == 0
 }
 
 test "a bad link is explained, and leaves the day open" {
@@ -83,7 +83,7 @@ test "a day goes on when nothing can be saved" {
   lay_smile(tab)
   roll(tab)
   tab.click("Next customer")
-  expect customer(tab) == "Traffic lights for Okello" and takings(tab) == "4,000"
+  expect heading(tab) == "Traffic lights for Okello" and takings(tab) == "4,000"
 }
 
 test "Send away asks first, and then earns and uses nothing" {
@@ -93,10 +93,10 @@ test "Send away asks first, and then earns and uses nothing" {
   tab.click("Send away")
   expect tab.is_visible("Send Nakato away?")
   if each(true, false) { tab.click("Keep serving") } else { tab.press("escape") }
-  expect customer(tab) == "Big smile for Nakato" and chapati(tab) == laid
+  expect heading(tab) == "Big smile for Nakato" and chapati(tab) == laid
 
   send_away(tab)
-  expect customer(tab) == "Traffic lights for Okello" and chapati(tab) == "A bare chapati"
+  expect heading(tab) == "Traffic lights for Okello" and chapati(tab) == "A bare chapati"
   expect takings(tab) == "0" and bowls(tab) == "197 g, 240 g, 517 g" and tab.is_disabled("Undo")
   sell_recipe(tab)
   expect tab.is_disabled("Send away")
@@ -108,7 +108,7 @@ test "the question goes when another tab deals with that customer, and not befor
   other.press("e")
   expect one.is_visible("Send Nakato away?")
   if each(true, false) { send_away(other) } else { other.click("Roll it!") }
-  expect not one.is_visible("Yes, send away") and customer(one) == customer(other)
+  expect not one.is_visible("Yes, send away") and heading(one) == heading(other)
 }
 
 test "case 7: two tabs share one day" {
@@ -125,7 +125,7 @@ test "case 7: two tabs share one day" {
 
   if each(true, false) { first.click("Next customer") } else { second.click("Next customer") }
   for tab in [first, second] {
-    expect customer(tab) == "Traffic lights for Okello" and chapati(tab) == "A bare chapati"
+    expect heading(tab) == "Traffic lights for Okello" and chapati(tab) == "A bare chapati"
     expect takings(tab) == "3,000" and bowls(tab) == "197 g, 192 g, 441 g"
   }
 }

@@ -1,15 +1,13 @@
 // That the game fits the screen. The words on the ticket and the slate differ, so each is tried.
 // Buttons are larger for a finger, so each screen is tried by touch as well as by mouse.
-import json
 import test_tabs { BrowserTab, css }
 import ./day { Day, roll_and_sell }
 import ./layout { Layout }
 import ./menu { Dish }
-import ./notebook { Notebook }
-import ./player { chapati, choose, drag, open_on, point_to, roll, verdict }
+import ./player { chapati, choose, drag, heading, open_on, point_to, put_on_bread, roll, verdict }
 import ./queue { DayNumber }
 import ./strip { straight }
-import ./workday { bowls, lay, offer, open_day, sell_recipe, send_away, takings }
+import ./workday { bowls, lay, offer, open_day, sell_recipe, send_away, store_day, takings }
 
 with test_tabs
 
@@ -57,10 +55,7 @@ test "so they do when Cook's own is piled too deep to send" {
   set_time_limit(120s)
   screen = screens[each(0..screens.size)]
   tab = open_on(screen, "/", each(false, true))
-  var notebook = Notebook()
-  notebook.keep_draft(:own, List.filled(4, straight(:egg, 44, 200)))
-  tab.store(:local, "notebook", json.encode(notebook))
-  choose(tab, "Cook's own")
+  put_on_bread(tab, :own, List.filled(4, straight(:egg, 44, 200)))
   expect tab.has_text(css(".ticket"), "piled more than three deep")
   expect_in_view(tab, screen, for_laying)
 }
@@ -75,7 +70,7 @@ test "and so they do in a day, for every dish, with a bowl that's short" {
     while not day.is_closed() {
       day.keep_draft(heap)
       day.show_sketch(day.past.size % 2 == 0)
-      tab.store(:local, "day", json.encode(day))
+      store_day(tab, day)
       expect bowls(tab).ends_with("g short")
       expect_in_view(tab, screen, for_laying)
       day.send_away()
@@ -110,7 +105,7 @@ test "so does a long remark from every customer, down to the pay" {
       for layout in layouts {
         var sold = copy day
         roll_and_sell(edit sold, layout)
-        tab.store(:local, "day", json.encode(sold))
+        store_day(tab, sold)
         expect verdict(tab)[2].starts_with("Paid")
         expect_in_view(tab, screen, for_a_sale)
       }
@@ -170,13 +165,13 @@ test "so do the day's bar and its receipt for every dish, and on a far later day
         roll_and_sell(edit day, day.spot().order().recipe)
       }
 
-      tab.store(:local, "day", json.encode(day))
+      store_day(tab, day)
       expect takings(tab) == day.takings().with_commas()
       expect_bar_fits(tab, screen)
       day.call_next()
     }
 
-    tab.store(:local, "day", json.encode(day))
+    store_day(tab, day)
     expect_receipt_fits(tab, screen)
   }
 }
@@ -190,7 +185,7 @@ test "a receipt with five slices fits beside the longer button, to try a day aga
   }
 
   tab = open_on(screens[0], "/?day", each(false, true))
-  tab.store(:local, "day", json.encode(day))
+  store_day(tab, day)
   expect tab.is_visible("Try day 365 again") and tab.count(css(".receipt canvas")) == 5
   for screen in screens {
     tab.resize(screen.0, screen.1)
@@ -228,8 +223,8 @@ test "five faults, case 3: so is a long remark, down to the pay" {
   tab = open_on(tablet, "/?day", true)
   var day = Day(2)
   for _ in 0..3 { day.send_away() }
-  tab.store(:local, "day", json.encode(day))
-  expect tab.has_text(css(".ticket h2"), "Hibiscus")
+  store_day(tab, day)
+  expect heading(tab) == "Hibiscus for Sanyu"
   lay(tab, [straight(:egg, 12, 100)])
   roll(tab)
   expect verdict(tab)[2] == "Paid 0 shillings."

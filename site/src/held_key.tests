@@ -1,11 +1,10 @@
 // Holds keys down, so that they repeat.
-import json
 import test_tabs { BrowserTab, open_tab }
 import ./commands { Command }
 import ./day { Day }
 import ./player { chapati, press_times, verdict }
 import ./strip { straight }
-import ./workday { lay, open_day, saved_day, sell_recipe }
+import ./workday { lay, open_day, saved_day, sell_recipe, store_day }
 
 with test_tabs
 
@@ -48,7 +47,7 @@ fn books(tab: BrowserTab) -> (Int, Int, Bool, Bool) {
 
 // Starts day 1 afresh, with one tomato picked.
 fn start_over(tab: BrowserTab) {
-  tab.store(:local, "day", json.encode(Day(1)))
+  store_day(tab, Day(1))
   tab.reload()
   tab.press("t")
 }

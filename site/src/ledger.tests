@@ -1,6 +1,6 @@
 import test_tabs { BrowserTab, css, open_tab }
-import ./player { chapati, choose, lay_smile, roll }
-import ./workday { bowls, customer, day_tile, open_day, saved_day, sell_recipe, send_away, takings }
+import ./player { chapati, choose, heading, lay_smile, roll }
+import ./workday { bowls, day_tile, open_day, saved_day, sell_recipe, send_away, takings }
 
 with test_tabs
 
@@ -25,7 +25,7 @@ test "only a finished day counts for the best takings, and a worse one doesn't l
   }
 
   expect takings(tab) == "16,000" and day_tile(tab) == "Day 2 · Best takings 12,000"
-  expect customer(tab) == "Off the menu for a passer-by"
+  expect heading(tab) == "Off the menu for a passer-by"
   sell_recipe(tab)
   tab.click("Next customer")
   tab.click("Start day 3")
@@ -85,10 +85,10 @@ test "an open tab mends a damaged day from its own copy, and starts a wiped one 
   sell_recipe(tab)
   tab.store(:local, "day", "[")
   tab.click("Next customer")
-  expect saved_day(tab).takings() == 4000 and customer(tab) == "The wink for Brian"
+  expect saved_day(tab).takings() == 4000 and heading(tab) == "The wink for Brian"
 
   tab.store(:local, "day", none)
-  expect customer(tab) == "Big smile for Nakato" and bowls(tab) == "289 g, 310 g, 270 g"
+  expect heading(tab) == "Big smile for Nakato" and bowls(tab) == "289 g, 310 g, 270 g"
 }
 
 test "damage to the notebook or the ledger doesn't cost the day" {

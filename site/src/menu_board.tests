@@ -1,13 +1,10 @@
-import json
-import test_tabs { BrowserTab, css, open_tab }
+import test_tabs { css, open_tab }
 import ./link { code_of }
 import ./notebook { Notebook }
 import ./passer_by
-import ./player { chapati, choose, drag, lay_smile, point_to, roll }
+import ./player { chapati, choose, drag, heading, lay_smile, point_to, roll, store_notebook }
 
 with test_tabs
-
-fn heading(tab: BrowserTab) -> List<Text> { tab.texts(css(".ticket h2")) }
 
 test "stars are kept, and a worse roll doesn't lose them" {
   tab = open_tab("/")
@@ -35,7 +32,7 @@ test "each order keeps its own chapati, even after a reload" {
   second = chapati(tab)
 
   tab.reload()
-  expect heading(tab) == ["Watermelon for Auntie Rose"] and chapati(tab) == second
+  expect heading(tab) == "Watermelon for Auntie Rose" and chapati(tab) == second
   choose(tab, "Big smile")
   expect chapati(tab) == first
 }
@@ -50,7 +47,7 @@ test "the next customer comes after a good roll, and not after a bad one" {
   lay_smile(tab)
   roll(tab)
   tab.click("Next customer")
-  expect heading(tab) == ["Bananas for Mama Kato"] and chapati(tab) == "A bare chapati"
+  expect heading(tab) == "Bananas for Mama Kato" and chapati(tab) == "A bare chapati"
 }
 
 test "changing the order in the middle of a roll doesn't score the new one" {
@@ -93,7 +90,7 @@ test "a full notebook's earlier orders are all on the menu, and each opens its o
   }
 
   tab = open_tab("/")
-  tab.store(:local, "notebook", json.encode(notebook))
+  store_notebook(tab, notebook)
   tab.resize(390, 780)
   tab.click("Menu")
   expect tab.count(css(".tiles .tile")) == 12 + 60

@@ -1,8 +1,8 @@
 // Days that were saved before the bowls got leaner.
 import test_tabs { BrowserTab, open_tab }
-import ./player { roll }
+import ./player { heading, roll }
 import ./strip { straight }
-import ./workday { bowls, customer, day_tile, lay, offer, send_away, takings }
+import ./workday { bowls, day_tile, lay, offer, send_away, takings }
 
 with test_tabs
 
@@ -25,7 +25,7 @@ fn resume(saved: Str) -> BrowserTab {
 
 test "leaner bowls, case 6: an old day keeps its bowls until it's opened again" {
   tab = resume(after_smile)
-  expect customer(tab) == "The wink for Brian" and day_tile(tab) == "Day 2 · Best takings 20,000"
+  expect heading(tab) == "The wink for Brian" and day_tile(tab) == "Day 2 · Best takings 20,000"
   expect takings(tab) == "4,000" and bowls(tab) == "292 g, 265 g, 197 g"
   tab.click("Lay tomato")
   expect bowls(tab) == "292 g, 241 g, 197 g"

@@ -1,5 +1,5 @@
 import test_tabs { css, open_tab }
-import ./player { chapati, choose, roll, verdict }
+import ./player { chapati, choose, heading, roll, verdict }
 
 with test_tabs
 
@@ -13,7 +13,7 @@ test "a cook's own roll goes to a friend as an order, which the same layout fill
   expect query == "order=t24-110-75-110-210_e44-166-10-158-210"
 
   friend = open_tab("/?{query}", browser: "friend")
-  expect friend.texts(css(".ticket h2")) == ["Off the menu for a passer-by"]
+  expect heading(friend) == "Off the menu for a passer-by"
   expect chapati(friend) == "A bare chapati"
   for key in ["t", "[", "e", "."] { friend.press(key) }
   roll(friend)
@@ -46,13 +46,13 @@ test "a passer-by's order outlasts a reload, until another is taken" {
   expect tab.address() != address and chapati(tab) == "A bare chapati"
   choose(tab, "Bananas")
   tab.reload()
-  expect tab.texts(css(".ticket h2")) == ["Bananas for Mama Kato"]
+  expect heading(tab) == "Bananas for Mama Kato"
 }
 
 test "a link to an order that can't be rolled is turned away" {
   tab = open_tab("/?order=t24-630-10-630-210")
   expect tab.is_visible("That link doesn't hold an order that can be rolled.")
-  expect tab.texts(css(".ticket h2")) == ["Big smile for Nakato"]
+  expect heading(tab) == "Big smile for Nakato"
 }
 
 test "a friend's order keeps its chapati while a passer-by is served" {

@@ -1,10 +1,8 @@
 // What hints and the sketch cost in a day, as the page charges it.
 import test_tabs { BrowserTab, css, open_tab }
-import ./player { chapati, choose, roll, verdict }
+import ./player { chapati, choose, heading, roll, verdict }
 import ./strip { straight }
-import ./workday {
-  bowls, customer, lay, lay_recipe, open_day, peek, sell_recipe, take_hints, takings,
-}
+import ./workday { bowls, lay, lay_recipe, open_day, peek, sell_recipe, take_hints, takings }
 
 with test_tabs
 
@@ -84,7 +82,7 @@ test "leaner bowls, case 8: the slate says that it's sold once the verdict shows
   tab.click("Show")
   expect slate(tab) == sold and takings(tab) == "4,000"
   tab.click("Next customer")
-  expect customer(tab) == "Traffic lights for Okello" and slate(tab) == offer
+  expect heading(tab) == "Traffic lights for Okello" and slate(tab) == offer
 }
 
 test "it says the same if the tip was lost, but not outside a day" {
@@ -165,6 +163,6 @@ test "case 8: the menu is apart" {
   roll(tab)
 
   choose(tab, "A day at the stall")
-  expect customer(tab) == "Traffic lights for Okello" and slate(tab) == offer
+  expect heading(tab) == "Traffic lights for Okello" and slate(tab) == offer
   expect takings(tab) == "4,000" and bowls(tab) == "197 g, 192 g, 441 g"
 }

@@ -4,7 +4,7 @@ import test_tabs { css, open_tab }
 import ./layout { Knife, Layout }
 import ./link { code_of, linked, order_from }
 import ./order { shows_filling }
-import ./player { chapati, choose, drag, roll }
+import ./player { chapati, choose, drag, heading, roll }
 import ./scatter { Scatter, layout_of }
 import ./slice { cut }
 import ./spiral { full_turn }
@@ -28,8 +28,7 @@ test "five faults, case 7: a link opens unless a knife meets four strips in a pi
   )
   tab = open_tab("/?order={code}")
   expect tab.is_visible(bad_link) == not opens
-  expect tab.texts(css(".ticket h2"))
-    == [if opens { "Off the menu for a passer-by" } else { "Big smile for Nakato" }]
+  expect heading(tab) == if opens { "Off the menu for a passer-by" } else { "Big smile for Nakato" }
 }
 
 // The most pieces that any slice has over one step of bread.
@@ -87,7 +86,7 @@ test "five faults, case 8: Cook's own lays, keeps and rolls a deep pile, but doe
   (_, some(query)) = tab.value("Link to this order").cut('?') else panic("there's no link")
   expect query == "order={times(3, "e44-200-10-200-210")}"
   friend = open_tab("/?{query}", browser: "friend")
-  expect friend.texts(css(".ticket h2")) == ["Off the menu for a passer-by"]
+  expect heading(friend) == "Off the menu for a passer-by"
 }
 
 test "five faults, case 8: an old save with an order that's too deep keeps the rest"
@@ -101,7 +100,7 @@ test "five faults, case 8: an old save with an order that's too deep keeps the r
   tab = open_tab("/?order={deep}")
   tab.store(:local, "notebook", notebook)
   tab.reload()
-  expect tab.is_visible(bad_link) and tab.texts(css(".ticket h2")) == ["Big smile for Nakato"]
+  expect tab.is_visible(bad_link) and heading(tab) == "Big smile for Nakato"
 
   tab.press("t")
   tab.reload()

@@ -1,5 +1,10 @@
 // What the page's tests share: a player's hands and eyes.
+import json
 import test_tabs { BrowserTab, TestColor, css, open_blank_tab }
+import ./job { Job }
+import ./layout { Layout }
+import ./link { code_of }
+import ./notebook { Notebook }
 
 pub const board = "#board"
 
@@ -8,6 +13,32 @@ pub fn open_on(screen: (Int, Int), address: Str, is_touch: Bool) -> BrowserTab {
   if is_touch { tab.add_touch_screen() }
   tab.resize(screen.0, screen.1)
   tab.visit(address)
+  tab
+}
+
+// The tab hears of this as it would of another tab's save.
+pub fn store_notebook(tab: BrowserTab, notebook: Notebook) {
+  tab.store(:local, "notebook", json.encode(notebook))
+}
+
+// Takes the tab to a job outside a day, with the layout on its bread.
+pub fn put_on_bread(
+  tab: BrowserTab,
+  job: Job,
+  layout: Layout,
+  take notebook: Notebook = Notebook(),
+) {
+  notebook.keep_draft(job, layout)
+  notebook.open_at = job.name()
+  store_notebook(tab, notebook)
+  tab.visit(if job is :off_menu(order) { "/?order={code_of(order.recipe)}" } else { "/" })
+}
+
+// Opens the stall at this job, with the layout on the bread, and rolls it.
+pub fn served(job: Job, layout: Layout, take notebook: Notebook = Notebook()) -> BrowserTab {
+  tab = open_blank_tab()
+  put_on_bread(tab, job, layout, notebook: notebook)
+  roll(tab)
   tab
 }
 
@@ -29,6 +60,9 @@ pub fn drag(tab: BrowserTab, from: (Int, Int), to: (Int, Int)) {
   point_to(tab, to.0, to.1)
   tab.pointer_up()
 }
+
+// The title on the ticket, which says who has ordered what.
+pub fn heading(tab: BrowserTab) -> Text { tab.texts(css(".ticket h2")).join("") }
 
 // What the board says is on it.
 pub fn chapati(tab: BrowserTab) -> Text { tab.attribute(css(board), "aria-label") else "" }
@@ -66,6 +100,9 @@ pub fn roll(tab: BrowserTab) {
   tab.click("Roll it!")
   tab.click("Skip")
 }
+
+// Each slice's score, from beside its plate.
+pub fn scores(tab: BrowserTab) -> List<Text> { tab.texts(css(".scores li")) }
 
 // The match, and what the customer says.
 pub fn verdict(tab: BrowserTab) -> List<Text> { tab.texts(css(".verdict p > *")) }

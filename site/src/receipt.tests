@@ -1,9 +1,9 @@
 import test_tabs { BrowserTab, css, open_tab }
-import ./player { choose, roll, verdict }
+import ./player { choose, heading, roll, verdict }
 import ./strip { Filling, fitted, straight }
 import ./workday {
-  bowls, customer, day_tile, lay, offer, open_day, open_day_at, peek, saved_day, sell_recipe,
-  send_away, take_hints, takings,
+  bowls, day_tile, lay, offer, open_day, open_day_at, peek, saved_day, sell_recipe, send_away,
+  take_hints, takings,
 }
 
 with test_tabs
@@ -65,7 +65,7 @@ test "case 2: just making the rent offers day 2" {
 
   tab.click("Start day 2")
   expect tab.texts(css(".day-bar h2")) == ["Day 2"] and takings(tab) == "0"
-  expect bowls(tab) == "289 g, 310 g, 270 g" and customer(tab) == "Big smile for Nakato"
+  expect bowls(tab) == "289 g, 310 g, 270 g" and heading(tab) == "Big smile for Nakato"
   expect tab.texts(css(".queue li")) == ["Brian", "Dr. Namubiru", "Sanyu", "a passer-by"]
 }
 

@@ -1,11 +1,10 @@
-import json
-import test_tabs { BrowserTab, css, open_tab, role, wait }
-import ./job { Job }
+import test_tabs { css, open_tab, role, wait }
 import ./layout { Layout }
-import ./link { code_of, linked }
-import ./notebook { Notebook, with_best }
+import ./link { linked }
+import ./notebook { with_best }
 import ./player {
-  board, chapati, drag, food_on_board, lay_smile, pixel_of, point_to, roll, verdict,
+  board, chapati, drag, food_on_board, heading, lay_smile, pixel_of, point_to, roll, scores, served,
+  store_notebook, verdict,
 }
 import ./strip { fitted, straight }
 
@@ -19,7 +18,7 @@ test "a roll plays out by itself, and the verdict waits for its end" {
   wait(4s)
   expect tab.is_visible("Rolling and slicing…") and tab.count(css(".scores li")) == 0
   wait(2s)
-  expect tab.texts(css(".scores li")) == ["A 0%", "B 0%", "C 0%"]
+  expect scores(tab) == ["A 0%", "B 0%", "C 0%"]
   expect tab.is_visible(role(:img, "0 of 3 stars"))
   expect verdict(tab) == ["0% match", "Eh! That's somebody else's. Slice A shouldn't have any egg."]
 }
@@ -42,7 +41,7 @@ test "an eye that's missing from one slice costs that slice a third" {
   lay_smile(tab)
   tab.click("Trim the bottom")
   roll(tab)
-  expect tab.texts(css(".scores li")) == ["A 99%", "B 99%", "C 66%"]
+  expect scores(tab) == ["A 99%", "B 99%", "C 66%"]
   expect tab.is_visible(role(:img, "1 of 3 stars"))
   expect verdict(tab) == [
     "66% match",
@@ -50,21 +49,10 @@ test "an eye that's missing from one slice costs that slice a third" {
   ]
 }
 
-// Opens the stall at this job, with the layout on the bread, and rolls it.
-fn served(job: Job, layout: Layout, take notebook: Notebook) -> BrowserTab {
-  notebook.keep_draft(job, layout)
-  notebook.open_at = job.name()
-  tab = open_tab(if job is :off_menu(order) { "/?order={code_of(order.recipe)}" } else { "/" })
-  tab.store(:local, "notebook", json.encode(notebook))
-  tab.reload()
-  roll(tab)
-  tab
-}
-
 test "a paw with no toes is told so, and doesn't take away the stars that were saved" {
   toeless: Layout = [straight(:tomato, 60, 150), straight(:tomato, 110, 258)]
-  tab = served(:dish(:paw), toeless, with_best([(:paw, 99)]))
-  expect tab.texts(css(".scores li")) == ["A 91%", "B 91%", "C 91%"]
+  tab = served(:dish(:paw), toeless, notebook: with_best([(:paw, 99)]))
+  expect scores(tab) == ["A 91%", "B 91%", "C 91%"]
   expect tab.count(css(".scores .is-good")) == 0
   expect tab.attribute(css(".verdict .stars"), "aria-label") == "2 of 3 stars"
   expect verdict(tab)
@@ -81,8 +69,8 @@ test "a lopsided smile is told of the eye that's earlier on the bread, whichever
     straight(:tomato, 48, 228),
   ]
   if each(false, true) { layout.reverse() }
-  tab = served(:dish(:smile), layout, Notebook())
-  expect tab.texts(css(".scores li")) == ["A 91%", "B 91%", "C 91%"]
+  tab = served(:dish(:smile), layout)
+  expect scores(tab) == ["A 91%", "B 91%", "C 91%"]
   expect tab.attribute(css(".verdict .stars"), "aria-label") == "2 of 3 stars"
   expect verdict(tab)
     == ["91% match", "So close, nearly there! A piece of tomato in slice A is too big."]
@@ -97,13 +85,13 @@ test "an eye is only remarked on when it's over the limit, either way" {
   )
   var layout = Dish.smile.order().recipe
   layout[2] = layout[2].with_width(width)
-  expect verdict(served(:dish(:smile), layout, Notebook()))[1] == said
+  expect verdict(served(:dish(:smile), layout))[1] == said
 }
 
 test "a sun with a fat ray is told so, and keeps the best score that it once got" {
   var layout = Dish.sun.order().recipe
   layout[4] = straight(:egg, 40, 386)
-  tab = served(:dish(:sun), layout, with_best([(:sun, 96)]))
+  tab = served(:dish(:sun), layout, notebook: with_best([(:sun, 96)]))
   expect tab.attribute(css(".verdict .stars"), "aria-label") == "2 of 3 stars"
   expect verdict(tab)
     == ["91% match", "So close, nearly there! A piece of egg in slice A is too big."]
@@ -115,13 +103,13 @@ test "a sun with a fat ray is told so, and keeps the best score that it once got
 test "a link's customer names the slice whose piece is too big" {
   order = linked("c60-100-10-100-210_t24-300-80-300-140")
   layout: Layout = [straight(:cabbage, 60, 100), fitted(:tomato, 28, (270, 80), (330, 140))]
-  tab = served(:off_menu(order), layout, Notebook())
-  expect tab.texts(css(".scores li")) == ["A 100%", "B 91%", "C 100%"]
+  tab = served(:off_menu(order), layout)
+  expect scores(tab) == ["A 100%", "B 91%", "C 100%"]
   expect verdict(tab)[1] == "So close, nearly there! A piece of tomato in slice B is too big."
 }
 
 test "a smile with one eye is told to count them" {
-  tab = served(:dish(:smile), Dish.smile.order().recipe[..2].list(), Notebook())
+  tab = served(:dish(:smile), Dish.smile.order().recipe[..2].list())
   expect tab.attribute(css(".verdict .stars"), "aria-label") == "1 of 3 stars"
   expect verdict(tab) == [
     "66% match",
@@ -132,7 +120,7 @@ test "a smile with one eye is told to count them" {
 test "an eye that's too big and far out of place is sent to the dotted lines" {
   var layout = Dish.smile.order().recipe
   layout[2] = straight(:tomato, 48, 400)
-  expect verdict(served(:dish(:smile), layout, Notebook()))[1]
+  expect verdict(served(:dish(:smile), layout))[1]
     == "I can see it, if I squint. Compare slice A with the dotted lines."
 }
 
@@ -213,11 +201,11 @@ test "an eye that was left out is outlined in blue on the plate" {
 test "the last of the menu's stars is cheered, and then passers-by keep coming" {
   notebook = with_best(Dish.all[1..].map(dish => (dish, 100)))
   tab = open_tab("/")
-  tab.store(:local, "notebook", json.encode(notebook))
+  store_notebook(tab, notebook)
   lay_smile(tab)
   roll(tab)
   expect verdict(tab)[2] == "You've mastered the whole menu. All Kampala is queuing!"
   expect tab.texts(css(".total")) == ["★ 36 / 36"]
   tab.click("Next customer")
-  expect tab.texts(css(".ticket h2")) == ["Off the menu for a passer-by"]
+  expect heading(tab) == "Off the menu for a passer-by"
 }

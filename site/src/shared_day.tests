@@ -3,9 +3,9 @@ import random
 import test_tabs { BrowserTab, css, open_tab }
 import ./bench { Bench }
 import ./day { Day, roll_and_sell }
-import ./player { choose }
+import ./player { choose, heading }
 import ./strip { Filling }
-import ./workday { bowls, customer, lay_recipe, open_day, saved_day, send_away, takings }
+import ./workday { bowls, lay_recipe, open_day, saved_day, send_away, takings }
 
 with test_tabs
 
@@ -60,7 +60,7 @@ fn expect_shown(tab: BrowserTab, day: Day) {
   expect takings(tab)
     == (day.takings() - if is_rolling { day.current.pay() } else { 0 }).with_commas()
   if day.is_closed() { return }
-  expect customer(tab).starts_with(day.job().title()) and tab.is_checked("Show") == day.shows_sketch
+  expect heading(tab).starts_with(day.job().title()) and tab.is_checked("Show") == day.shows_sketch
   expect tab.is_visible("Roll it!") == day.is_waiting() and not tab.is_visible("Unroll")
   if is_rolling { return }
   left = Filling.all.map(filling => day.would_leave(day.current.layout, filling))

@@ -7,7 +7,7 @@ import ./job { Job }
 import ./layout { Layout }
 import ./menu { Dish }
 import ./notebook { Notebook }
-import ./player { chapati, choose }
+import ./player { chapati, choose, scores, store_notebook }
 
 with test_tabs
 
@@ -136,7 +136,7 @@ fn play(steps: [(Side, Step)]) -> Model {
   var model = Model { drafts }, notebook = Notebook()
   for choice in Choice.all { notebook.keep_draft(job_of(choice), drafts[Int(choice)]) }
   tabs = Side.all.map(_ => open_tab("/"))
-  tabs[0].store(:local, "notebook", json.encode(notebook))
+  store_notebook(tabs[0], notebook)
   for tab in tabs {
     tab.reload()
     tab.set_frame_rate(4)
@@ -149,11 +149,10 @@ fn play(steps: [(Side, Step)]) -> Model {
     model.catch_up()
     for i, tab in tabs {
       expect chapati(tab) == model.cooks[i].board()
-      scores = model.cooks[i].scores()
-      expect tab.texts(css(".scores li"))
-        == List.filled_by(scores.size, k => "{Char('A' + u8(k))} {scores[k]}%")
+      due = model.cooks[i].scores()
+      expect scores(tab) == List.filled_by(due.size, k => "{Char('A' + u8(k))} {due[k]}%")
       expect tab.texts(css(".verdict strong"))
-        == if scores.min() is some(least) { ["{least}% match"] } else { [] }
+        == if due.min() is some(least) { ["{least}% match"] } else { [] }
     }
 
     saved = json.decode<Notebook>(tabs[0].stored(:local, "notebook") else "")

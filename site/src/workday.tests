@@ -15,7 +15,7 @@ pub fn open_day() -> BrowserTab {
 // Opens a fresh day, as if those before it had been played.
 pub fn open_day_at(number: DayNumber) -> BrowserTab {
   tab = open_day()
-  tab.store(:local, "day", json.encode(Day(number)))
+  store_day(tab, Day(number))
   tab
 }
 
@@ -23,11 +23,14 @@ pub fn saved_day(tab: BrowserTab) -> Day {
   json.decode<Day>(tab.stored(:local, "day") else return Day(1))
 }
 
+// The tab hears of this as it would of another tab's save.
+pub fn store_day(tab: BrowserTab, day: Day) { tab.store(:local, "day", json.encode(day)) }
+
 // Puts a layout on the waiting customer's bread, as another tab would.
 pub fn lay(tab: BrowserTab, layout: Layout) {
   var day = saved_day(tab)
   day.keep_draft(layout)
-  tab.store(:local, "day", json.encode(day))
+  store_day(tab, day)
 }
 
 pub fn lay_recipe(tab: BrowserTab) { lay(tab, saved_day(tab).spot().order().recipe) }
@@ -36,8 +39,6 @@ pub fn sell_recipe(tab: BrowserTab) {
   lay_recipe(tab)
   roll(tab)
 }
-
-pub fn customer(tab: BrowserTab) -> Text { tab.texts(css(".ticket h2")).join("") }
 
 pub fn takings(tab: BrowserTab) -> Text { tab.texts(css(".takings strong")).join("") }
 
