@@ -49,7 +49,7 @@ test "the heaviest order that a link can hold is judged" {
   expect scores(tab) == ["A 100%", "B 100%", "C 100%"]
 }
 
-test "so is the heaviest chapati, which is too deep to be an order" {
+test "the heaviest chapati is judged, though it's too deep to be an order" {
   set_time_limit(120s)
   order = Order { recipe: heaviest_order() }
   layout: Layout =

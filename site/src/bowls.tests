@@ -11,7 +11,7 @@ test "outside a day, the bowls have no stock" {
   expect bowls(tab) == "" and tab.texts(css(".bowl small")) == ["thin", "thick", "medium"]
 }
 
-test "case 1: each bowl shows what this chapati would leave" {
+test "each bowl shows what this chapati would leave" {
   tab = open_day()
   expect bowls(tab) == "197 g, 240 g, 517 g"
   tab.click("Lay tomato")
@@ -45,7 +45,7 @@ test "a bowl visibly empties" {
 
 fn refusal(tab: BrowserTab) -> Text { tab.texts(css(".refusal")).join("") }
 
-test "case 5: a roll that needs too much is refused, and one that needs the last gram isn't" {
+test "a roll that needs too much is refused, and one that needs the last gram isn't" {
   tab = open_day()
   lay(tab, [straight(:tomato, 160, 100), straight(:tomato, 82, 400)])
   expect bowls(tab) == "197 g, 2 g short, 517 g" and refusal(tab) == ""
@@ -72,7 +72,7 @@ test "case 5: a roll that needs too much is refused, and one that needs the last
   expect bowls(tab) == "127 g, 0 g, 487 g" and takings(tab) == "1,000"
 }
 
-test "leaner bowls, case 3: day 2 runs out 3 g sooner" {
+test "day 2 refuses a roll by its leaner bowl, which holds 3 g less" {
   tab = open_day_at(2)
   lay(tab, [straight(:tomato, 160, 100), straight(:tomato, 152, 400)])
   expect bowls(tab) == "289 g, 2 g short, 270 g"

@@ -8,25 +8,25 @@ import ./workday { lay, open_day, store_day }
 
 const three_tomatoes = "t26-44-10-44-210_t28-85-10-125-210_t28-191-10-121-210"
 
-test "five faults, case 5: three tomatoes get three stars in every order" {
+test "three tomatoes, two of which cross, get three stars in every order" {
   order = linked(three_tomatoes)
   places = each([0, 1, 2], [0, 2, 1], [1, 0, 2], [1, 2, 0], [2, 0, 1], [2, 1, 0])
   expect order.judge(places.map(place => order.recipe[place])).stars() == 3
 }
 
-test "five faults, case 5: so do two eggs that cross, laid from last to first" {
+test "two eggs that cross get three stars when they're laid from last to first" {
   order = linked("c30-52-10-52-210_c30-116-10-116-210_e48-226-10-160-210_e50-234-10-300-210")
   expect order.judge(order.recipe.reversed()).stars() == 3
 }
 
-test "five faults, case 5: the page shows the third star" with test_tabs {
+test "the page shows three stars for like strips that cross the other way up" with test_tabs {
   layout = linked("t26-44-10-44-210_t28-191-10-121-210_t28-85-10-125-210").recipe
   tab = served(:off_menu(linked(three_tomatoes)), layout)
   expect scores(tab) == ["A 100%", "B 100%", "C 98%"]
   expect tab.attribute(css(".verdict .stars"), "aria-label") == "3 of 3 stars"
 }
 
-test "five faults, case 5: day 74's passer-by pays for it" with test_tabs {
+test "a day's passer-by pays in full for like strips that cross the other way up" with test_tabs {
   var day = Day(74)
   for _ in 0..4 { day.send_away() }
   tab = open_day()
@@ -39,7 +39,7 @@ test "five faults, case 5: day 74's passer-by pays for it" with test_tabs {
   expect verdict(tab)[2] == "Paid 4,000 shillings, including a tip of 1,000."
 }
 
-test "five faults, case 6: where different fillings cross, the one on top still counts" {
+test "where different fillings cross, the one on top counts" {
   order = linked("t26-72-10-72-210_c40-100-10-166-210_t28-230-10-166-210")
   judged = order.judge(each([0, 2, 1], [2, 0, 1]).map(place => order.recipe[place]))
   expect (judged.percent(), judged.stars()) == (73, 1)

@@ -58,7 +58,7 @@ type Step =
   | send_away
   | reopen
 
-// The ticket's rules, as a till would keep them, with running totals.
+// A day's rules, as a till would keep them, with running totals.
 data Till {
   number: DayNumber,
   bowls: List<Int>,

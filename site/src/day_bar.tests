@@ -102,7 +102,7 @@ test "Send away asks first, and then earns and uses nothing" {
   expect tab.is_disabled("Send away")
 }
 
-test "the question goes when another tab deals with that customer, and not before" {
+test "Send away's question goes when another tab deals with that customer, and not before" {
   (one, other) = (open_day(), open_tab("/"))
   one.click("Send away")
   other.press("e")
@@ -111,7 +111,7 @@ test "the question goes when another tab deals with that customer, and not befor
   expect not one.is_visible("Yes, send away") and heading(one) == heading(other)
 }
 
-test "case 7: two tabs share one day" {
+test "two tabs share one day, with its sketch, its sale and its next customer" {
   (first, second) = (open_day(), open_tab("/"))
   second.click("Show")
   expect first.count(css(".slate canvas")) == 3

@@ -28,7 +28,7 @@ fn one_egg_at(x: Int) -> Text {
   "A chapati with egg, 44 wide, crossing A at {x}, B at {x}, C at {x}"
 }
 
-test "five faults, case 1: a tap on a bowl in the middle of a drag does nothing" {
+test "a tap on a bowl in the middle of a drag does nothing" {
   set_time_limit(120s)
   address = each("/?day", "/")
   tab = open_phone(address)
@@ -48,7 +48,7 @@ test "five faults, case 1: a tap on a bowl in the middle of a drag does nothing"
   expect chapati(tab) == one_egg_at(400)
 }
 
-test "five faults, case 2: nor does a finger that stays on the bowl" {
+test "a second finger that stays on a bowl in the middle of a drag does nothing" {
   set_time_limit(120s)
   tab = open_phone("/?day")
   touch_bowl(tab, :egg, 1)

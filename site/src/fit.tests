@@ -51,7 +51,7 @@ test "outside a day, the order, the bread, the bowls and Roll it! show together"
   }
 }
 
-test "so they do when Cook's own is piled too deep to send" {
+test "the stall fits the screen when Cook's own is piled too deep to send" {
   set_time_limit(120s)
   screen = screens[each(0..screens.size)]
   tab = open_on(screen, "/", each(false, true))
@@ -60,7 +60,7 @@ test "so they do when Cook's own is piled too deep to send" {
   expect_in_view(tab, screen, for_laying)
 }
 
-test "and so they do in a day, for every dish, with a bowl that's short" {
+test "in a day, the stall fits the screen for every dish, with a bowl that's short" {
   set_time_limit(180s)
   screen = screens[each(0..screens.size)]
   tab = open_on(screen, "/?day", each(false, true))
@@ -78,7 +78,7 @@ test "and so they do in a day, for every dish, with a bowl that's short" {
   }
 }
 
-test "a day's verdicts and its receipt fit too" {
+test "a day's verdicts and its receipt fit the screen" {
   set_time_limit(180s)
   screen = screens[each(0..screens.size)]
   tab = open_on(screen, "/?day", each(false, true))
@@ -92,7 +92,7 @@ test "a day's verdicts and its receipt fit too" {
   expect_in_view(tab, screen, [".sign", ".receipt"])
 }
 
-test "so does a long remark from every customer, down to the pay" {
+test "a long remark from any customer fits the screen, down to the pay" {
   set_time_limit(180s)
   screen = screens[each(0..screens.size)]
   tab = open_on(screen, "/?day", each(false, true))
@@ -129,7 +129,7 @@ fn expect_bar_fits(tab: BrowserTab, screen: (Int, Int)) {
   expect not tab.overflows_horizontally(css(".queue"))
 }
 
-test "leaner bowls, case 7: the receipt fits when somebody was sent away" {
+test "the receipt fits when somebody was sent away" {
   set_time_limit(180s)
   tab = open_day()
   for place in 0..5 {
@@ -149,7 +149,7 @@ test "leaner bowls, case 7: the receipt fits when somebody was sent away" {
   }
 }
 
-test "so do the day's bar and its receipt for every dish, and on a far later day" {
+test "the day's bar and its receipt fit for every dish, and on a far later day" {
   set_time_limit(180s)
   screen = screens[each(0..screens.size)]
   tab = open_on(screen, "/?day", each(false, true))
@@ -209,7 +209,7 @@ test "on a phone held sideways, a strip is dragged from its bowl, and its handle
 
 const tablet = (1280, 800)
 
-test "five faults, case 3: on a tablet, all the tools and Roll it! are on the screen" {
+test "on a tablet, all the tools and Roll it! are on the screen" {
   set_time_limit(120s)
   tab = open_on(tablet, "/", true)
   for title in ["Big smile", "Bananas", "A day at the stall"] {
@@ -218,7 +218,7 @@ test "five faults, case 3: on a tablet, all the tools and Roll it! are on the sc
   }
 }
 
-test "five faults, case 3: so is a long remark, down to the pay" {
+test "on a tablet, a long remark is on the screen, down to the pay" {
   set_time_limit(120s)
   tab = open_on(tablet, "/?day", true)
   var day = Day(2)

@@ -16,7 +16,7 @@ fn hold(tab: BrowserTab, key: Str, repeats: Int) {
 
 fn outlines(tab: BrowserTab) -> Int { chapati(tab).count("Hint:") }
 
-test "five faults, case 4: each press of H buys one hint, however long it's held" {
+test "in a day, each press of H buys one hint, however long it's held" {
   (presses, paid) = each((1, "Paid 2,500 shillings."), (2, "Paid 2,000 shillings."))
   tab = open_day()
   for _ in 0..presses { hold(tab, "h", 2) }
@@ -25,13 +25,13 @@ test "five faults, case 4: each press of H buys one hint, however long it's held
   expect verdict(tab)[2] == paid
 }
 
-test "five faults, case 4: and so it does outside a day" {
+test "outside a day, a held H gives one hint" {
   tab = open_tab("/")
   hold(tab, "h", 2)
   expect outlines(tab) == 1
 }
 
-test "five faults, case 4: a held arrow goes on sliding its strip" {
+test "a held arrow goes on sliding its strip" {
   tab = open_day()
   lay(tab, [straight(:tomato, 24, 300)])
   tab.press("n")
@@ -71,7 +71,7 @@ test "no key costs more for being held than for being pressed" {
   }
 }
 
-test "nor does a button that has a price, if Enter or Space is held on it" {
+test "no button costs more for having Enter or Space held on it" {
   set_time_limit(480s)
   button = each("Hint, for 500 shillings", "Send away", "Show")
   key = each("enter", "space")

@@ -50,7 +50,7 @@ test "any roll keeps its length round, and only stretches to climb its fillings"
   expect_length_is_accounted_for(cut(layout_of(scatters), knife))
 }
 
-test "so do piles of every height, alone or with a second pile in a later turn" {
+test "piles of every height keep the bread's length round, alone or before a second pile" {
   first = straight(:tomato, each(12, 160), each(0, 100, 300))
   height = each(2, 6, 12)
   layout: Layout =

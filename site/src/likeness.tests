@@ -161,7 +161,7 @@ test "pairing costs an honest roll nothing, whichever way round it's laid" (
   expect_pairing_is_free(layout, recipe, knife)
 }
 
-test "nor does it where like fillings cross, whichever is on top" (
+test "pairing costs an honest roll nothing where like fillings cross, whichever is on top" (
   seed: u32,
   shuffle: Int,
   slips: [(Slip, Slip); 9],

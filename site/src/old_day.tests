@@ -23,7 +23,7 @@ fn resume(saved: Str) -> BrowserTab {
   tab
 }
 
-test "leaner bowls, case 6: an old day keeps its bowls until it's opened again" {
+test "an old day keeps its bowls until it's opened again" {
   tab = resume(after_smile)
   expect heading(tab) == "The wink for Brian" and day_tile(tab) == "Day 2 · Best takings 20,000"
   expect takings(tab) == "4,000" and bowls(tab) == "292 g, 265 g, 197 g"

@@ -13,7 +13,7 @@ const sold = "Sold. A look at the sketch is free now."
 
 fn slate(tab: BrowserTab) -> Text { tab.texts(css(".by-feel")).join("") }
 
-test "case 4: one star pays 1,000, and hints take it down to nothing" {
+test "one star pays 1,000, and hints take it down to nothing" {
   (hints, pay) = each((0, "1,000"), (1, "500"), (3, "0"))
   tab = open_day()
   take_hints(tab, hints)
@@ -23,7 +23,7 @@ test "case 4: one star pays 1,000, and hints take it down to nothing" {
   expect takings(tab) == pay
 }
 
-test "case 4: two stars by feel earn the tip" {
+test "two stars by feel earn the tip" {
   tab = open_day()
   lay(tab, [straight(:cabbage, 76, 159), straight(:tomato, 48, 228), straight(:tomato, 12, 275)])
   roll(tab)
@@ -70,7 +70,7 @@ test "a look at the sketch after the sale costs nothing" {
   expect tab.count(css(".slate canvas")) == 3 and takings(tab) == "4,000"
 }
 
-test "leaner bowls, case 8: the slate says that it's sold once the verdict shows" {
+test "the slate says that it's sold once the verdict shows" {
   tab = open_day()
   lay_recipe(tab)
   tab.click("Roll it!")
@@ -85,7 +85,7 @@ test "leaner bowls, case 8: the slate says that it's sold once the verdict shows
   expect heading(tab) == "Traffic lights for Okello" and slate(tab) == offer
 }
 
-test "it says the same if the tip was lost, but not outside a day" {
+test "the slate says that it's sold even if the tip was lost, but not outside a day" {
   tab = open_day()
   if each(true, false) { take_hints(tab, 1) } else { peek(tab) }
   sell_recipe(tab)
@@ -111,7 +111,7 @@ test "free hints and the free sketch don't come into a day, nor a day's go out" 
   expect chapati(tab) == hinted and hinted.contains("Hint: cabbage")
 }
 
-test "case 6: there's no way back from a hint or a sale" {
+test "there's no way back from a hint or a sale" {
   tab = open_day()
   take_hints(tab, 1)
   tab.press("e")
@@ -137,7 +137,7 @@ test "case 6: there's no way back from a hint or a sale" {
   expect tab.is_disabled("Undo") and chapati(tab) == "A bare chapati" and takings(tab) == "2,500"
 }
 
-test "case 8: the menu is apart" {
+test "a day and the menu leave each other's stars, takings and chapatis alone" {
   // This is just what the game saved before it had days.
   cabbage = `{"filling":"cabbage","width":76,"top_x":159,"top_y":10,"bottom_x":159,"bottom_y":210}`
   tomato = `{"filling":"tomato","width":24,"top_x":228,"top_y":10,"bottom_x":228,"bottom_y":210}`

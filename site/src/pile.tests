@@ -16,7 +16,7 @@ fn times(count: Int, code: Str) -> Text { List.filled(count, Text(code)).join("_
 
 const wide_tomato = "t160-86-10-86-210"
 
-test "five faults, case 7: a link opens unless a knife meets four strips in a pile" with test_tabs {
+test "a link opens unless a knife meets four strips in a pile" with test_tabs {
   (code, opens) = each(
     (times(3, wide_tomato), true),
     (times(4, wide_tomato), false),
@@ -63,8 +63,7 @@ test "the bread closes round the thickest order that there can be" {
 
 const too_deep = "Strips are piled more than three deep, so this can't be sent as an order."
 
-test "five faults, case 8: Cook's own lays, keeps and rolls a deep pile, but doesn't send it"
-    with test_tabs {
+test "Cook's own lays, keeps and rolls a deep pile, but doesn't send it" with test_tabs {
   tab = open_tab("/")
   choose(tab, "Cook's own")
   for laid in 0..4 {
@@ -89,8 +88,7 @@ test "five faults, case 8: Cook's own lays, keeps and rolls a deep pile, but doe
   expect heading(friend) == "Off the menu for a passer-by"
 }
 
-test "five faults, case 8: an old save with an order that's too deep keeps the rest"
-    with test_tabs {
+test "an old save with an order that's too deep keeps the rest" with test_tabs {
   (kept, deep) = ("t26-44-10-44-210_t28-85-10-125-210_t28-191-10-121-210", times(6, wide_tomato))
   notebook = `{"open_at":"OPEN","best":{"smile":100},"drafts":{"KEPT":EGG,"DEEP":EGG}}`
     .replace("OPEN", each("", "DEEP"))

@@ -11,7 +11,8 @@ with test_tabs
 const day_2_opens = "Day 2 opens with 289 g of egg, 310 g of tomato and 270 g of cabbage."
 const day_3_opens = "Day 3 opens with 296 g of egg, 278 g of tomato and 335 g of cabbage."
 
-// Plays the ticket's case 2 as far as Dawn to dusk's verdict, with this many hints for it.
+// Plays day 1 as far as Dawn to dusk's verdict, with this many hints for it. The four customers
+// before it pay 8,000 between them, and one of them is sent away.
 fn played(last_hints: Int) -> BrowserTab {
   tab = open_day()
   sell_recipe(tab)
@@ -45,7 +46,7 @@ fn cells(tab: BrowserTab, number: Int) -> List<Text> {
 
 fn sum(tab: BrowserTab) -> List<Text> { tab.texts(css(".sum > *")) }
 
-test "case 2: just making the rent offers day 2" {
+test "the receipt lists each customer, and just making the rent offers day 2" {
   set_time_limit(120s)
   tab = played(2)
   tab.click("Next customer")
@@ -69,7 +70,7 @@ test "case 2: just making the rent offers day 2" {
   expect tab.texts(css(".queue li")) == ["Brian", "Dr. Namubiru", "Sanyu", "a passer-by"]
 }
 
-test "case 3: just missing the rent offers day 1 again" {
+test "just missing the rent offers day 1 again" {
   set_time_limit(120s)
   tab = played(3)
   expect verdict(tab)[2] == "Paid 1,500 shillings."
@@ -143,7 +144,7 @@ fn sell_all(tab: BrowserTab) -> Text {
   left
 }
 
-test "leaner bowls, cases 1 and 2: each day opens as the receipt said, in every tab" {
+test "each day opens as the receipt said, in every tab" {
   set_time_limit(120s)
   tab = open_day()
   expect bowls(tab) == "197 g, 240 g, 517 g"
@@ -159,7 +160,7 @@ test "leaner bowls, cases 1 and 2: each day opens as the receipt said, in every 
   expect offer(tab) == day_3_opens
 }
 
-test "leaner bowls, case 4: trying a day again cuts nothing more" {
+test "trying a day again cuts nothing more" {
   tab = open_day_at(3)
   for _ in 0..3 {
     for _ in 0..5 { send_away(tab) }
@@ -169,7 +170,7 @@ test "leaner bowls, case 4: trying a day again cuts nothing more" {
   }
 }
 
-test "leaner bowls, case 5: day 4 leaves little, and day 5 opens with 12 g less" {
+test "day 4's recipes leave little in the bowls, and day 5 opens 12 g leaner" {
   set_time_limit(120s)
   tab = open_day_at(4)
   expect bowls(tab) == "533 g, 456 g, 178 g"

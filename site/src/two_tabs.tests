@@ -190,7 +190,7 @@ test "whatever one tab does next, the other's work on the same chapati is built 
 }
 
 // Opening the tabs is slow, so this takes a few long walks in place of many short ones.
-test "and so it does all through a long, aimless session" {
+test "two tabs show and save what the model does, all through a long, aimless session" {
   set_time_limit(180s)
   var rng = random.new(each(1, 2, 3))
   choices: List<Step> = every_step + [:roll, :roll, :roll, :skip, :skip, :unroll]
