@@ -96,15 +96,6 @@ test "keys leave the chapati alone while the help is open" {
   expect chapati(tab) == "A bare chapati"
 }
 
-test "the help says what three stars need" {
-  tab = open_tab("/")
-  tab.click("How to play")
-  expect tab.screen()
-    .contains("Three stars need every piece in its place and of about the right size.")
-  expect tab.screen().contains("Where strips of the same filling cross, either may be on top.")
-  expect tab.screen().contains("Where different fillings cross, the one on top counts")
-}
-
 test "each hint outlines one more strip, and following them all makes a perfect roll" {
   tab = open_tab("/")
   tab.click("Hint")

@@ -1,10 +1,12 @@
 // That the game fits the screen. The words on the ticket and the slate differ, so each is tried.
 // Buttons are larger for a finger, so each screen is tried by touch as well as by mouse.
-import test_tabs { BrowserTab, css }
+import test_tabs { BrowserTab, css, open_tab, wait }
 import ./day { Day, roll_and_sell }
 import ./layout { Layout }
 import ./menu { Dish }
-import ./player { chapati, choose, drag, heading, open_on, point_to, put_on_bread, roll, verdict }
+import ./player {
+  chapati, choose, drag, food_on_board, heading, open_on, point_to, put_on_bread, roll, verdict,
+}
 import ./queue { DayNumber }
 import ./strip { straight }
 import ./workday { bowls, lay, offer, open_day, sell_recipe, send_away, store_day, takings }
@@ -229,4 +231,20 @@ test "on a tablet, a long remark is on the screen, down to the pay" {
   roll(tab)
   expect verdict(tab)[2] == "Paid 0 shillings."
   expect_in_view(tab, tablet, [".verdict", ".tray > button"])
+}
+
+test "Roll it! is in view on three other common screens, and a resized board is painted again" {
+  (width, height) = each((390, 780), (1366, 650), (1920, 950))
+  tab = open_tab("/")
+  tab.click("Lay tomato")
+  tab.resize(width, height)
+  wait(1s)
+  button = tab.bounding_box("Roll it!")
+  expect button.y + button.height <= F64(height)
+  expect not tab.overflows_horizontally(css("html"))
+
+  // Resizing a canvas wipes it, so this checks that it's been painted again.
+  expect food_on_board(tab, 300, 75) == "bread"
+  roll(tab)
+  expect not tab.overflows_horizontally(css("html"))
 }

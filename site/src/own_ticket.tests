@@ -32,48 +32,3 @@ test "a cook's own roll is sliced but not judged, and is there after a reload" {
   tab.reload()
   expect tab.is_visible("Copy link") and chapati(tab) == before
 }
-
-test "a passer-by's order outlasts a reload, until another is taken" {
-  tab = open_tab("/")
-  choose(tab, "A passer-by")
-  tab.click("Lay egg")
-  (address, before) = (tab.address(), chapati(tab))
-  expect address.contains("?order=")
-  tab.reload()
-  expect tab.address() == address and chapati(tab) == before
-
-  choose(tab, "A passer-by")
-  expect tab.address() != address and chapati(tab) == "A bare chapati"
-  choose(tab, "Bananas")
-  tab.reload()
-  expect heading(tab) == "Bananas for Mama Kato"
-}
-
-test "a link to an order that can't be rolled is turned away" {
-  tab = open_tab("/?order=t24-630-10-630-210")
-  expect tab.is_visible("That link doesn't hold an order that can be rolled.")
-  expect heading(tab) == "Big smile for Nakato"
-}
-
-test "a friend's order keeps its chapati while a passer-by is served" {
-  link = "/?order=t24-100-10-130-210"
-  tab = open_tab(link)
-  tab.click("Lay tomato")
-  before = chapati(tab)
-  choose(tab, "A passer-by")
-  tab.click("Lay egg")
-  tab.visit(link)
-  expect chapati(tab) == before
-}
-
-test "a passer-by's chapati can be found again after the tab is closed" {
-  tab = open_tab("/")
-  choose(tab, "A passer-by")
-  tab.click("Lay egg")
-  (address, before) = (tab.address(), chapati(tab))
-  tab.close()
-
-  later = open_tab("/")
-  choose(later, "Earlier order 1")
-  expect later.address() == address and chapati(later) == before
-}

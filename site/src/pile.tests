@@ -4,13 +4,11 @@ import test_tabs { css, open_tab }
 import ./layout { Knife, Layout }
 import ./link { code_of, linked, order_from }
 import ./order { shows_filling }
-import ./player { chapati, choose, drag, heading, roll }
+import ./player { bad_link, chapati, choose, drag, heading, roll }
 import ./scatter { Scatter, layout_of }
 import ./slice { cut }
 import ./spiral { full_turn }
 import ./strip { fresh }
-
-const bad_link = "That link doesn't hold an order that can be rolled."
 
 fn times(count: Int, code: Str) -> Text { List.filled(count, Text(code)).join("_") }
 

@@ -8,6 +8,8 @@ import ./notebook { Notebook }
 
 pub const board = "#board"
 
+pub const bad_link = "That link doesn't hold an order that can be rolled."
+
 pub fn open_on(screen: (Int, Int), address: Str, is_touch: Bool) -> BrowserTab {
   tab = open_blank_tab()
   if is_touch { tab.add_touch_screen() }

@@ -1,11 +1,11 @@
-// Plays a day in two tabs at once, which come and go, beside one Day that takes every step itself.
+// Plays a day in two tabs at once, mostly beside one Day that takes every step itself.
 import random
 import test_tabs { BrowserTab, css, open_tab }
 import ./bench { Bench }
 import ./day { Day, roll_and_sell }
-import ./player { choose, heading }
+import ./player { chapati, choose, heading, verdict }
 import ./strip { Filling }
-import ./workday { bowls, lay_recipe, open_day, saved_day, send_away, takings }
+import ./workday { bowls, lay_recipe, open_day, saved_day, sell_recipe, send_away, takings }
 
 with test_tabs
 
@@ -90,4 +90,32 @@ test "clicking and typing at random in a day breaks nothing" {
   tab = open_day()
   tab.set_frame_rate(2)
   tab.run_random_steps(60)
+}
+
+test "two tabs share one day, with its sketch, its sale and its next customer" {
+  (first, second) = (open_day(), open_tab("/"))
+  second.click("Show")
+  expect first.count(css(".slate canvas")) == 3
+  second.click("Show")
+  sell_recipe(first)
+  expect verdict(first)[2] == "Paid 3,000 shillings."
+  second.press("r")
+  for tab in [first, second] {
+    expect takings(tab) == "3,000" and tab.texts(css(".tray > button")) == ["Next customer"]
+  }
+
+  if each(true, false) { first.click("Next customer") } else { second.click("Next customer") }
+  for tab in [first, second] {
+    expect heading(tab) == "Traffic lights for Okello" and chapati(tab) == "A bare chapati"
+    expect takings(tab) == "3,000" and bowls(tab) == "197 g, 192 g, 441 g"
+  }
+}
+
+test "Send away's question goes when another tab deals with that customer, and not before" {
+  (one, other) = (open_day(), open_tab("/"))
+  one.click("Send away")
+  other.press("e")
+  expect one.is_visible("Send Nakato away?")
+  if each(true, false) { send_away(other) } else { other.click("Roll it!") }
+  expect not one.is_visible("Yes, send away") and heading(one) == heading(other)
 }

@@ -1,4 +1,4 @@
-// Plays the page in two tabs at once, beside a plain model of what each should show and save.
+// Plays the page in two tabs at once, mostly beside a plain model of what each shows and saves.
 import json
 import random
 import test_tabs { BrowserTab, css, open_tab, wait }
@@ -7,7 +7,7 @@ import ./job { Job }
 import ./layout { Layout }
 import ./menu { Dish }
 import ./notebook { Notebook }
-import ./player { chapati, choose, scores, store_notebook }
+import ./player { chapati, choose, drag, lay_smile, point_to, roll, scores, store_notebook }
 
 with test_tabs
 
@@ -209,4 +209,41 @@ test "a roll that's given up scores nothing, and one that's changed is judged af
     (:right, :choose(:own)), (:right, :roll), (:right, :skip),
   ])
   expect model.best.keys() == [:bananas, :smile] and model.best.get(:smile) == 66
+}
+
+test "two tabs both keep their work" {
+  (one, other) = (open_tab("/"), open_tab("/"))
+  choose(other, "Bananas")
+  lay_smile(one)
+  other.click("Lay egg")
+  roll(one)
+  other.click("Wider")
+  other.reload()
+  expect other.texts(css(".total")) == ["★ 3 / 36"]
+  expect chapati(other) == "A chapati with egg, 48 wide, crossing A at 110, B at 110, C at 110"
+}
+
+test "a click in a tab that was left open doesn't erase what was laid in another" {
+  (one, other) = (open_tab("/"), open_tab("/"))
+  lay_smile(one)
+  before = chapati(one)
+  drag(other, (500, 70), (500, 70))
+  one.reload()
+  expect chapati(one) == before
+}
+
+test "a drag and its Undo outlast another tab's save of a different chapati" {
+  (one, other) = (open_tab("/"), open_tab("/"))
+  one.click("Lay egg")
+  before = chapati(one)
+  point_to(one, 110, 70)
+  one.pointer_down()
+  point_to(one, 200, 70)
+  choose(other, "Bananas")
+  other.press("t")
+  point_to(one, 300, 70)
+  one.pointer_up()
+  expect chapati(one) == "A chapati with egg, 44 wide, crossing A at 300, B at 300, C at 300"
+  one.click("Undo")
+  expect chapati(one) == before
 }

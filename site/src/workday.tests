@@ -62,6 +62,16 @@ pub fn send_away(tab: BrowserTab) {
   tab.click("Yes, send away")
 }
 
+// Makes 12,000 on day 1, and stays at the receipt.
+pub fn make_rent(tab: BrowserTab) {
+  for _ in 0..3 {
+    sell_recipe(tab)
+    tab.click("Next customer")
+  }
+
+  for _ in 0..2 { send_away(tab) }
+}
+
 // What the menu says about the day.
 pub fn day_tile(tab: BrowserTab) -> Text {
   tab.click("Menu")
