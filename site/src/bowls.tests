@@ -1,6 +1,6 @@
 import test_tabs { BrowserTab, css, open_tab }
 import ./menu { Dish }
-import ./player { chapati, drag, point_to, roll, verdict }
+import ./player { chapati, choose, drag, point_to, roll, verdict }
 import ./strip { straight }
 import ./workday { bowls, lay, lay_recipe, open_day, open_day_at, saved_day, takings }
 
@@ -70,6 +70,26 @@ test "a roll that needs too much is refused, and one that needs the last gram is
   roll(tab)
   expect verdict(tab)[0] == "65% match" and verdict(tab)[2] == "Paid 1,000 shillings."
   expect bowls(tab) == "127 g, 0 g, 487 g" and takings(tab) == "1,000"
+}
+
+test "a refusal shows whenever the refused chapati is back on the board, until a reload" {
+  refused = "Not enough tomato: this needs 242 g, and there's 240 g."
+  tab = open_day()
+  lay(tab, [straight(:tomato, 160, 100), straight(:tomato, 82, 400)])
+  tab.press("r")
+  expect refusal(tab) == refused
+  for key in ["n", "n", "-"] { tab.press(key) }
+  expect chapati(tab).contains("tomato, 80 wide") and refusal(tab) == ""
+  tab.click("Undo")
+  expect refusal(tab) == refused
+
+  choose(tab, "Bananas")
+  expect refusal(tab) == ""
+  choose(tab, "A day at the stall")
+  expect refusal(tab) == refused
+
+  tab.reload()
+  expect refusal(tab) == "" and bowls(tab) == "197 g, 2 g short, 517 g"
 }
 
 test "day 2 refuses a roll by its leaner bowl, which holds 3 g less" {

@@ -74,6 +74,26 @@ test "taking a strip off and starting over can be undone" {
   expect chapati(tab) == both
 }
 
+test "Redo brings back what was undone, by its button or its key, until something else is laid" {
+  egg = "A chapati with egg, 44 wide, crossing A at 110, B at 110, C at 110"
+  tab = open_tab("/")
+  for key in ["e", "t"] { tab.press(key) }
+  for _ in 0..2 { tab.click("Undo") }
+  expect chapati(tab) == "A bare chapati"
+  tab.click("Redo")
+  expect chapati(tab) == egg
+  tab.press("ctrl+shift+z")
+  expect chapati(tab) == "{egg}; tomato, 24 wide, crossing A at 172, B at 172, C at 172"
+
+  tab.click("Undo")
+  expect tab.is_enabled("Redo")
+  tab.press("c")
+  with_cabbage = "{egg}; cabbage, 30 wide, crossing A at 172, B at 172, C at 172"
+  expect chapati(tab) == with_cabbage and tab.is_disabled("Redo")
+  tab.press("ctrl+shift+z")
+  expect chapati(tab) == with_cabbage
+}
+
 test "Escape in the middle of a drag puts the strip back, and it stays there" {
   tab = with_egg()
   before = chapati(tab)

@@ -1,9 +1,11 @@
 // Strips that cross, laid in other orders than their recipe's.
 import test_tabs { css }
 import ./day { Day }
+import ./job { Job }
 import ./link { linked }
 import ./player { roll, scores, served, verdict }
 import ./scatter { crossed_order, shuffled }
+import ./strip { straight }
 import ./workday { lay, open_day, store_day }
 
 const three_tomatoes = "t26-44-10-44-210_t28-85-10-125-210_t28-191-10-121-210"
@@ -52,4 +54,14 @@ test "a passer-by's exact strips get three stars in any order, if only like fill
   set_time_limit(120s)
   order = crossed_order(seed)
   expect order.judge(shuffled(order.recipe, shuffle)).stars() == 3
+}
+
+test "a sandwich of egg, tomato and egg has to be laid in that order" with test_tabs {
+  (egg, tomato) = (straight(:egg, 44, 200), straight(:tomato, 44, 200))
+  sandwich = Job.off_menu(linked("e44-200-10-200-210_t44-200-10-200-210_e44-200-10-200-210"))
+  expect scores(served(sandwich, [egg, tomato, egg])) == ["A 100%", "B 100%", "C 100%"]
+
+  tab = served(sandwich, [egg, egg, tomato])
+  expect scores(tab) == ["A 41%", "B 41%", "C 41%"]
+  expect verdict(tab)[1] == "Eh! That's somebody else's. Compare slice A with the dotted lines."
 }

@@ -1,6 +1,6 @@
 // Play outside a day: the menu's dishes, links and passers-by, and what's kept of them.
 import test_tabs { css, open_tab, wait }
-import ./player { chapati, choose, heading, lay_smile, roll }
+import ./player { chapati, choose, heading, lay_smile, outlines, roll, sketches }
 
 with test_tabs
 
@@ -95,4 +95,21 @@ test "a passer-by's chapati can be found again after the tab is closed" {
   later = open_tab("/")
   choose(later, "Earlier order 1")
   expect later.address() == address and chapati(later) == before
+}
+
+test "free hints last until another order is chosen, and a hidden sketch until a reload" {
+  tab = open_tab("/")
+  for button in ["Hint", "Hint", "Show"] { tab.click(button) }
+  choose(tab, "Big smile")
+  expect outlines(tab) == 2 and sketches(tab) == 0
+
+  for title in ["Bananas", "Big smile"] {
+    choose(tab, title)
+    expect heading(tab).starts_with(title) and outlines(tab) == 0 and sketches(tab) == 0
+  }
+
+  tab.click("Hint")
+  expect outlines(tab) == 1
+  tab.reload()
+  expect outlines(tab) == 0 and sketches(tab) == 3
 }

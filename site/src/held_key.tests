@@ -2,7 +2,7 @@
 import test_tabs { BrowserTab, open_tab }
 import ./commands { Command }
 import ./day { Day }
-import ./player { chapati, press_times, verdict }
+import ./player { chapati, outlines, press_times, verdict }
 import ./strip { straight }
 import ./workday { lay, open_day, saved_day, sell_recipe, store_day }
 
@@ -13,8 +13,6 @@ fn hold(tab: BrowserTab, key: Str, repeats: Int) {
   for _ in 0..repeats { tab.key_repeat(key) }
   tab.key_up(key)
 }
-
-fn outlines(tab: BrowserTab) -> Int { chapati(tab).count("Hint:") }
 
 test "in a day, each press of H buys one hint, however long it's held" {
   (presses, paid) = each((1, "Paid 2,500 shillings."), (2, "Paid 2,000 shillings."))

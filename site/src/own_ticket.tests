@@ -1,5 +1,6 @@
-import test_tabs { css, open_tab }
-import ./player { chapati, choose, heading, roll, verdict }
+import test_tabs { css, open_blank_tab, open_tab }
+import ./player { chapati, choose, heading, put_on_bread, roll, verdict }
+import ./strip { fitted }
 
 with test_tabs
 
@@ -31,4 +32,18 @@ test "a cook's own roll is sliced but not judged, and is there after a reload" {
   expect tab.count(css(".scores li")) == 0 and tab.is_focused("Unroll")
   tab.reload()
   expect tab.is_visible("Copy link") and chapati(tab) == before
+}
+
+// site/test/chromium.mjs tries a browser that refuses to copy.
+test "there's no link until a strip crosses a knife, and then it can be copied" {
+  no_link = "Your link will be here once a strip crosses A, B or C."
+  tab = open_blank_tab()
+  put_on_bread(tab, :own, [fitted(:egg, 44, (200, 45), (200, 105))])
+  expect tab.is_visible(no_link) and not tab.is_visible("Copy link")
+
+  for key in ["n", "f"] { tab.press(key) }
+  link = tab.value("Link to this order")
+  expect link.ends_with("?order=e44-200-10-200-210") and not tab.is_visible(no_link)
+  tab.click("Copy link")
+  expect tab.is_visible("The link is copied.") and tab.copied() == link
 }

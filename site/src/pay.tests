@@ -1,6 +1,6 @@
 // What hints and the sketch cost in a day, as the page charges it.
 import test_tabs { BrowserTab, css, open_tab }
-import ./player { chapati, choose, heading, roll, verdict }
+import ./player { chapati, choose, heading, roll, sketches, verdict }
 import ./strip { straight }
 import ./workday { bowls, lay, lay_recipe, open_day, peek, sell_recipe, take_hints, takings }
 
@@ -46,7 +46,7 @@ test "the Hint button gives its cost, and its key costs the same until there are
 
 test "the sketch starts hidden for each customer, and one look loses the tip for good" {
   tab = open_day()
-  expect slate(tab) == offer and tab.count(css(".slate canvas")) == 0
+  expect slate(tab) == offer and sketches(tab) == 0
   tab.press("e")
   peek(tab)
   for button in ["Undo", "Lay egg", "Start over"] { tab.click(button) }
@@ -54,7 +54,7 @@ test "the sketch starts hidden for each customer, and one look loses the tip for
   expect slate(tab) == "No tip from this customer, since you saw the sketch."
 
   tab.click("Show")
-  expect tab.count(css(".slate canvas")) == 3 and tab.texts(css(".slate h2 small")) == ["No tip"]
+  expect sketches(tab) == 3 and tab.texts(css(".slate h2 small")) == ["No tip"]
   sell_recipe(tab)
   expect takings(tab) == "3,000"
   tab.click("Next customer")
@@ -67,7 +67,7 @@ test "a look at the sketch after the sale costs nothing" {
   tab.click("Roll it!")
   tab.click("Show")
   tab.reload()
-  expect tab.count(css(".slate canvas")) == 3 and takings(tab) == "4,000"
+  expect sketches(tab) == 3 and takings(tab) == "4,000"
 }
 
 test "the slate says that it's sold once the verdict shows" {
@@ -106,7 +106,7 @@ test "free hints and the free sketch don't come into a day, nor a day's go out" 
   take_hints(tab, 1)
   hinted = chapati(tab)
   choose(tab, "Big smile")
-  expect chapati(tab) == "A bare chapati" and tab.count(css(".slate canvas")) == 3
+  expect chapati(tab) == "A bare chapati" and sketches(tab) == 3
   choose(tab, "A day at the stall")
   expect chapati(tab) == hinted and hinted.contains("Hint: cabbage")
 }

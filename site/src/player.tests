@@ -69,6 +69,12 @@ pub fn heading(tab: BrowserTab) -> Text { tab.texts(css(".ticket h2")).join("") 
 // What the board says is on it.
 pub fn chapati(tab: BrowserTab) -> Text { tab.attribute(css(board), "aria-label") else "" }
 
+// How many hints are outlined on the bread.
+pub fn outlines(tab: BrowserTab) -> Int { chapati(tab).count("Hint:") }
+
+// How many slices the slate shows, which is none while the sketch is hidden.
+pub fn sketches(tab: BrowserTab) -> Int { tab.count(css(".slate canvas")) }
+
 // Names the food that's painted in this color.
 pub fn food_of(color: TestColor) -> Text {
   if color.a < 200 { return "nothing" }

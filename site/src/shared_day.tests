@@ -3,7 +3,7 @@ import random
 import test_tabs { BrowserTab, css, open_tab }
 import ./bench { Bench }
 import ./day { Day, roll_and_sell }
-import ./player { chapati, choose, heading, verdict }
+import ./player { chapati, choose, heading, sketches, verdict }
 import ./strip { Filling }
 import ./workday { bowls, lay_recipe, open_day, saved_day, sell_recipe, send_away, takings }
 
@@ -95,7 +95,7 @@ test "clicking and typing at random in a day breaks nothing" {
 test "two tabs share one day, with its sketch, its sale and its next customer" {
   (first, second) = (open_day(), open_tab("/"))
   second.click("Show")
-  expect first.count(css(".slate canvas")) == 3
+  expect sketches(first) == 3
   second.click("Show")
   sell_recipe(first)
   expect verdict(first)[2] == "Paid 3,000 shillings."

@@ -1,5 +1,5 @@
 import test_tabs { BrowserTab, css, open_tab }
-import ./player { food_of, lay_smile }
+import ./player { food_of, lay_smile, sketches }
 
 with test_tabs
 
@@ -32,7 +32,7 @@ test "the sketch paints each filling where the order has it" {
 
 test "the sketch can be hidden" {
   tab = open_tab("/")
-  expect tab.count(css(".slate canvas")) == 3
+  expect sketches(tab) == 3
   tab.click("Show")
-  expect tab.count(css(".slate canvas")) == 0
+  expect sketches(tab) == 0
 }
