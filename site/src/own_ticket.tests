@@ -34,7 +34,7 @@ test "a cook's own roll is sliced but not judged, and is there after a reload" {
   expect tab.is_visible("Copy link") and chapati(tab) == before
 }
 
-// site/test/chromium.mjs tries a browser that refuses to copy.
+// test/chromium.mjs tries a browser that refuses to copy.
 test "there's no link until a strip crosses a knife, and then it can be copied" {
   no_link = "Your link will be here once a strip crosses A, B or C."
   tab = open_blank_tab()
