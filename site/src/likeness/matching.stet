@@ -1,5 +1,5 @@
 // Gives each piece a partner of its own. `choices` lists the partners that would suit each.
-import ./layout { most_strips }
+import ../layout { most_strips }
 
 // The first few pieces have one of their choices each, and no two have the same.
 pub spec fn is_pairing(partners: [Int], choices: [List<Int>]) -> Bool {
