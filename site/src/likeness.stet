@@ -1,7 +1,7 @@
 // How alike two slices look, once one has been turned to suit the other. `picture_of` samples a
 // slice, and `compare` judges one picture against another, by README.md's four steps.
 import ./layout { most_strips }
-import ./likeness/matching { completes, pair_off }
+import ./likeness/matching { completes, find_matching }
 import ./slice { Band, Piece, Slice }
 import ./spiral { Radius, degree }
 import ./strip { Along, Filling, bread_length }
@@ -23,6 +23,7 @@ pub type Turn = Int where -360 < it < 360
 // piece to mend, if size alone kept the slice from three stars.
 pub data Likeness { percent: Percent, turn: Turn, misfit: Misfit? = none }
 
+// Steps 2 and 3: every piece has a partner of its own, and is about its size.
 fn pairs_off(made: Picture, wanted: Picture, turn: Turn) -> Bool {
   claim if result { is_one_for_one(made, wanted, turn) }
   claim if made == wanted and turn == 0 { result }
@@ -31,7 +32,8 @@ fn pairs_off(made: Picture, wanted: Picture, turn: Turn) -> Bool {
   first_misfit(made, wanted, partners) is none
 }
 
-pub fn percent_at(made: Picture, wanted: Picture, turn: Turn) -> Percent {
+// What the slice scores at one turn. `compare` is proved to find the best of these.
+fn percent_at(made: Picture, wanted: Picture, turn: Turn) -> Percent {
   overlap = overlap_at(made, wanted, turn)
   if pairs_off(made, wanted, turn) { overlap } else { min(overlap, most_unpaired_percent) }
 }

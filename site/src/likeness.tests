@@ -5,9 +5,10 @@ import ./passer_by
 import ./scatter { crossed_order, shuffled }
 import ./slice { cut }
 
-// A piece that's a layer by itself. Its pins are on bread that no piece covers, so none is piled.
+// A piece that's a layer by itself. Its dots are on bread that no piece covers, so none is piled.
 fn unpiled(filling: Filling, dots: List<Dot>) -> Mark {
-  Mark { filling, from: 100, length: 12, pins: dots.map(dot => Pin { step: 0, dot }), dots }
+  pairing_dots = dots.map(dot => PairingDot { step: 0, dot })
+  Mark { filling, from: 100, length: 12, overlap_dots: dots, pairing_dots }
 }
 
 // A picture of single dots, each at an angle in degrees and a radius in steps.

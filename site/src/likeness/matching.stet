@@ -1,8 +1,9 @@
-// Gives each piece a partner of its own. `choices` lists the partners that would suit each.
+// The search that pairing ends with, which gives each piece a partner of its own. It knows nothing
+// of pictures: `choices` lists the partners that would suit each piece.
 import ../layout { most_strips }
 
 // The first few pieces have one of their choices each, and no two have the same.
-pub spec fn is_pairing(partners: [Int], choices: [List<Int>]) -> Bool {
+pub spec fn is_matching(partners: [Int], choices: [List<Int>]) -> Bool {
   partners.size <= choices.size and every piece, partner in partners {
     choices[piece].has(partner) and every earlier in 0..piece { partners[earlier] != partner }
   }
@@ -12,12 +13,12 @@ pub spec fn is_pairing(partners: [Int], choices: [List<Int>]) -> Bool {
 pub spec fn completes(way: [Int], begun: [Int], choices: [List<Int>]) -> Bool {
   begun.size <= way.size
     and way.size == choices.size
-    and is_pairing(way, choices)
+    and is_matching(way, choices)
     and every piece, partner in begun { way[piece] == partner }
 }
 
 // Where it can, an earlier piece gets an earlier choice. It only gives up if there's no way.
-pub fn pair_off(choices: [List<Int>]) -> List<Int>? {
+pub fn find_matching(choices: [List<Int>]) -> List<Int>? {
   require choices.size <= most_strips
   claim match result {
     some(partners) => completes(partners, [], choices)
@@ -29,7 +30,7 @@ pub fn pair_off(choices: [List<Int>]) -> List<Int>? {
 
 fn completed(begun: [Int], choices: [List<Int>]) -> List<Int>? {
   require begun.size <= choices.size <= most_strips
-  proved require is_pairing(begun, choices)
+  proved require is_matching(begun, choices)
   decreases most_strips - begun.size
   claim match result {
     some(partners) => completes(partners, begun, choices)

@@ -79,21 +79,22 @@ proof fn pairs_touch(
   require is_mostly_on(mark, partner, picture_of(wanted), turn, rounding)
   claim touches(piece, made, ordered, wanted, turn)
 
-  // More than half of the pins are on the partner, so there's at least one to go by.
-  prove any pin in measured(mark.pins) {
-    is_on(pin.dot, partner, picture_of(wanted), turn, rounding)
+  // More than half of the dots are on the partner, so there's at least one to go by.
+  prove any point in measured(mark.pairing_dots) {
+    is_on(point.dot, partner, picture_of(wanted), turn, rounding)
   }
 
-  prove every i, pin in mark.pins {
-    every j, near in partner.pins {
-      if squared_distance(pin.dot, near.dot, turn) <= 60 * 60 + rounding {
+  prove every i, point in mark.pairing_dots {
+    every j, near in partner.pairing_dots {
+      if squared_distance(point.dot, near.dot, turn) <= 60 * 60 + rounding {
         touches(piece, made, ordered, wanted, turn)
       }
     }
   } by {
-    layer = made.layer_at(piece, middle_of_run(i, mark.pins.size, piece.bands.size))
-    other = wanted.layer_at(ordered, middle_of_run(j, partner.pins.size, ordered.bands.size))
-    near_dots_are_beside(pin.dot, near.dot, layer, other, turn)
+    layer = made.layer_at(piece, middle_of_run(i, mark.pairing_dots.size, piece.bands.size))
+    other =
+      wanted.layer_at(ordered, middle_of_run(j, partner.pairing_dots.size, ordered.bands.size))
+    near_dots_are_beside(point.dot, near.dot, layer, other, turn)
   }
 }
 

@@ -28,24 +28,24 @@ fn fault_between(dot: Dot, other: Dot) -> Fault {
 fn fault_of_dot(dot: Dot, filling: Filling, other: Picture) -> Fault {
   claim if other.marks.all(mark => mark.filling != filling) { result == worst_fault }
   claim every mark in other.marks {
-    if mark.filling == filling and mark.dots.has(dot) { result == 0 }
+    if mark.filling == filling and mark.overlap_dots.has(dot) { result == 0 }
   }
 
   claim every mark in other.marks {
     if mark.filling == filling {
-      every other_dot in mark.dots { result <= fault_between(dot, other_dot) }
+      every other_dot in mark.overlap_dots { result <= fault_between(dot, other_dot) }
     }
   }
 
   claim result == worst_fault or any mark in other.marks {
     mark.filling == filling
-      and any other_dot in mark.dots { result == fault_between(dot, other_dot) }
+      and any other_dot in mark.overlap_dots { result == fault_between(dot, other_dot) }
   }
 
   var least = worst_fault
   for mark in other.marks {
     if mark.filling != filling { continue }
-    for other_dot in mark.dots { least = min(least, fault_between(dot, other_dot)) }
+    for other_dot in mark.overlap_dots { least = min(least, fault_between(dot, other_dot)) }
   }
 
   least
@@ -62,7 +62,9 @@ fn mean(faults: [Fault]) -> Fault {
 // small eye matters as much as a wide smile.
 fn fault_of(picture: Picture, other: Picture, turn: Turn) -> Fault {
   mean(picture.marks.map(mark => {
-    mean(probes_of(mark.dots).map(dot => fault_of_dot(dot.turned(turn), mark.filling, other)))
+    mean(
+      probes_of(mark.overlap_dots).map(dot => fault_of_dot(dot.turned(turn), mark.filling, other))
+    )
   }))
 }
 

@@ -7,20 +7,20 @@ const near_enough = 60 * 60 * worst_fault / (too_far * too_far)
 fn dot_lies_on(dot: Dot, partner: Mark, other: Picture, turn: Turn) -> Bool {
   claim if result { is_on(dot, partner, other, turn, rounding) }
   claim if is_on(dot, partner, other, turn, 0) { result }
-  claim if partner.pins.any(pin => pin.dot == dot) and turn == 0 { result }
+  claim if partner.pairing_dots.any(point => point.dot == dot) and turn == 0 { result }
 
   turned = dot.turned(turn)
   var fault = worst_fault
-  for i, near in partner.pins {
-    invariant every pin in partner.pins[..i] { fault <= fault_between(turned, pin.dot) }
+  for i, near in partner.pairing_dots {
+    invariant every point in partner.pairing_dots[..i] { fault <= fault_between(turned, point.dot) }
     invariant fault == worst_fault
-      or any pin in partner.pins { fault == fault_between(turned, pin.dot) }
+      or any point in partner.pairing_dots { fault == fault_between(turned, point.dot) }
 
     fault = min(fault, fault_between(turned, near.dot))
   }
 
   fault <= near_enough and other.marks.all(rival => {
-    rival.filling != partner.filling or rival.pins.all(far => {
+    rival.filling != partner.filling or rival.pairing_dots.all(far => {
       partner.from <= far.step <= partner.from + partner.length
         or fault <= fault_between(turned, far.dot)
     })
@@ -35,14 +35,14 @@ fn lies_on(mark: Mark, partner: Mark, other: Picture, turn: Turn) -> Bool {
   claim if mark == partner and turn == 0 { result }
 
   if mark.filling != partner.filling { return false }
-  probes = probes_of(mark.pins)
+  probes = probes_of(mark.pairing_dots)
   var on_partner = 0
-  for i, pin in probes {
+  for i, point in probes {
     invariant on_partner <= probes[..i].count(it => is_on(it.dot, partner, other, turn, rounding))
     invariant on_partner >= probes[..i].count(it => is_on(it.dot, partner, other, turn, 0))
     invariant if mark == partner and turn == 0 { on_partner == i }
 
-    if dot_lies_on(pin.dot, partner, other, turn) { on_partner += 1 }
+    if dot_lies_on(point.dot, partner, other, turn) { on_partner += 1 }
   }
 
   2 * on_partner > probes.size
@@ -117,5 +117,5 @@ fn partners_by_place(made: Picture, wanted: Picture, turn: Turn) -> List<Int>? {
   }
 
   prove if made == wanted and turn == 0 { completes(range_list(0, alike.size), [], alike) }
-  if pair_off(alike) is some(partners) { partners } else { pair_off(in_place) }
+  if find_matching(alike) is some(partners) { partners } else { find_matching(in_place) }
 }

@@ -68,6 +68,6 @@ test "a piece is paired by the same points, whichever strips of its filling lie 
   eggs = layout_of(scatters.map(scatter => Scatter { ..scatter, filling: :egg }))
   others = picture_of(cut(shuffled(eggs, shuffle), knife)).marks
   for mark in picture_of(cut(eggs, knife)).marks {
-    expect others.any(other => other.pins == mark.pins)
+    expect others.any(other => other.pairing_dots == mark.pairing_dots)
   }
 }

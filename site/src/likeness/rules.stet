@@ -16,19 +16,19 @@ spec fn is_in_band(dot: Dot, band: Band) -> Bool {
     and 20 * dot.radius <= band.inner + band.outer < 20 * (dot.radius + 1)
 }
 
-// The mark has the piece's filling, start and length, and a dot and a pin for every four steps,
+// The mark has the piece's filling, start and length, and a dot of each kind for every four steps,
 // evenly spaced from end to end.
 spec fn traces(mark: Mark, piece: Piece, slice: Slice) -> Bool {
   mark.filling == piece.filling
     and mark.from == piece.from
     and mark.length == piece.bands.size - 1
-    and mark.dots.size == (piece.bands.size + 3) / 4
-    and (every i, dot in mark.dots {
-      is_in_band(dot, piece.bands[middle_of_run(i, mark.dots.size, piece.bands.size)])
+    and mark.overlap_dots.size == (piece.bands.size + 3) / 4
+    and (every i, dot in mark.overlap_dots {
+      is_in_band(dot, piece.bands[middle_of_run(i, mark.overlap_dots.size, piece.bands.size)])
     })
-    and every i, pin in mark.pins {
-      place = middle_of_run(i, mark.pins.size, piece.bands.size)
-      pin.step == piece.from + place and is_in_band(pin.dot, slice.layer_at(piece, place))
+    and every i, point in mark.pairing_dots {
+      place = middle_of_run(i, mark.pairing_dots.size, piece.bands.size)
+      point.step == piece.from + place and is_in_band(point.dot, slice.layer_at(piece, place))
     }
 }
 
@@ -61,11 +61,11 @@ const rounding = 8
 // filling in `other`, except where that's piled with the partner. Each squared distance may be over
 // by `slack`.
 spec fn is_on(dot: Dot, partner: Mark, other: Picture, turn: Int, slack: Int) -> Bool {
-  any near in partner.pins {
+  any near in partner.pairing_dots {
     apart = squared_distance(dot, near.dot, turn)
     apart <= 60 * 60 + slack and every rival in other.marks {
       if rival.filling == partner.filling {
-        every far in rival.pins {
+        every far in rival.pairing_dots {
           partner.from <= far.step <= partner.from + partner.length
             or apart <= squared_distance(dot, far.dot, turn) + slack
         }
@@ -75,9 +75,9 @@ spec fn is_on(dot: Dot, partner: Mark, other: Picture, turn: Int, slack: Int) ->
 }
 
 spec fn is_mostly_on(mark: Mark, partner: Mark, other: Picture, turn: Int, slack: Int) -> Bool {
-  pins = measured(mark.pins)
+  points = measured(mark.pairing_dots)
   mark.filling == partner.filling
-    and 2 * pins.count(pin => is_on(pin.dot, partner, other, turn, slack)) > pins.size
+    and 2 * points.count(point => is_on(point.dot, partner, other, turn, slack)) > points.size
 }
 
 // README.md's rule for how near a pair must be, in distances alone.

@@ -15,12 +15,18 @@ data Dot { angle: Int, radius: Radius } where 0 <= angle < 3600
 type Length = Int where 0 < it < bread_length
 
 // A dot in the middle of a layer, and the step of bread that it lies on.
-data Pin { step: Int, dot: Dot }
+data PairingDot { step: Int, dot: Dot }
 
-// One piece of filling, as a row of dots along its middle. It's paired by `pins`, which run along
-// the middle of its whole layer, and so don't depend on which of two like strips is on top.
-data Mark { filling: Filling, from: Along, length: Length, dots: List<Dot>, pins: List<Pin> }
-  where 0 < dots.size <= bread_length and pins.size == dots.size
+// One piece of filling, as two rows of dots. `overlap_dots` run along its own middle.
+// `pairing_dots` run along the middle of its whole layer, and so don't depend on which of two like
+// strips is on top.
+data Mark {
+  filling: Filling,
+  from: Along,
+  length: Length,
+  overlap_dots: List<Dot>,
+  pairing_dots: List<PairingDot>,
+} where 0 < overlap_dots.size <= bread_length and pairing_dots.size == overlap_dots.size
 
 // All that's judged of a slice. The bread itself isn't.
 pub type Picture { marks: List<Mark> } where marks.size <= most_strips
@@ -45,12 +51,13 @@ fn mark_of(piece: Piece, slice: Slice) -> Mark {
 
   size = piece.bands.size
   places = spread(List.filled_by(size, place => place), size.ceil_div(steps_between_dots))
-  dots = places.map(place => dot_in(piece.bands[place]))
-  pins =
-    places.map(place => Pin { step: piece.from + place, dot: dot_in(slice.layer_at(piece, place)) })
+  overlap_dots = places.map(place => dot_in(piece.bands[place]))
+  pairing_dots = places.map(place => {
+    PairingDot { step: piece.from + place, dot: dot_in(slice.layer_at(piece, place)) }
+  })
 
   // There's a band at each end, so a piece has one more band than it has steps.
-  Mark { filling: piece.filling, from: piece.from, length: size - 1, dots, pins }
+  Mark { filling: piece.filling, from: piece.from, length: size - 1, overlap_dots, pairing_dots }
 }
 
 pub fn picture_of(slice: Slice) -> Picture {
