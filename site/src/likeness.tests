@@ -56,7 +56,7 @@ fn slipped(recipe: Layout, slips: [(Slip, Slip)]) -> Layout {
 
 fn expect_pairing_is_free(layout: Layout, recipe: Layout, knife: Knife) {
   (made, wanted) = (picture_of(cut(layout, knife)), picture_of(cut(recipe, knife)))
-  overlap = best_overlap(made, wanted).percent
+  overlap = survey(made, wanted).closest.percent
   percent = compare(made, wanted).percent
   expect if overlap >= 92 { percent >= 92 } else { percent == overlap }
 }

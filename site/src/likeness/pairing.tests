@@ -5,7 +5,7 @@ import ../slice { cut }
 
 test "a piece's partner may be six steps away, but not seven" {
   expect compare(clock(0, 56), clock(0, 50)).percent == 96
-  expect best_overlap(clock(0, 57), clock(0, 50)).percent == 95
+  expect survey(clock(0, 57), clock(0, 50)).closest.percent == 95
   expect compare(clock(0, 57), clock(0, 50)).percent == 91
 }
 

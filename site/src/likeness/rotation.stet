@@ -1,56 +1,83 @@
 // Step 4 of judging: the turn at which a slice scores most.
 part of likeness
 
-// The turn at which they overlap most, and that overlap.
-fn best_overlap(made: Picture, wanted: Picture) -> Likeness {
-  claim 0 <= result.turn < 360 and result.percent == overlap_at(made, wanted, result.turn)
-  claim every turn in 0..360 { result.percent >= overlap_at(made, wanted, turn) }
-  claim if made == wanted { result.percent == 100 and result.turn == 0 }
+// `closest` is the turn at which two pictures overlap most, with that overlap. `promising` has
+// every turn at which they overlap enough for three stars, in order, and perhaps some at which they
+// don't.
+data Survey { closest: Likeness, promising: List<Turn> }
 
-  var best_turn = 0, least = fault_at(made, wanted, 0)
+// Walks once round the slice, a degree at a time.
+fn survey(made: Picture, wanted: Picture) -> Survey {
+  spec closest = result.closest
+  claim 0 <= closest.turn < 360 and closest.misfit is none
+  claim closest.percent == overlap_at(made, wanted, closest.turn)
+  claim every turn in 0..360 { closest.percent >= overlap_at(made, wanted, turn) }
+  claim if made == wanted { closest.percent == 100 and closest.turn == 0 }
+  claim result.promising.all(turn => turn >= 0)
+  claim every turn in 0..360 {
+    if overlap_at(made, wanted, turn) > 91 { result.promising.has(turn) }
+  }
+
+  var best_turn = 0, least = fault_at(made, wanted, 0), promising: List<Turn> = [0]
   for turn in 1..360 {
     invariant if made == wanted { least == 0 and best_turn == 0 }
 
-    // Most turns are ruled out by half of the work.
-    if fault_of(made, wanted, turn) >= least { continue }
+    // The fault is the worse of two ways of measuring, so one of them rules most turns out.
+    one_way = fault_of(made, wanted, turn)
+    if percent_of(one_way) > most_unpaired_percent { promising.push(turn) }
+    if one_way >= least { continue }
     fault = fault_at(made, wanted, turn)
     if fault < least { (best_turn, least) = (turn, fault) }
   }
 
-  Likeness { percent: percent_of(least), turn: best_turn }
+  Survey { closest: Likeness { percent: percent_of(least), turn: best_turn }, promising }
 }
 
-// The turn at which the slice would score most if size didn't count, unless that's short of three
-// stars too. It needn't be `closest`, where they overlap most.
-fn best_turn_by_place(made: Picture, wanted: Picture, closest: Turn) -> Turn? {
-  proved require 0 <= closest < 360 and overlap_at(made, wanted, closest) > 91
-  proved require every turn in 0..360 {
-    overlap_at(made, wanted, closest) >= overlap_at(made, wanted, turn)
+// A turn at which every piece has a partner in its place, and the first whose size doesn't suit.
+data Placing { turn: Turn, misfit: Misfit? }
+
+// The placings at these turns, in their order.
+fn placings_at(turns: [Turn], made: Picture, wanted: Picture) -> List<Placing> {
+  claim every placing in result {
+    turns.has(placing.turn)
+      and partners_by_place(made, wanted, placing.turn) is some(partners)
+      and placing.misfit == first_misfit(made, wanted, partners)
   }
 
-  claim match result {
-    some(turn) => would_win_at(made, wanted, turn)
-    none => every turn in 0..360 { percent_by_place(made, wanted, turn) <= 91 }
+  claim every turn in turns {
+    partners_by_place(made, wanted, turn) is none or result.any(placing => placing.turn == turn)
   }
 
-  if partners_by_place(made, wanted, closest) is not none { return closest }
-  var best_turn: Turn? = none, most = most_unpaired_percent
-  for turn in 0..360 {
-    invariant every earlier in 0..turn { percent_by_place(made, wanted, earlier) <= most }
-    invariant match best_turn {
-      some(best) => best >= 0 and most >= 92 and most == percent_by_place(made, wanted, best)
-      none => most == 91
+  turns.filter_map(turn => {
+    partners = try partners_by_place(made, wanted, turn)
+    Placing { turn, misfit: first_misfit(made, wanted, partners) }
+  })
+}
+
+// The first of the placings that overlap most, unless that's too little for three stars.
+fn best_of(placings: [Placing], made: Picture, wanted: Picture) -> Likeness? {
+  claim every placing in placings {
+    overlap_at(made, wanted, placing.turn) <= (result?.percent else 91)
+  }
+
+  claim if result is some(best) {
+    best.percent > 91
+      and best.percent == overlap_at(made, wanted, best.turn)
+      and placings.any(placing => placing.turn == best.turn and placing.misfit == best.misfit)
+  }
+
+  var best: Likeness? = none
+  for placing in placings {
+    percent = overlap_at(made, wanted, placing.turn)
+    if percent > (best?.percent else most_unpaired_percent) {
+      best = Likeness { percent, turn: placing.turn, misfit: placing.misfit }
     }
-
-    if partners_by_place(made, wanted, turn) is none { continue }
-    overlap = overlap_at(made, wanted, turn)
-    if overlap > most { (best_turn, most) = (turn, overlap) }
   }
 
-  best_turn
+  best
 }
 
-// Tries every whole degree, and gives the best.
+// Gives the best score of any whole degree.
 pub fn compare(made: Picture, wanted: Picture) -> Likeness {
   claim 0 <= result.turn < 360 and result.percent == percent_at(made, wanted, result.turn)
   claim every turn in 0..360 { result.percent >= percent_at(made, wanted, turn) }
@@ -78,24 +105,31 @@ pub fn compare(made: Picture, wanted: Picture) -> Likeness {
   claim if made == wanted { result.percent == 100 }
   claim if made.marks.is_empty() and not wanted.marks.is_empty() { result.percent == 0 }
 
-  closest = best_overlap(made, wanted)
-  var best = Likeness { ..closest, percent: percent_at(made, wanted, closest.turn) }
-  if best.percent == closest.percent { return best }
-
-  // The pieces may yet pair off at another turn. If they don't, the closest is the one to show.
-  for turn in 0..360 {
-    invariant best.percent >= most_unpaired_percent
-
-    if not pairs_off(made, wanted, turn) { continue }
-    percent = percent_at(made, wanted, turn)
-    if percent > best.percent { best = Likeness { percent, turn } }
+  // No turn can beat the closest, unless that one is held to 91%.
+  Survey { closest, promising } = survey(made, wanted)
+  if closest.percent <= most_unpaired_percent or pairs_off(made, wanted, closest.turn) {
+    return closest
   }
 
-  if best.percent == most_unpaired_percent
-      and best_turn_by_place(made, wanted, closest.turn) is some(turn)
-      and partners_by_place(made, wanted, turn) is some(partners) {
-    best.misfit = first_misfit(made, wanted, partners)
+  // The pieces may yet pair off at another turn.
+  placings = placings_at(promising, made, wanted)
+  paired = placings.filter(it => it.misfit is none)
+  prove every turn in 0..360 {
+    if percent_by_place(made, wanted, turn) > 91 { placings.any(it => it.turn == turn) }
   }
 
-  best
+  prove every turn in 0..360 {
+    if percent_at(made, wanted, turn) > 91 { paired.any(it => it.turn == turn) }
+  }
+
+  if best_of(paired, made, wanted) is some(best) { return best }
+
+  // They don't, so the closest is shown. Size is to blame if the slice would have won without it.
+  prove if best_of(placings, made, wanted) is some(best) { would_win_at(made, wanted, best.turn) }
+  misfit = match placings.first_where(it => it.turn == closest.turn) {
+    some(placing) => placing.misfit
+    none => best_of(placings, made, wanted)?.misfit
+  }
+
+  Likeness { percent: most_unpaired_percent, turn: closest.turn, misfit }
 }

@@ -21,7 +21,7 @@ test "a different layout that rolls into the same picture is a good match" {
 test "a turn at which the pieces pair off beats a closer one at which they don't" {
   // At this radius, seven degrees is just over six steps.
   (made, wanted) = (clock(-8, 50), clock(0, 50))
-  expect best_overlap(made, wanted) == Likeness { percent: 95, turn: 1 }
+  expect survey(made, wanted).closest == Likeness { percent: 95, turn: 1 }
   expect compare(made, wanted) == Likeness { percent: 94, turn: 2 }
 }
 
@@ -33,7 +33,7 @@ test "a slice that pairs off at no turn is still turned to where it looks best" 
 test "a turn at which the sizes suit beats a closer one at which they don't" {
   // The first egg is a little out in both, but the long one is an hour early.
   (made, wanted) = (clock(0, 53).with_length(4, 20), clock(0, 53).with_length(5, 20))
-  expect best_overlap(made, wanted) == Likeness { percent: 100, turn: 0 }
+  expect survey(made, wanted).closest == Likeness { percent: 100, turn: 0 }
   expect compare(made, wanted) == Likeness { percent: 98, turn: 30 }
 }
 
