@@ -3,8 +3,7 @@ must not panic
 
 import ./layout { Knife, Layout, is_shallow }
 import ./likeness {
-  Likeness, Percent, compare, has_nothing_astray, is_one_for_one, is_true_to_size,
-  pairing_does_no_harm, picture_of,
+  Likeness, Percent, compare, is_one_for_one, is_true_to_size, pairing_does_no_harm, picture_of,
 }
 import ./slice { Upright, cut }
 
@@ -84,16 +83,8 @@ pub fn Order.judge(self, layout: Layout) -> Verdict {
     }
   }
 
-  // Nor does it ever earn them with a filling in the wrong place.
-  claim every knife: Knife {
-    if stars_for(result.of_slice(knife).percent) == 3 {
-      has_nothing_astray(cut(layout, knife), cut(@recipe, knife), result.of_slice(knife).turn)
-    }
-  } by {
-    pairing_does_no_harm(cut(layout, knife), cut(@recipe, knife), result.of_slice(knife).turn)
-  }
-
-  // Nor with a piece that's much longer or shorter than the one that it stands in for.
+  // It never earns them with a filling in the wrong place, or with a piece that's much longer or
+  // shorter than the one that it stands in for.
   claim every knife: Knife {
     if stars_for(result.of_slice(knife).percent) == 3 {
       is_true_to_size(cut(layout, knife), cut(@recipe, knife), result.of_slice(knife).turn)

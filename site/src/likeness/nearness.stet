@@ -23,13 +23,6 @@ spec fn touches(piece: Piece, made: Slice, other: Piece, wanted: Slice, turn: In
   }
 }
 
-// The slice has as many pieces as were ordered, and each is beside an ordered one of its filling.
-pub spec fn has_nothing_astray(made: Slice, wanted: Slice, turn: Int) -> Bool {
-  made.pieces.size == wanted.pieces.size and every piece in made.pieces {
-    any ordered in wanted.pieces { touches(piece, made, ordered, wanted, turn) }
-  }
-}
-
 // A piece has a band at each end of every step of bread that it covers.
 spec fn is_at_most_half_again(piece: Piece, other: Piece) -> Bool {
   2 * (piece.bands.size - 1) <= 3 * (other.bands.size - 1)
@@ -41,8 +34,8 @@ spec fn stands_in_for(piece: Piece, made: Slice, ordered: Piece, wanted: Slice, 
     and is_at_most_half_again(ordered, piece)
 }
 
-// Each piece is beside an ordered piece of its own, and neither is over one and a half times as
-// long as the other.
+// The slice has as many pieces as were ordered. Each is beside an ordered piece of its own, and
+// neither is over one and a half times as long as the other.
 pub spec fn is_true_to_size(made: Slice, wanted: Slice, turn: Int) -> Bool {
   made.pieces.size == wanted.pieces.size and any partners: List<Int> {
     partners.size == made.pieces.size and every piece, partner in partners {
@@ -100,7 +93,7 @@ proof fn pairs_touch(
 
 pub proof fn pairing_does_no_harm(made: Slice, wanted: Slice, turn: Turn) {
   claim if is_one_for_one(picture_of(made), picture_of(wanted), turn) {
-    has_nothing_astray(made, wanted, turn) and is_true_to_size(made, wanted, turn)
+    is_true_to_size(made, wanted, turn)
   }
 
   (picture, order) = (picture_of(made), picture_of(wanted))
