@@ -19,7 +19,8 @@ import ./receipt { Receipt }
 import ./result { DayResult, OwnResult, Result, Serving }
 import ./round { Round }
 import ./slate { Slate }
-import ./stall
+import ./state/saves
+import ./state/stall
 import ./ticket { Ticket }
 import ./tray { Tray }
 
@@ -31,10 +32,10 @@ claim never uses likeness.picture_of except [Round.roll]
 // Nor does any part write to the browser's storage, but for three changes to the notebook and one
 // to the day and its ledger.
 claim never uses Storage.set except [
-  stall.save_draft,
-  stall.save_open_job,
-  stall.save_score,
-  stall.change_day,
+  saves.save_draft,
+  saves.save_open_job,
+  saves.save_score,
+  saves.change_day,
 ]
 
 // Nobody is sent away unless the cook has said yes.

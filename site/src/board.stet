@@ -9,7 +9,8 @@ import ./layout { Knife }
 import ./result { Scores }
 import ./round { Plates }
 import ./serving { stage_at }
-import ./stall
+import ./state/clock
+import ./state/stall
 import ./strip { Strip }
 
 type Cursor = plain | body | end | side
@@ -62,7 +63,7 @@ fn paint(pen: CanvasRenderingContext2D) {
 }
 
 fn paint_serving(pen: CanvasRenderingContext2D, plates: Plates) {
-  stage = stage_at(stall.seconds)
+  stage = stage_at(clock.seconds)
   roll_art.draw_roll(pen, stall.layout, plates[Int(Knife.b)].made, stage)
   plate_art.draw_plates(pen, plates, stall.upright, stage)
 }
@@ -116,7 +117,7 @@ pub view Board() {
       class="over-{@cursor.name}"
       pixels={(board_length * @pixels_per_step, board_width * @pixels_per_step)}
       aria-label={description()}
-      subject={(@food, stall.phase, stall.seconds, @handle_size)}
+      subject={(@food, stall.phase, clock.seconds, @handle_size)}
       on.paint={paint(value)}
       on.pointerdown={press(event)}
       on.pointermove={move(event)}

@@ -6,7 +6,7 @@ import ./art/bread_art
 import ./art/colors { shades_of }
 import ./bench { Pointer }
 import ./canvas { Canvas }
-import ./stall
+import ./state/stall
 import ./strip { Filling, bread_length, bread_width }
 
 table thickness_word(filling: Filling) -> Str {

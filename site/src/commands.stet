@@ -1,7 +1,7 @@
 // Everything that can be done with a button or a key. One table feeds both, and the help too.
 import widgets/shortcuts
 import ./bench { Tweak, tweaked }
-import ./stall
+import ./state/stall
 
 pub table Command | label: Str            | keys: shortcuts.Keys {
   lay_egg         | "Lay egg"             | "e"

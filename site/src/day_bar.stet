@@ -4,7 +4,7 @@ import ./day { rent }
 import ./job { Job }
 import ./portrait { Portrait }
 import ./queue { spots_on }
-import ./stall
+import ./state/stall
 
 view SendAway() {
   live is_waiting = stall.day.is_waiting()

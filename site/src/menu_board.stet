@@ -8,7 +8,7 @@ import ./order { Order }
 import ./result { StarRow }
 import ./slice { cut }
 import ./slice_views { SlicePicture, describe }
-import ./stall
+import ./state/stall
 
 view DishTile(dish: Dish, on.choose) {
   // Two of the pictures only show what they are in their last slice.

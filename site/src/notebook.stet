@@ -53,6 +53,17 @@ pub fn Notebook.has_draft_for(self, job: Job) -> Bool { @drafts.has(job.name()) 
 
 pub fn Notebook.draft_for(self, job: Job) -> Layout { @drafts.get(job.name()) else [] }
 
+// The round that a tab takes up when it comes to this job.
+pub fn Notebook.round_for(self, job: Job) -> Round { Round(job, @draft_for(job)) }
+
+// Whether a tab that has this round is up to date. A chapati that's rolled waits until it's
+// unrolled, and one that the notebook has lost stays on the board.
+pub fn Notebook.is_at(self, round: Round) -> Bool {
+  round.phase != :laying
+    or not @has_draft_for(round.job)
+    or @draft_for(round.job) == round.bench.settled_layout()
+}
+
 // What the chapatis that are off the menu are saved under, from the one that was left longest ago.
 // An old save may have some whose orders are too deep to open, and those mustn't crowd out the
 // rest.

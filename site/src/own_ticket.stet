@@ -3,7 +3,7 @@ import browser
 import widgets/toasts
 import ./layout { is_shallow }
 import ./link { code_of, order_from }
-import ./stall
+import ./state/stall
 
 var page_address = window.location.origin + window.location.pathname
 

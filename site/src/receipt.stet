@@ -8,7 +8,7 @@ import ./queue { Spot, spots_on }
 import ./result { StarRow }
 import ./slice { cut }
 import ./slice_views { SlicePicture }
-import ./stall
+import ./state/stall
 import ./strip { Filling }
 import ./visit { Sale, Visit }
 

@@ -4,7 +4,7 @@ import ./layout { Knife }
 import ./menu { Dish }
 import ./order { Stars, Verdict, percent_for_three_stars }
 import ./remarks { advice, exclamation }
-import ./stall
+import ./state/stall
 import ./strip { Filling }
 
 pub view StarRow(stars: Stars) {

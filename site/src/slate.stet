@@ -1,7 +1,7 @@
 // The slate, where the cook sketches how the chapati would slice as it lies now.
 import ./art/slice_art { radius_of }
 import ./slice_views { SliceSketch, Slices }
-import ./stall
+import ./state/stall
 import ./visit { Visit, full_tip }
 
 fn tip_note(visit: Visit) -> Text {

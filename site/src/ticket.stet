@@ -2,7 +2,7 @@
 import ./art/slice_art { radius_of }
 import ./portrait { Portrait }
 import ./slice_views { SlicePicture, Slices }
-import ./stall
+import ./state/stall
 
 pub view Ticket() {
   live customer = stall.job.customer()

@@ -2,7 +2,7 @@
 import icons { Icon }
 import ./bowls { Bowl }
 import ./commands { Command }
-import ./stall
+import ./state/stall
 import ./strip { Filling }
 import ./visit { hint_cost }
 
