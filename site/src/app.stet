@@ -19,6 +19,7 @@ import ./receipt { Receipt }
 import ./result { DayResult, OwnResult, Result, Serving }
 import ./round { Round }
 import ./slate { Slate }
+import ./state/play
 import ./state/saves
 import ./state/stall
 import ./ticket { Ticket }
@@ -65,8 +66,8 @@ view Page() {
     class="stall dark"
     class.in-day={stall.is_in_day}
     on.keydown={commands.press(event)}
-    on.pointerup={stall.lift(event.id, false)}
-    on.pointercancel={stall.lift(event.id, true)}
+    on.pointerup={play.lift(event.id, false)}
+    on.pointercancel={play.lift(event.id, true)}
   >
     <header class="sign">
       <h1>"Picture in a Rolled Chapati"</h1>

@@ -10,6 +10,8 @@ import ./result { Scores }
 import ./round { Plates }
 import ./serving { stage_at }
 import ./state/clock
+import ./state/day_play
+import ./state/play
 import ./state/stall
 import ./strip { Strip }
 
@@ -54,7 +56,7 @@ fn description() -> Text {
   if stall.phase != :laying { return "The roll, in three slices" }
   strips = stall.layout.map(describe_strip).join("; ")
   chapati = if strips.is_empty() { "A bare chapati" } else { "A chapati with {strips}" }
-  chapati + stall.hints.map(hint => ". Hint: {describe_strip(hint)}").join("")
+  chapati + play.hints.map(hint => ". Hint: {describe_strip(hint)}").join("")
 }
 
 fn paint(pen: CanvasRenderingContext2D) {
@@ -70,7 +72,7 @@ fn paint_serving(pen: CanvasRenderingContext2D, plates: Plates) {
 
 fn paint_flat(pen: CanvasRenderingContext2D) {
   board_art.draw_chapati(pen, stall.layout)
-  for strip in stall.hints { board_art.draw_hint(pen, strip) }
+  for strip in play.hints { board_art.draw_hint(pen, strip) }
   board_art.draw_knife_lines(pen, @handle_size + 7)
   for knife in Knife.all {
     steps = stall.made_slices[Int(knife)].steps_at_top(stall.upright)
@@ -94,18 +96,18 @@ fn cursor_at(point: Point) -> Cursor {
 pub view Board() {
   var cursor = Cursor.plain
 
-  live food = (stall.layout, stall.round.bench.picked_number(), stall.order, stall.hints)
+  live food = (stall.layout, stall.round.bench.picked_number(), stall.order, play.hints)
 
   fn press(event: PointerEvent) {
     if event.button != 0 { return }
     size: HandleSize = @handle_size
-    stall.work(bench => bench.grab(event.id, point_at(event.x, event.y, event.width), size))
+    play.work(bench => bench.grab(event.id, point_at(event.x, event.y, event.width), size))
   }
 
   fn move(event: PointerEvent) {
     point = point_at(event.x, event.y, event.width)
     if stall.round.bench.is_dragging() {
-      stall.work(bench => bench.drag_to(event.id, point))
+      play.work(bench => bench.drag_to(event.id, point))
     } else {
       @cursor = cursor_at(point)
     }
@@ -122,13 +124,13 @@ pub view Board() {
       on.pointerdown={press(event)}
       on.pointermove={move(event)}
     />
-    if stall.layout.is_empty() and stall.hints.is_empty() {
+    if stall.layout.is_empty() and play.hints.is_empty() {
       <p class="invitation">
         <strong>"Drag a filling here from a bowl"</strong>
         <span>"The bread is rolled from left to right, and then cut along A, B and C."</span>
       </p>
     }
-    if stall.phase == :laying and stall.refusal is some(short) {
+    if stall.phase == :laying and day_play.refusal is some(short) {
       <p class="refusal" role="alert">
         "Not enough {short.filling.name}: this needs {short.needed.with_commas()} g, "
         "and there's {short.left.with_commas()} g."

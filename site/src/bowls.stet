@@ -6,6 +6,7 @@ import ./art/bread_art
 import ./art/colors { shades_of }
 import ./bench { Pointer }
 import ./canvas { Canvas }
+import ./state/play
 import ./state/stall
 import ./strip { Filling, bread_length, bread_width }
 
@@ -80,10 +81,10 @@ pub view Bowl(filling: Filling) {
     board = page.rect("#board") else return
     point = point_at(event.client_x - board.x, event.client_y - board.y, board.width)
     if stage == :on_bread {
-      stall.work(bench => bench.drag_to(event.id, point))
+      play.work(bench => bench.drag_to(event.id, point))
     } else if 0 <= point.x <= bread_length and 0 <= point.y <= bread_width {
       @presses[event.id] = :on_bread
-      stall.work(bench => bench.carry_in(event.id, filling, point))
+      play.work(bench => bench.carry_in(event.id, filling, point))
     }
   }
 
@@ -94,7 +95,7 @@ pub view Bowl(filling: Filling) {
 
   // A click that comes from the keyboard has a count of 0, and follows no press.
   fn lay(event: PointerEvent) {
-    if event.click_count == 0 or not @ignores_click { stall.work(bench => bench.lay(filling)) }
+    if event.click_count == 0 or not @ignores_click { play.work(bench => bench.lay(filling)) }
   }
 
   <button

@@ -1,6 +1,7 @@
 // Everything that can be done with a button or a key. One table feeds both, and the help too.
 import widgets/shortcuts
 import ./bench { Tweak, tweaked }
+import ./state/play
 import ./state/stall
 
 pub table Command | label: Str            | keys: shortcuts.Keys {
@@ -74,7 +75,7 @@ pub fn is_useful(command: Command) -> Bool {
   match command {
     :lay_egg | :lay_tomato | :lay_cabbage => not stall.round.bench.is_full()
     :pick_next | :clear | :roll => not stall.layout.is_empty()
-    :hint => stall.has_more_hints
+    :hint => play.has_more_hints
     :undo => stall.round.bench.can_undo()
     :redo => stall.round.bench.can_redo()
     else => picked is not none
@@ -82,9 +83,9 @@ pub fn is_useful(command: Command) -> Bool {
 }
 
 pub fn run(command: Command) {
-  if command == :roll { return stall.roll() }
-  if command == :hint { return stall.give_hint() }
-  stall.work(bench => match command {
+  if command == :roll { return play.roll() }
+  if command == :hint { return play.give_hint() }
+  play.work(bench => match command {
     :lay_egg => bench.lay(:egg)
     :lay_tomato => bench.lay(:tomato)
     :lay_cabbage => bench.lay(:cabbage)

@@ -4,6 +4,7 @@ import ./day { rent }
 import ./job { Job }
 import ./portrait { Portrait }
 import ./queue { spots_on }
+import ./state/day_play
 import ./state/stall
 
 view SendAway() {
@@ -26,7 +27,7 @@ view SendAway() {
       decline: "Keep serving",
       is_destructive: true,
     )
-    if is_sure { stall.change_day(day => day.send_away()) }
+    if is_sure { day_play.change(day => day.send_away()) }
   }
 
   <button disabled={not @is_waiting} on.click={ask()}>"Send away"</button>

@@ -8,6 +8,7 @@ import ./order { Order }
 import ./result { StarRow }
 import ./slice { cut }
 import ./slice_views { SlicePicture, describe }
+import ./state/play
 import ./state/stall
 
 view DishTile(dish: Dish, on.choose) {
@@ -58,12 +59,12 @@ view EarlierTile(order: Order, title: Str, on.choose) {
 
 pub view MenuBoard(on.close) {
   fn choose(job: Job) {
-    stall.take_job(job)
+    play.take_job(job)
     on.close()
   }
 
   fn call_passer_by() {
-    stall.call_passer_by()
+    play.call_passer_by()
     on.close()
   }
 

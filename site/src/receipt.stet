@@ -8,6 +8,7 @@ import ./queue { Spot, spots_on }
 import ./result { StarRow }
 import ./slice { cut }
 import ./slice_views { SlicePicture }
+import ./state/day_play
 import ./state/stall
 import ./strip { Filling }
 import ./visit { Sale, Visit }
@@ -88,7 +89,7 @@ pub view Receipt() {
           <Offered filling={:tomato}/> " and " <Offered filling={:cabbage}/> "."
         </span>
       </p>
-      <button class="primary" on.click={stall.change_day(day => day.reopen())}>
+      <button class="primary" on.click={day_play.change(day => day.reopen())}>
         if stall.day.has_made_rent() {
           "Start day {stall.day.on_offer()}"
         } else {

@@ -4,6 +4,8 @@ import ./layout { Knife }
 import ./menu { Dish }
 import ./order { Stars, Verdict, percent_for_three_stars }
 import ./remarks { advice, exclamation }
+import ./state/day_play
+import ./state/play
 import ./state/stall
 import ./strip { Filling }
 
@@ -35,7 +37,7 @@ fn remark(verdict: Verdict) -> Text {
 
 pub view Serving() {
   <div class="tray serving">
-    <button autofocus on.click={stall.finish_serving()}>"Skip"</button>
+    <button autofocus on.click={play.finish_serving()}>"Skip"</button>
     <p>"Rolling and slicing…"</p>
   </div>
 }
@@ -101,7 +103,7 @@ pub view DayResult(verdict: Verdict) {
       class="primary"
       autofocus
       aria-describedby="verdict"
-      on.click={stall.change_day(day => day.call_next())}
+      on.click={day_play.change(day => day.call_next())}
     >
       "Next customer"
     </button>
@@ -118,13 +120,13 @@ pub view OwnResult() {
 // Passers-by keep coming once there's nobody else to serve.
 fn call_next() {
   if stall.job is :dish(dish) and stall.notebook.next_after(dish) is some(next) {
-    stall.take_job(:dish(next))
+    play.take_job(:dish(next))
   } else {
-    stall.call_passer_by()
+    play.call_passer_by()
   }
 }
 
 fn unroll() {
-  stall.unroll()
+  play.unroll()
   Window.focus("roll")
 }

@@ -1,6 +1,7 @@
 // The slate, where the cook sketches how the chapati would slice as it lies now.
 import ./art/slice_art { radius_of }
 import ./slice_views { SliceSketch, Slices }
+import ./state/play
 import ./state/stall
 import ./visit { Visit, full_tip }
 
@@ -31,13 +32,13 @@ pub view Slate() {
         <input
           type="checkbox"
           role="switch"
-          checked={stall.shows_sketch}
-          on.change={stall.show_sketch(checked)}
+          checked={play.shows_sketch}
+          on.change={play.show_sketch(checked)}
         />
         "Show"
       </label>
     </header>
-    if stall.shows_sketch {
+    if play.shows_sketch {
       <Slices>
         view slice(knife) {
           <SliceSketch

@@ -1,6 +1,6 @@
 // Play outside a day: the menu's dishes, links and passers-by, and what's kept of them.
 import test_tabs { css, open_tab, wait }
-import ./player { chapati, choose, heading, lay_smile, outlines, roll, sketches }
+import ../player { chapati, choose, heading, lay_smile, outlines, roll, sketches }
 
 with test_tabs
 

@@ -1,7 +1,7 @@
 // Which job an address opens, and what's said of a link that can't be opened.
 import test_tabs { css, open_tab }
-import ./player { bad_link, chapati, choose, heading }
-import ./workday { open_day, takings }
+import ../player { bad_link, chapati, choose, heading }
+import ../workday { open_day, takings }
 
 with test_tabs
 
