@@ -66,8 +66,8 @@ view Page() {
     class="stall dark"
     class.in-day={stall.is_in_day}
     on.keydown={commands.press(event)}
-    on.pointerup={play.lift(event.id, false)}
-    on.pointercancel={play.lift(event.id, true)}
+    on.pointerup={play.lift(event.id, :let_go)}
+    on.pointercancel={play.lift(event.id, :canceled)}
   >
     <header class="sign">
       <h1>"Picture in a Rolled Chapati"</h1>

@@ -20,6 +20,9 @@ pub type Tweak =
 // Tells a finger or a mouse from the others that are down.
 pub type Pointer = Int
 
+// A pointer is either let go, which leaves its strip where it is, or is canceled by the browser.
+pub type Lifting = let_go | canceled
+
 // A drag that's under way. It's measured from `start`, where the strip was still `strip`.
 data Grip { pointer: Pointer, handle: Handle?, start: Point, strip: Strip, before: Layout }
 
@@ -97,11 +100,14 @@ pub fn Bench.drag_to(edit self, pointer: Pointer, point: Point) {
 }
 
 // A drag lasts until its own pointer is lifted, and no longer.
-pub fn Bench.lift(edit self, pointer: Pointer, is_canceled: Bool) {
+pub fn Bench.lift(edit self, pointer: Pointer, how: Lifting) {
   claim if old @is_held_by(pointer) { not @is_dragging() } else { identical(self, old self) }
 
   if not @is_held_by(pointer) { return }
-  if is_canceled { @cancel() } else { @release() }
+  match how {
+    :let_go => @release()
+    :canceled => @cancel()
+  }
 }
 
 // Ends a drag, which is then one step to undo.

@@ -8,7 +8,7 @@ fn at(x: Int, y: Int) -> Point { Point { x, y } }
 fn Bench.drag(edit self, from: Point, to: Point) {
   @grab(finger, from, size)
   @drag_to(finger, to)
-  @lift(finger, false)
+  @lift(finger, :let_go)
 }
 
 fn with_tomato() -> Bench {
@@ -44,7 +44,7 @@ test "the strip on top is the one that's picked, and bare bread picks none" {
   var bench = Bench([fresh(:egg, 100), fresh(:tomato, 100)])
   expect [100, 115, 127, 129].map(x => {
     bench.grab(finger, at(x, 60), size)
-    bench.lift(finger, false)
+    bench.lift(finger, :let_go)
     bench.picked_number() else -1
   }) == [1, 0, 0, -1]
 }
@@ -83,7 +83,7 @@ test "every recipe on the menu can be laid exactly, by dragging" (dish: Dish) {
   var bench = Bench([])
   for wanted in dish.order().recipe {
     bench.carry_in(finger, wanted.filling, at(300, 0))
-    bench.lift(finger, false)
+    bench.lift(finger, :let_go)
     pull(edit bench, :right, (wanted.width - wanted.filling.usual_width) / 2, 0)
     pull(edit bench, :top, 0, wanted.top_y - first_y)
     pull(edit bench, :bottom, wanted.lean(), wanted.bottom_y - last_y)

@@ -24,7 +24,7 @@ pub table customer_for(dish: Dish) -> Customer {
   :watch     => customer("Big Ssali", :hair, "#1d1a17", "Everyone here sells a rolex. I want one that ticks.")
 }
 
-pub table tip_for(dish: Dish) -> Str {
+pub table lesson_for(dish: Dish) -> Str {
   :smile     => "Start with a wide strip of cabbage, and slide it until it smiles."
   :bananas   => "Bread at a ▲ ends up at the top, and about halfway between two is the bottom."
   :lights    => "A strip at the very start of the bread curls into the middle."
@@ -39,5 +39,6 @@ pub table tip_for(dish: Dish) -> Str {
   :watch     => "The hand pushes the hour marks about. Slant them to hold them still."
 }
 
-pub const passer_by =
+// Whoever brings an order that's off the menu, from a link or made at random.
+pub const stranger =
   customer("a passer-by", :cap, "#2b62b0", "I ate this once. Can you make it again?")

@@ -1,5 +1,5 @@
 // What the cook is working on.
-import ./customers { Customer, customer_for, passer_by, tip_for }
+import ./customers { Customer, customer_for, lesson_for, stranger }
 import ./link { code_of }
 import ./menu { Dish }
 import ./order { Order }
@@ -50,11 +50,12 @@ pub fn Job.title(self) -> Str {
 }
 
 pub fn Job.customer(self) -> Customer {
-  if @ordered_dish() is some(dish) { customer_for(dish) } else { passer_by }
+  if @ordered_dish() is some(dish) { customer_for(dish) } else { stranger }
 }
 
-pub fn Job.tip(self) -> Str {
-  if @ordered_dish() is some(dish) { return tip_for(dish) }
+// What the slate says about how to go about it.
+pub fn Job.lesson(self) -> Str {
+  if @ordered_dish() is some(dish) { return lesson_for(dish) }
   if self == :own {
     return "Strips can lie on one another, and the one on top ends up further in."
   }

@@ -76,7 +76,7 @@ pub view Result(verdict: Verdict) {
         class.primary={@is_delighted}
         autofocus={@is_delighted}
         aria-describedby="verdict"
-        on.click={call_next()}
+        on.click={take_next_order()}
       >
         "Next customer"
       </button>
@@ -118,7 +118,7 @@ pub view OwnResult() {
 }
 
 // Passers-by keep coming once there's nobody else to serve.
-fn call_next() {
+fn take_next_order() {
   if stall.job is :dish(dish) and stall.notebook.next_after(dish) is some(next) {
     play.take_job(:dish(next))
   } else {

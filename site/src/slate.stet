@@ -26,7 +26,7 @@ pub view Slate() {
           "Your sketch"
           if stall.is_in_day and not stall.day.current.is_by_feel() { " " <small>"No tip"</small> }
         </h2>
-        <p>{stall.job.tip()}</p>
+        <p>{stall.job.lesson()}</p>
       </div>
       <label>
         <input

@@ -1,5 +1,5 @@
 // What the cook can do at any job. What differs between free play and a day is left to their files.
-import ../bench { Bench, Pointer }
+import ../bench { Bench, Lifting, Pointer }
 import ../job { Job }
 import ../passer_by
 import ./clock
@@ -30,8 +30,8 @@ pub fn work(change: fn(edit Bench)) {
   if not stall.round.bench.is_dragging() { make(:keep_draft, stall.job) }
 }
 
-pub fn lift(pointer: Pointer, is_canceled: Bool) {
-  if stall.round.bench.is_held_by(pointer) { work(bench => bench.lift(pointer, is_canceled)) }
+pub fn lift(pointer: Pointer, how: Lifting) {
+  if stall.round.bench.is_held_by(pointer) { work(bench => bench.lift(pointer, how)) }
 }
 
 pub fn give_hint() { make(:take_hint, stall.job) }
