@@ -5,9 +5,9 @@ import json { Json }
 import ./job { Job }
 import ./layout { Knife, Layout }
 import ./perfect_day { played_perfectly }
-import ./queue { DayNumber, Spot, customers_a_day, full_stock, opening_stock }
+import ./queue { DayNumber, Spot, customers_a_day }
 import ./round { Round }
-import ./stock { grams_in }
+import ./stock { full_stock, grams_in, opening_stock }
 import ./strip { Filling }
 import ./visit { Sale, Visit, most_pay }
 

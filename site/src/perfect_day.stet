@@ -2,9 +2,9 @@
 must not panic
 
 import ./day { Day }
-import ./queue { DayNumber, customers_a_day, needs_on, opening_stock }
+import ./queue { DayNumber, customers_a_day }
 import ./round { Round }
-import ./stock { grams_in }
+import ./stock { grams_in, needs_on, opening_stock }
 import ./strip { Filling }
 import ./visit { Visit }
 

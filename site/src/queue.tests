@@ -2,28 +2,9 @@ import ./link { code_of }
 
 fn dishes(day: DayNumber) -> List<Dish> { spots_on(day).filter_map(spot => spot.dish()) }
 
-test "day 1 is five set dishes, and its bowls open with a tenth to spare" {
+test "day 1 is five set dishes" {
   expect dishes(1).map(dish => dish.title)
     == ["Big smile", "Traffic lights", "Watermelon", "The wink", "Dawn to dusk"]
-  expect Filling.all.map(filling => opening_stock(1, filling)) == [197, 240, 517]
-}
-
-fn bowls(day: DayNumber) -> List<Int> { Filling.all.map(filling => opening_stock(day, filling)) }
-
-fn needs(day: DayNumber) -> List<Int> { Filling.all.map(filling => needs_on(day, filling).sum()) }
-
-test "each bowl opens with 3 g less for every day after the first" {
-  expect [2, 3, 4, 5].map(day => bowls(day))
-    == [[289, 310, 270], [296, 278, 335], [533, 456, 178], [232, 290, 252]]
-}
-
-test "the cut stops at what the recipes need, bowl by bowl" {
-  // The whole cut would leave 164 g of egg on day 8, and -16 g of cabbage on day 32.
-  expect bowls(8) == [168, 252, 247] and needs(8) == [168, 248, 243]
-  expect bowls(32) == [366, 314, 70]
-  expect bowls(15) != needs(15)
-  for day in 16..=400 { expect bowls(day) == needs(day) }
-  expect bowls(Int.max_value()) == needs(Int.max_value())
 }
 
 test "a later day has four different dishes in menu order, and then a passer-by" (day: DayNumber) {
