@@ -15,6 +15,7 @@ import ./menu { Dish }
 import ./menu_board { MenuBoard }
 import ./order { Order }
 import ./own_ticket { OwnTicket }
+import ./perfect_day  // Nothing calls it, but this has its claims proved along with the page's.
 import ./receipt { Receipt }
 import ./result { DayResult, OwnResult, Result, Serving }
 import ./round { Round }

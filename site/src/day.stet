@@ -4,7 +4,6 @@ must not panic
 import json { Json }
 import ./job { Job }
 import ./layout { Knife, Layout }
-import ./perfect_day { played_perfectly }
 import ./queue { DayNumber, Spot, customers_a_day }
 import ./round { Round }
 import ./stock { full_stock, grams_in, opening_stock }
@@ -65,13 +64,6 @@ pub type Day {
   }
 
 pub Day is Json
-
-// Every day can be finished from its opening stock, with three stars for all five customers.
-pub proof fn can_be_finished(number: DayNumber) {
-  claim if played_perfectly(number) returns day {
-    day.number == number and day.is_closed() and every visit in day.past { visit.sale?.stars == 3 }
-  }
-}
 
 fn grams_supplied(number: DayNumber, is_lean: Bool, filling: Filling) -> Int {
   if is_lean { opening_stock(number, filling) } else { full_stock(number, filling) }

@@ -49,6 +49,7 @@ fn serve_recipe(edit day: Day) {
   day.call_next()
 }
 
+// Every day can be finished from its opening stock, with three stars for all five customers.
 pub fn played_perfectly(number: DayNumber) -> Day {
   claim terminates
   claim result.number == number and result.is_closed() and result.takings() == 20_000
