@@ -29,6 +29,8 @@ pub fn Knife.crosses(self, strip: Strip) -> Bool {
 pub fn crossing_of(number: Int, strip: Strip, knife: Knife) -> Crossing {
   require knife.crosses(strip)
   claim strip.covers(knife.y, result.from, result.to)
+  claim result.from == left_edge(strip, knife)
+  claim every x: Int { lies_at(strip, knife, x) == (result.from <= x < result.to) }
 
   middle = strip.middle_at(knife.y)
   reach = strip.reach()
@@ -65,6 +67,9 @@ pub fn crossings(layout: Layout, knife: Knife) -> List<Crossing> {
 pub const deepest_pile = 3
 
 // The strip lies on the step of the knife's line that begins at x. Two that only touch share none.
+//
+// This and `left_edge` don't call `crossing_of`, since `is_shallow` asks them about every strip,
+// and a strip that the knife misses has no Crossing. `crossing_of` claims to agree with them.
 pub fn lies_at(strip: Strip, knife: Knife, x: Int) -> Bool {
   knife.crosses(strip) and left_edge(strip, knife) <= x < strip.middle_at(knife.y) + strip.reach()
 }
@@ -99,7 +104,8 @@ proof fn is_no_deeper(layout: Layout, knife: Knife, x: Int, other: Int) {
   claim depth_at(layout, knife, x) <= depth_at(layout, knife, other)
 }
 
-// However it's slanted, a strip lies between these two steps of the bread.
+// However it's slanted, a strip lies between these two steps of the bread. It reaches furthest from
+// its middle at 45 degrees, by 0.71 of its width, and three quarters is a round number above that.
 pub spec fn start_of(strip: Strip) -> Int { min(strip.top_x, strip.bottom_x) - 3 * strip.width / 4 }
 pub spec fn end_of(strip: Strip) -> Int { max(strip.top_x, strip.bottom_x) + 3 * strip.width / 4 }
 

@@ -6,6 +6,21 @@ import ./layout { Knife, Layout, end_of, is_spread_out, spread_out_is_shallow, s
 import ./order { Order }
 import ./strip { Filling, first_y, fresh, last_y }
 
+// These four numbers are only for the proof that no pile is four deep.
+//
+// A strip's own stretch of bread starts at x, and is as long as the strip is wide. A turn moves its
+// ends by up to 35, and `start_of` and `end_of` allow a quarter of its width more, which is
+// under 19.
+const most_stray = 54
+
+// x then moves on by the strip's width, which is at least 24, and by a gap.
+const least_gap = 20
+const least_stride = 24 + least_gap
+
+// A late strip that meets the flap is pushed back from its stretch, but never as far as this step,
+// and the first two strips have ended by then.
+const dividing_step = 400
+
 pub fn order(seed: Int) -> Order {
   claim every knife: Knife { result.recipe.any(strip => knife.crosses(strip)) }
 
@@ -15,11 +30,14 @@ pub fn order(seed: Int) -> Order {
     invariant recipe.size == laid
       and if laid > 0 { recipe[0].top_y == first_y and recipe[0].bottom_y == last_y }
 
-    // Each strip moves x on by at least 44, and strays less than 54 from its own stretch of bread.
-    // So two that were laid three apart never meet, and no pile is four deep.
-    invariant 20 + 44 * laid <= x <= 110 + 124 * laid
+    // A gap and two strides make up for both strips' straying, so a strip is clear of the one
+    // that's laid three after it. There are at most five, so that only matters for the first two.
+    invariant 20 + least_stride * laid <= x <= 110 + 124 * laid
     invariant every i, earlier in recipe {
-      if i < 2 { end_of(earlier) <= min(x + 34 - 44 * (laid - 1 - i), 400) }
+      behind = least_gap + least_stride * (laid - 1 - i)
+      if i < 2 {
+        end_of(earlier) <= min(x - behind + most_stray, dividing_step)
+      }
     }
 
     invariant is_spread_out(recipe)
@@ -36,8 +54,8 @@ pub fn order(seed: Int) -> Order {
       else => {}
     }
 
-    prove start_of(strip) >= min(x - 54, 400)
-    prove if laid < 2 { end_of(strip) <= x + width + 54 }
+    prove start_of(strip) >= min(x - most_stray, dividing_step)
+    prove if laid < 2 { end_of(strip) <= x + width + most_stray }
     recipe.push(strip)
     x += width + rng.between(20, 50)
   }

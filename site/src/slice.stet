@@ -171,7 +171,9 @@ pub fn Slice.layer_at(self, piece: Piece, place: Int) -> Band {
   require 0 <= place < piece.bands.size
   claim @is_layer(result, piece, place)
 
-  // Pieces are listed from the bread inward.
+  // The layer grows only by a band that touches it, so bands have to be met in order, going away
+  // from this one. Pieces are listed from the bread inward, so one pass forward finds the layer's
+  // inner edge, and one pass back finds its outer edge.
   step = piece.from + place
   var layer = piece.bands[place]
   for other in @pieces {
