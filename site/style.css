@@ -32,19 +32,41 @@ body { background: var(--night) }
     radial-gradient(20px 14px at 50% 12px, #000 96%, #0000) 0 0 / 40px 26px;
 }
 
-/* The slices and the board share the window's spare height, so that they're in view together. */
+/* The slices and the board share the height that the other parts leave, so that all are in view
+   together. The other parts' heights are measured, and these lines don't set them. If the tray or the
+   sign grows, raise its height here and under each @media that has it, and run fit.tests. */
 .sign, main {
-  --fixed-height: 262px;
-  --least-width: 1040px;
+  --awning-height: 26px;
+  --sign-height: 48px;
+  --words-height: 64px; /* All of the ticket but its slices. */
+  --tray-height: 60px;
+  --gaps-height: 36px; /* Above the board, above the tray and below it. */
+  --leeway: 28px; /* For a request or a verdict that takes another line. */
+  --fixed-height: calc(
+    var(--awning-height) + var(--sign-height) + var(--words-height) + var(--tray-height)
+      + var(--gaps-height) + var(--leeway)
+  );
   --spare-height: max(100dvh - var(--fixed-height), 330px);
-  width: min(100% - 24px, clamp(var(--least-width), var(--spare-height) * 1.96, 1400px));
+
+  /* The board is 720 steps by 252, as art/board_art.stet has it. */
+  --board-ratio: 2.857;
+
+  /* The board gets 0.686 of the spare height, which times its ratio is 1.96. The slices get 0.31, and
+     are three squares in a row. Those two shares mustn't add up to more than 1. */
+  --board-width: calc(var(--spare-height) * 1.96);
+  --slices-width: calc(var(--spare-height) * 0.93);
+
+  /* This keeps the tray to one row, so raise it if the tray gets another button. */
+  --least-width: 1040px;
+
+  width: min(100% - 24px, clamp(var(--least-width), var(--board-width), 1400px));
   margin-inline: auto;
 }
 
 /* Buttons are larger on a touch screen, so the sign is taller, and the tray needs more width to keep
    to one row. */
 @media (pointer: coarse) {
-  .sign, main { --fixed-height: 274px; --least-width: 1256px }
+  .sign, main { --sign-height: 60px; --least-width: 1256px }
 }
 
 .sign {
@@ -118,7 +140,7 @@ canvas { display: block; width: 100%; height: auto }
 .slate header { position: relative }
 .slate label { position: absolute; top: 0; right: 0 }
 
-.slices, .by-feel { width: min(100%, var(--spare-height) * 0.93); justify-self: center }
+.slices, .by-feel { width: min(100%, var(--slices-width)); justify-self: center }
 .slices { display: grid; grid-template-columns: repeat(3, minmax(0, 1fr)); gap: 4px }
 .slices figure { position: relative; margin: 0 }
 .slices figcaption { position: absolute; bottom: 4px; left: 0; margin: 0; color: inherit; font-weight: 800 }
@@ -129,7 +151,7 @@ canvas { display: block; width: 100%; height: auto }
   position: relative;
   grid-column: 1 / -1;
   justify-self: center;
-  width: min(100%, var(--spare-height) * 1.96);
+  width: min(100%, var(--board-width));
   border-radius: 18px;
   background:
     repeating-linear-gradient(179.4deg, #0000 0 9px, #3a1a0614 10px 11px, #0000 12px 23px, #ffd9a00d 24px 27px),
@@ -404,7 +426,19 @@ dialog button:not(.primary, .plain) { background: #ffffff24 }
 
 @media (height < 500px) and (orientation: landscape) {
   .stall::before { height: 8px }
-  .sign, main { width: calc(100% - 12px) }
+
+  /* The board gets all the spare height here, and the tray has two rows. */
+  .sign, main {
+    --awning-height: 8px;
+    --sign-height: 40px;
+    --words-height: 0px;
+    --tray-height: 100px;
+    --gaps-height: 10px;
+    --leeway: 7px;
+    --board-width: calc((100dvh - var(--fixed-height)) * var(--board-ratio));
+    width: calc(100% - 12px);
+  }
+
   .sign, .in-day .sign { flex-wrap: nowrap; gap: 4px; padding-block: 3px }
   .sign h1, .in-day .sign h1 { font-size: 0.85rem }
   .sign button { height: 34px; min-height: 0 }
@@ -420,7 +454,7 @@ dialog button:not(.primary, .plain) { background: #ffffff24 }
   .ticket, .slate { grid-column: 1; padding: 6px 8px 2px }
   .ticket { grid-row: 1 }
   .slate { grid-row: 2 / 4 }
-  .board { grid-area: 1 / 2 / 3; align-self: start; width: min(100%, (100dvh - 165px) * 2.857); border-radius: 10px }
+  .board { grid-area: 1 / 2 / 3; align-self: start; width: min(100%, var(--board-width)); border-radius: 10px }
   .tray { grid-area: 3 / 2; align-content: start; gap: 6px }
 
   :is(.ticket, .slate) header { gap: 6px }
