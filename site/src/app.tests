@@ -1,11 +1,35 @@
-import test_tabs { open_blank_tab, open_tab }
+import test_tabs { open_blank_tab, open_tab, role, wait }
 import ./layout { Layout }
 import ./link { code_of, linked }
 import ./order { Order }
-import ./player { put_on_bread, roll, scores, served, verdict }
+import ./player { chapati, press_times, put_on_bread, roll, scores, served, verdict }
 import ./strip { fitted, straight }
 
 with test_tabs
+
+test "README.md's first order runs as it's shown, and gets a perfect verdict" {
+  set_time_limit(120s)
+  tab = open_tab("/")
+  tab.set_frame_rate(5)
+  rows: List<(List<(Text, Int)>, Text, Int)> = [
+    ([("c", 1)], "cabbage, 30", 110),
+    ([("shift+right", 2), ("right", 3)], "cabbage, 30", 159),
+    ([("up", 11), ("=", 1)], "cabbage, 76", 159),
+    ([("t", 1)], "tomato, 24", 237),
+    ([("left", 3)], "tomato, 24", 228),
+    ([("t", 1)], "tomato, 24", 280),
+    ([("shift+left", 1), ("right", 5)], "tomato, 24", 275),
+  ]
+  for (presses, strip, x) in rows {
+    for (key, times) in presses { press_times(tab, key, times) }
+    expect chapati(tab).ends_with("{strip} wide, crossing A at {x}, B at {x}, C at {x}")
+  }
+
+  tab.press("r")
+  wait(6s)
+  expect verdict(tab) == ["100% match", "Webale nnyo! That's the one."]
+  expect tab.is_visible(role(:img, "3 of 3 stars")) and tab.is_visible("Next customer")
+}
 
 test "clicking and typing at random breaks nothing" {
   set_time_limit(180s)
