@@ -111,17 +111,13 @@ pub fn compare(made: Picture, wanted: Picture) -> Likeness {
     return closest
   }
 
-  // The pieces may yet pair off at another turn.
+  // The pieces may yet pair off at another turn, and every turn that could win has a placing.
   placings = placings_at(promising, made, wanted)
-  paired = placings.filter(it => it.misfit is none)
   prove every turn in 0..360 {
     if percent_by_place(made, wanted, turn) > 91 { placings.any(it => it.turn == turn) }
   }
 
-  prove every turn in 0..360 {
-    if percent_at(made, wanted, turn) > 91 { paired.any(it => it.turn == turn) }
-  }
-
+  paired = placings.filter(it => it.misfit is none)
   if best_of(paired, made, wanted) is some(best) { return best }
 
   // They don't, so the closest is shown. Size is to blame if the slice would have won without it.
